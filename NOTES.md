@@ -1,0 +1,23 @@
+# Notes
+
+## Open questions about the spec
+
+- **Which noise is meant?** The spec gives rates and error sizes, and no model. The program takes
+  depolarizing noise: at rate p, each position is hit on its own with chance p, by X, Y or Z alike.
+- **What is the "best" correction?** It depends on the rate. The program picks the likeliest *group*
+  of errors, and not the likeliest single error. By default that is the likeliest as the rate nears
+  zero, so that a code has one table and one polynomial. A table can be asked for at any other rate.
+- **What is compared?** Codes with each other, each code with storing its information unprotected,
+  and each table with the best one for the rate.
+- **Do checks have signs?** The spec has only four letters, so they don't. XX, ZZ and YY are accepted
+  together, as a code in which the third check follows from the other two.
+
+## Rules that must always hold
+
+1. Checks that conflict are refused, and the pair that's named really conflicts. Checks that don't
+   conflict are never refused for it.
+2. An error counts as corrected exactly when it differs from its correction by a product of checks.
+3. Corrected and failed patterns together number exactly four to the power of the positions.
+4. Every signal that can occur has one correction, which trips exactly the checks of that signal.
+5. No other correction for a signal would fail less often.
+6. The polynomial and the comparisons are exact. A number is rounded only as it's printed.
