@@ -1,0 +1,75 @@
+// Patterns of the letters I, X, Y and Z, one for each position. Errors, checks and corrections are
+// all such patterns. Signs and phases are ignored, since no parity depends on them.
+
+pub const max_positions = 10  // This limit comes from the spec.
+
+pub type Positions = Int where 1 <= it <= max_positions
+
+// Each letter takes two bits, with I = 0, X = 1, Y = 2 and Z = 3. The first position has the
+// highest bits, so numeric order is alphabetical order.
+pub type Pauli = Int where 0 <= it < 1 << (2 * max_positions)
+
+// The pattern that is I everywhere, and so changes nothing.
+pub const identity: Pauli = 0
+
+const letters = "IXYZ"
+const low_bits = 0x5_5555  // The lower bit of every letter.
+
+// The patterns on this many positions are the numbers below this one.
+pub fn pattern_count(positions: Positions) -> Int { 1 << (2 * positions) }
+
+// Applies one pattern after the other. Equal letters cancel, and two of X, Y and Z make the third.
+pub fn product(a: Pauli, b: Pauli) -> Pauli { a ^ b }
+
+// Counts from the last position.
+spec fn letter_at(pattern: Pauli, place: Int) -> Int {
+  require 0 <= place < max_positions
+
+  (pattern >> (2 * place)) & 3
+}
+
+// Returns the size of an error: the number of positions that aren't I.
+pub fn weight(pattern: Pauli) -> Int {
+  claim result == range_list(0, max_positions).count(place => letter_at(pattern, place) != 0)
+
+  ((pattern | (pattern >> 1)) & low_bits).count_ones()
+}
+
+spec fn letters_clash(a: Int, b: Int) -> Bool { a != 0 and b != 0 and a != b }
+
+// Whether the patterns hold different letters, neither of them I, at an odd number of positions.
+// That's when two checks conflict, and when an error trips a check.
+pub fn conflicts(a: Pauli, b: Pauli) -> Bool {
+  claim result
+    == (range_list(0, max_positions)
+          .count(place => letters_clash(letter_at(a, place), letter_at(b, place)))
+        % 2
+      == 1)
+
+  clashes = ((a >> 1) & b) ^ (a & (b >> 1))
+  (clashes & low_bits).count_ones() % 2 == 1
+}
+
+pub type ParseError = not_a_letter(position: Int) | too_long(positions: Int)
+
+pub fn parse(text: [u8]) -> Pauli {
+  if text.find_where(letter => not letters.has(letter)) is some(index) {
+    fail ParseError.not_a_letter(index + 1)
+  }
+
+  if text.size > max_positions { fail ParseError.too_long(text.size) }
+  var pattern = identity
+  for letter in text {
+    pattern = pattern * 4 + (letters.find(letter) else panic("the letters were checked"))
+  }
+
+  pattern
+}
+
+pub fn text(pattern: Pauli, positions: Positions) -> Text {
+  require pattern < pattern_count(positions)
+
+  var written = ""
+  for place in reverse 0..positions { written.push(letters[(pattern >> (2 * place)) & 3]) }
+  written
+}
