@@ -73,3 +73,18 @@ pub fn text(pattern: Pauli, positions: Positions) -> Text {
   for place in reverse 0..positions { written.push(letters[(pattern >> (2 * place)) & 3]) }
   written
 }
+
+// The laws that proofs in other modules rely on.
+pub proof fn product_laws(a: Pauli, b: Pauli, c: Pauli) {
+  claim product(a, identity) == a and product(a, a) == identity
+  claim product(a, b) == product(b, a)
+  claim product(product(a, b), b) == a
+  claim product(product(a, b), c) == product(a, product(b, c))
+  claim product(product(a, b), c) == product(product(a, c), b)
+}
+
+pub proof fn conflict_laws(a: Pauli, b: Pauli, c: Pauli) {
+  claim not conflicts(a, a) and not conflicts(a, identity)
+  claim conflicts(a, b) == conflicts(b, a)
+  claim conflicts(a, product(b, c)) == (conflicts(a, b) != conflicts(a, c))
+}

@@ -1,0 +1,102 @@
+// A stabilizer code: a list of checks, no two of which conflict.
+part proofs/code
+
+import ./pauli { Pauli, Positions, conflicts, identity, pattern_count, product }
+
+// Whether `pattern` is the product of some of the checks. The product of none is the identity.
+pub spec fn is_product(checks: [Pauli], pattern: Pauli) -> Bool {
+  last = checks.last() else return pattern == identity
+  earlier = checks[..checks.size - 1]
+  is_product(earlier, pattern) or is_product(earlier, product(pattern, last))
+}
+
+pub type Code {
+  pub readonly positions: Positions,
+  pub readonly checks: List<Pauli>,
+
+  // The checks that aren't a product of earlier ones.
+  pub readonly independent: List<Pauli>,
+  pub readonly products: Set<Pauli>,
+}
+  claim every a in @checks {
+    every b in @checks { not conflicts(a, b) }
+  }
+  claim every pattern: Pauli { @products.has(pattern) == is_product(@checks, pattern) }
+
+// A new check conflicts with the one at this index.
+pub data Conflict { earlier: Size }
+
+// Returns a code that has no checks yet.
+pub fn Code.new(positions: Positions) -> Code {
+  Code { positions, checks: [], independent: [], products: Set.of([identity]) }
+}
+
+pub fn Code.add(edit self, check: Pauli) {
+  require check < pattern_count(@positions)
+  claim fails == (old @checks).any(earlier => conflicts(earlier, check))
+  claim if fails Conflict(named) { conflicts(@checks[named.earlier], check) }
+  claim @checks == if succeeds { old @checks + [check] } else { old @checks }
+
+  // A product of the checks conflicts with none of them, so a long list isn't searched for each.
+  if not @products.has(check) {
+    if @checks.find_where(earlier => conflicts(earlier, check)) is some(earlier) {
+      fail Conflict { earlier }
+    }
+
+    @independent.push(check)
+    known = @products.keys()
+    for at, member in known {
+      invariant every pattern: Pauli {
+        @products.has(pattern) == (known.has(pattern) or known[..at].has(product(pattern, check)))
+      }
+
+      @products.add(product(member, check))
+    }
+  } else {
+    prove every earlier in @checks { not conflicts(earlier, check) } by {
+      products_agree(@checks, earlier, check)
+    }
+
+    prove every pattern: Pauli {
+      is_product(@checks, product(pattern, check)) == is_product(@checks, pattern)
+    } by {
+      products_are_closed(@checks, pattern, check)
+    }
+  }
+
+  @checks.push(check)
+}
+
+// The number of qubits that the code stores. Each independent check uses up one position.
+pub fn Code.stored(self) -> Int { @positions - @independent.size }
+
+// Whether `correction` undoes `error`, which it does if they differ only by a product of checks.
+pub fn Code.is_corrected(self, error: Pauli, correction: Pauli) -> Bool {
+  claim result == is_product(@checks, product(error, correction))
+
+  @products.has(product(error, correction))
+}
+
+// The number of signals that can occur.
+pub fn Code.signal_count(self) -> Int { 1 << @independent.size }
+
+// Numbers an error's signal, with a bit for each independent check, the first one highest. The
+// other checks follow from those.
+pub fn Code.signal(self, error: Pauli) -> Int {
+  var bits = 0
+  for check in @independent {
+    bits = bits * 2 + if conflicts(check, error) { 1 } else { 0 }
+  }
+
+  bits
+}
+
+// Writes an error's signal with a digit for every check, which is 1 if the error trips it.
+pub fn Code.signal_text(self, error: Pauli) -> Text {
+  var digits = ""
+  for check in @checks {
+    digits.push(if conflicts(check, error) { '1' } else { '0' })
+  }
+
+  digits
+}

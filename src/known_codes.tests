@@ -1,0 +1,16 @@
+// Codes from the literature, and a way to generate others, for the tests of every module.
+import ./code { Code }
+import ./pauli
+
+pub const bit_flip = "ZZI IZZ"
+pub const four_qubit = "XXXX ZZZZ"
+pub const five_qubit = "XZZXI IXZZX XIXZZ ZXIXZ"
+pub const steane = "IIIXXXX IXXIIXX XIXIXIX IIIZZZZ IZZIIZZ ZIZIZIZ"
+pub const shor = "ZZIIIIIII IZZIIIIII IIIZZIIII IIIIZZIII IIIIIIZZI IIIIIIIZZ XXXXXXIII IIIXXXXXX"
+
+// Builds a code from checks with a space between them.
+pub fn code_of(checks: Str) -> Code {
+  var built = Code.new(checks.find_or_end(' '))
+  for check in checks.words() { built.add(pauli.parse(check)) }
+  built
+}

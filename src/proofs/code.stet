@@ -1,0 +1,37 @@
+part of code
+
+// A pattern that conflicts with none of the checks conflicts with none of their products.
+proof fn products_agree(checks: [Pauli], other: Pauli, pattern: Pauli) {
+  require every check in checks { not conflicts(other, check) }
+  require is_product(checks, pattern)
+  claim not conflicts(other, pattern)
+
+  pauli.conflict_laws(other, pattern, pattern)
+  if checks.last() is some(last) {
+    earlier = checks[..checks.size - 1]
+    pauli.conflict_laws(other, pattern, last)
+    products_agree(
+      earlier,
+      other,
+      if is_product(earlier, pattern) { pattern } else { product(pattern, last) },
+    )
+  }
+}
+
+// Multiplying by a product of checks doesn't change whether a pattern is one.
+pub proof fn products_are_closed(checks: [Pauli], pattern: Pauli, factor: Pauli) {
+  require is_product(checks, factor)
+  claim is_product(checks, product(pattern, factor)) == is_product(checks, pattern)
+
+  pauli.product_laws(pattern, factor, factor)
+  if checks.last() is some(last) {
+    earlier = checks[..checks.size - 1]
+    pauli.product_laws(pattern, factor, last)
+    pauli.product_laws(pattern, last, factor)
+    pauli.product_laws(factor, last, pattern)
+    pauli.product_laws(product(pattern, last), factor, last)
+    rest = if is_product(earlier, factor) { factor } else { product(factor, last) }
+    products_are_closed(earlier, pattern, rest)
+    products_are_closed(earlier, product(pattern, last), rest)
+  }
+}
