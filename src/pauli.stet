@@ -9,6 +9,11 @@ pub type Positions = Int where 1 <= it <= max_positions
 // highest bits, so numeric order is alphabetical order.
 pub type Pauli = Int where 0 <= it < 1 << (2 * max_positions)
 
+// A number of patterns for each weight, from 0 up.
+pub type Counts = [Int; max_positions + 1]
+
+pub const no_counts: Counts = [0; max_positions + 1]
+
 // The pattern that is I everywhere, and so changes nothing.
 pub const identity: Pauli = 0
 
