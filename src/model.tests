@@ -1,0 +1,95 @@
+// A slow model of the spec, which works on letters and calls none of the program's code.
+
+pub type Letter = i | x | y | z
+pub type Width = Int where 1 <= it <= 4
+
+// Turns generated letters into checks of one width, which may conflict or repeat.
+pub fn drawn_checks(width: Width, rows: [[Letter; 4]]) -> List<Text> {
+  checks = rows.map(row => row[..width].map(letter => letter.name.upper_ascii()).join(""))
+  if checks.is_empty() { ["I".repeat(width)] } else { checks }
+}
+
+// Leaves out each check that conflicts with one that was kept before it.
+pub fn drawn_code(width: Width, rows: [[Letter; 4]]) -> List<Text> {
+  var kept = List<Text>()
+  for check in drawn_checks(width, rows) {
+    if not kept.any(earlier => trips(earlier, check)) { kept.push(check) }
+  }
+
+  kept
+}
+
+// In alphabetical order.
+pub fn all_errors(width: Int) -> List<Text> {
+  if width == 0 { return [""] }
+  all_errors(width - 1).flat_map(start => ["I", "X", "Y", "Z"].map(letter => start + letter))
+}
+
+pub fn size(error: Str) -> Int { error.bytes.count(letter => letter != 'I') }
+
+pub fn trips(error: Str, check: Str) -> Bool {
+  var is_odd = false
+  for at, letter in error.bytes {
+    if letter != 'I' and check[at] != 'I' and letter != check[at] { is_odd = not is_odd }
+  }
+
+  is_odd
+}
+
+pub fn signal(checks: [Text], error: Str) -> Text {
+  checks.map(check => if trips(error, check) { "1" } else { "0" }).join("")
+}
+
+table times_letter(a: u8, b: u8) -> u8 {
+  'I' | _   => b
+  _   | 'I' => a
+  'X' | 'Y' => 'Z'
+  'Y' | 'X' => 'Z'
+  'X' | 'Z' => 'Y'
+  'Z' | 'X' => 'Y'
+  'Y' | 'Z' => 'X'
+  'Z' | 'Y' => 'X'
+  _   | _   => 'I'
+}
+
+pub fn times(a: Str, b: Str) -> Text {
+  var result = ""
+  for at, letter in a.bytes { result.push(times_letter(letter, b[at])) }
+  result
+}
+
+pub fn products(checks: [Text]) -> List<Text> {
+  var found: List<Text> = ["I".repeat(checks[0].size)]
+  for check in checks {
+    for known in copy found { found.push_unique(times(known, check)) }
+  }
+
+  found
+}
+
+// Returns the number of errors of each size.
+pub fn by_size(errors: [Text], width: Int) -> List<Int> {
+  List.filled_by(width + 1, wanted => errors.count(error => size(error) == wanted))
+}
+
+// Tries every error as the correction for its own signal, and keeps the one that scores highest on
+// the errors that it undoes. A tie goes to the lightest, and then to the alphabetically first.
+pub fn best_table(checks: [Text], score: fn([Int]) -> List<Int>) -> List<(Text, Text)> {
+  width = checks[0].size
+  harmless = products(checks)
+  errors = all_errors(width).sorted_by(error => size(error))
+  var rows = List<(Text, Text)>()
+  for digits, alike in errors.group_by(error => signal(checks, error)) {
+    best = alike.max_by(error => score(by_size(harmless.map(other => times(error, other)), width)))
+    rows.push((digits, best else panic("a group isn't empty")))
+  }
+
+  rows.sorted()
+}
+
+pub fn failures(checks: [Text], rows: [(Text, Text)]) -> List<Text> {
+  harmless = products(checks)
+  table = Map.of_pairs(rows)
+  all_errors(checks[0].size)
+    .filter(error => not harmless.has(times(error, table[signal(checks, error)])))
+}
