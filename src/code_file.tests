@@ -1,0 +1,41 @@
+import ./model { Letter, Width }
+
+fn refusal(text: Str) -> Text? {
+  _ = parse(text) catch e { return e.message() }
+  none
+}
+
+test "comments, blank lines, spaces and Windows line ends are skipped" {
+  expect parse("\u{feff}# Bit flip\r\n\r\n  ZZI  # left\r\n\tIZZ").checks
+    == parse("ZZI\nIZZ\n").checks
+}
+
+expect refusal("") == "there are no checks"
+expect refusal("# XX\n\n") == "there are no checks"
+expect refusal("XX\nZ Z") == "line 2: position 2 isn't I, X, Y or Z"
+expect refusal("-XX") == "line 1: position 1 isn't I, X, Y or Z"
+expect refusal("XXé") == "line 1: position 3 isn't I, X, Y or Z"
+expect refusal("XXXXXXXXXX") is none
+expect refusal("XXXXXXXXXXX") == "line 1: the check has 11 positions, and the most is 10"
+expect refusal("XX\nIXX") == "checks XX (line 1) and IXX (line 2) differ in length"
+expect refusal("ZZI\n\nIZZ\n# Oops\nIIX") == "checks IZZ (line 3) and IIX (line 5) conflict"
+
+test "the first pair that conflicts is named" (width: Width, rows: List<[Letter; 4]>) {
+  checks = model.drawn_checks(width, rows)
+  for second, later in checks {
+    if checks[..second].find_where(earlier => model.trips(earlier, later)) is some(first) {
+      expect refusal(checks.join("\n"))
+        == "checks {checks[first]} (line {first + 1}) and {later} (line {second + 1}) conflict"
+      return
+    }
+  }
+
+  expect parse(checks.join("\n")).checks.map(check => pauli.text(check, width)) == checks
+}
+
+test "a damaged file is read or refused" (at: u8, byte: u8?) {
+  var text = copy "# Ten\nXXXXXXXXXX\n\nZZZZZZZZZZ # é\n".bytes
+  index = Int(at) % text.size
+  if byte is some(other) { text[index] = other } else { text.truncate(index) }
+  _ = refusal(text.utf8_lossy())
+}
