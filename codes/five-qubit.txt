@@ -1,0 +1,5 @@
+# The smallest code that corrects any single error.
+XZZXI
+IXZZX
+XIXZZ
+ZXIXZ

@@ -1,0 +1,7 @@
+# Steane's seven-qubit code.
+IIIXXXX
+IXXIIXX
+XIXIXIX
+IIIZZZZ
+IZZIIZZ
+ZIZIZIZ

@@ -1,0 +1,66 @@
+// Writes what the command says about one code.
+import unicode
+import ./corrections { Table }
+import ./groups { Groups }
+import ./pauli { Positions }
+import ./tally { Tally }
+import ./code
+import ./polynomial
+
+// All that's been worked out about a code.
+pub data Study { name: Text, groups: Groups, table: Table, tally: Tally }
+
+pub fn Study.new(name: Str, take stabilizer: code.Code) -> Study {
+  groups = Groups(stabilizer)
+  table = corrections.for_low_noise(groups)
+  tally = Tally(table)
+  Study { name, groups, table, tally }
+}
+
+fn heading(study: Study) -> Text {
+  subject = study.groups.code
+  facts: List<Text> = [
+    subject.positions.with_noun("position", "positions"),
+    subject.independent.size.with_noun("independent check", "independent checks"),
+    subject.stored().with_noun("stored qubit", "stored qubits"),
+    if study.groups.distance() is some(distance) { "distance {distance}" } else { "no distance" },
+  ]
+  "Code {study.name}\n{facts.join(", ")}\n"
+}
+
+fn correction_table(table: Table) -> Text {
+  var rows: List<List<Text>> = [["signal", "correction"]]
+  for correction in table.by_signal {
+    rows.push([table.code.signal_text(correction), pauli.text(correction, table.code.positions)])
+  }
+
+  unicode.format_table(rows, [])
+}
+
+fn count_row(label: Str, corrected: Int, failed: Int) -> List<Text> {
+  [label, "{corrected + failed}", "{corrected}", "{failed}"]
+}
+
+fn count_table(tally: Tally, positions: Positions) -> Text {
+  var rows: List<List<Text>> = [["size", "patterns", "corrected", "failed"]]
+  for size in 0..=positions {
+    rows.push(count_row("{size}", tally.corrected[size], tally.failed[size]))
+  }
+
+  rows.push(count_row("all", tally.corrected.sum(), tally.failed.sum()))
+  unicode.format_table(rows, [:right, :right, :right, :right])
+}
+
+// Returns the report's paragraphs, each of which ends with a newline.
+pub fn sections(study: Study, lists_corrections: Bool) -> List<Text> {
+  positions = study.table.code.positions
+  var parts: List<Text> = [heading(study)]
+  if lists_corrections {
+    parts.push("Best corrections for low noise\n{correction_table(study.table)}")
+  }
+
+  parts.push("Errors by size\n{count_table(study.tally, positions)}")
+  failure = polynomial.text(polynomial.expand(study.tally.failed, positions))
+  parts.push("Chance of failure at noise rate p\n{failure}\n")
+  parts
+}
