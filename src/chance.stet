@@ -1,0 +1,66 @@
+// Exact probabilities. A failure at a low rate is far too small a difference for floats to keep.
+import big { Nat }
+
+pub data Chance { numerator: Nat, denominator: Nat }
+  where not denominator.is_zero() and numerator.compare(denominator) <= 0
+
+// A longer exponent could ask, in a few characters, for numbers that fill the memory.
+const max_exponent_digits = 3
+
+const places = 5  // The digits that are printed after the point.
+
+fn power_of_ten(exponent: Size) -> Nat { Nat.from_u64(10).pow(exponent) }
+
+fn parse_whole(digits: Str) -> Nat? { Nat.parse_decimal(digits, digits.size) }
+
+fn parse_exponent(text: Str) -> Int? {
+  if text.bytes.count(byte => byte.is_digit()) > max_exponent_digits { return none }
+  text.to_int()
+}
+
+// Returns a numerator and a denominator.
+fn parse_decimal(text: Str) -> (Nat, Nat)? {
+  lower = text.lower_ascii()
+  (mantissa, suffix) = lower.cut('e')
+  exponent = try parse_exponent(suffix else "0")
+  (whole, after_point) = mantissa.cut('.')
+  fraction = after_point else ""
+  digits = try parse_whole("{whole}{fraction}")
+  shift = exponent - fraction.size
+  (digits.mul(power_of_ten(max(shift, 0))), power_of_ten(max(-shift, 0)))
+}
+
+// Reads a number from 0 to 1 that's written like 0.01, 1e-2 or 1/100.
+pub fn parse(text: Str) -> Chance? {
+  (numerator, denominator) = if text.cut('/') is (above, some(below)) {
+    (try parse_whole(above), try parse_whole(below))
+  } else {
+    try parse_decimal(text)
+  }
+
+  if denominator.is_zero() or numerator.compare(denominator) > 0 { return none }
+  Chance { numerator, denominator }
+}
+
+// Returns -1, 0 or 1 if this chance is less than, equal to or greater than the other.
+pub fn Chance.compare(self, other: Chance) -> Int {
+  @numerator.mul(other.denominator).compare(other.numerator.mul(@denominator))
+}
+
+// Writes six significant digits, as in 9.77955e-04, and rounds a tie to even. Only zero is "0".
+pub fn Chance.scientific(self) -> Text {
+  if @numerator.is_zero() { return "0" }
+
+  // The first digit that isn't zero comes this many places after the point.
+  var leading = @denominator.decimal().size - @numerator.decimal().size
+  if @numerator.mul(power_of_ten(leading)).compare(@denominator) < 0 { leading += 1 }
+
+  scaled = @numerator.mul(power_of_ten(leading + places)).to_integer()
+  rounded =
+    scaled.div_rounded(@denominator.to_integer(), :half_even) else panic("a denominator isn't zero")
+  digits = rounded.decimal()
+  if digits.size > places + 1 { leading -= 1 }  // Rounding carried 9.99999… up to 10.
+
+  sign = if leading == 0 { "+" } else { "-" }
+  "{digits[..1]}.{digits[1..=places]}e{sign}{leading.zero_pad(2)}"
+}
