@@ -64,3 +64,16 @@ pub fn Chance.scientific(self) -> Text {
   sign = if leading == 0 { "+" } else { "-" }
   "{digits[..1]}.{digits[1..=places]}e{sign}{leading.zero_pad(2)}"
 }
+
+// A noise rate, which keeps the text that the user wrote for it.
+pub data Rate { written: Text, value: Chance }
+
+pub Rate is Shown {
+  fn text(self) -> Text { @written }
+}
+
+pub Rate is FromText {
+  misfit = "must be a number from 0 to 1, such as 0.01, 1e-2 or 1/100"
+
+  fn read(text: Str) -> Rate? { Rate { written: text, value: try parse(text) } }
+}

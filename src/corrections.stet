@@ -1,19 +1,39 @@
 // Chooses a correction for each signal.
 import ./code { Code }
-import ./groups { Groups }
-import ./pauli { Pauli }
+import ./groups { Candidates, Groups }
+import ./noise { Noise }
+import ./pauli { Counts, Pauli }
 
 pub type Table { pub readonly code: Code, pub readonly by_signal: List<Pauli> }
 
-// Returns the table that fails least as the noise rate nears zero. There, one error outweighs any
-// number of heavier ones, so the likeliest group is the one whose counts come last in list order.
-pub fn for_low_noise(groups: Groups) -> Table {
-  var by_signal = List<Pauli>()
-  for candidates in groups.by_signal {
-    counts = candidates.keys().max() else panic("independent checks can give every signal")
-    by_signal.push(candidates[counts])
+// The noise that a table is meant for.
+pub type Goal = low_noise | at_rate(Noise)
+
+// Whether a group with the counts `a` is a better guess than one with the counts `b`. As the rate
+// nears zero, one error outweighs any number of heavier ones, so the counts compare as lists do.
+// That also settles a tie at a given rate.
+fn Goal.prefers(self, a: Counts, b: Counts) -> Bool {
+  order = match self {
+    :low_noise => 0
+    :at_rate(noise) => noise.share(a).compare(noise.share(b))
   }
 
+  if order == 0 { a > b } else { order > 0 }
+}
+
+fn likeliest(candidates: Candidates, goal: Goal) -> Pauli {
+  rivals = candidates.keys()
+  var leader = rivals.first() else panic("independent checks can give every signal")
+  for counts in rivals[1..] {
+    if goal.prefers(counts, leader) { leader = counts }
+  }
+
+  candidates[leader]
+}
+
+// Returns the table that fails least under the goal's noise.
+pub fn best(groups: Groups, goal: Goal) -> Table {
+  by_signal = groups.by_signal.map(candidates => likeliest(candidates, goal))
   Table { code: groups.code, by_signal }
 }
 

@@ -4,15 +4,15 @@ fn written(table: Table) -> List<Text> {
   table.by_signal.map(correction => pauli.text(correction, table.code.positions))
 }
 
-expect written(for_low_noise(Groups(code_of(bit_flip)))) == ["III", "IIX", "XII", "IXI"]
+expect written(best(Groups(code_of(bit_flip)), :low_noise)) == ["III", "IIX", "XII", "IXI"]
 
 test "errors of one group share its alphabetically first lightest error" {
-  table = for_low_noise(Groups(code_of(shor)))
+  table = best(Groups(code_of(shor)), :low_noise)
   expect table.correction_for(pauli.parse("ZIIIIIIII")) == pauli.parse("IIZIIIIII")
 }
 
 test "a group with two light errors beats a group with one" {
   // IIZ, IZI and ZII give one signal, and the last two differ by a check.
-  table = for_low_noise(Groups(code_of("ZZI XXX")))
+  table = best(Groups(code_of("ZZI XXX")), :low_noise)
   expect table.correction_for(pauli.parse("IIZ")) == pauli.parse("IZI")
 }

@@ -3,6 +3,7 @@ import cli
 import io
 import printf
 import system
+import ./chance { Rate }
 import ./code_file
 import ./report { Study }
 
@@ -10,28 +11,31 @@ import ./report { Study }
 // code: a check on each line, written in I, X, Y and Z over at most ten positions.
 data Options {
   files: List<cli.File>,
+  tune: Rate?,  // choose the corrections for this noise rate, and not for low noise
   brief: Bool,  // leave out the tables of corrections
 }
 
-Options is cli.Cli { files as "FILE", brief as "-b --brief" }
+Options is cli.Cli {
+  files as "FILE", tune as "-t --tune RATE", brief as "-b --brief"
+}
 
 type Failure = refused(Text) | read_failed(Text) | write_failed(Text)
 
 // Reads standard input if there's no file.
-fn read_study(file: cli.File?) -> Study {
+fn read_study(file: cli.File?, tune: Rate?) -> Study {
   name = printf.replace_control_chars(file?.text() else "(standard input)")
   input = io.reader_or_stdin(file?.path()).read_all() catch e { fail Failure.read_failed("{e}") }
   stabilizer = code_file.parse(input.utf8_lossy()) catch e {
     fail Failure.refused("{name}: {e.message()}")
   }
 
-  Study(name, stabilizer)
+  Study(name, stabilizer, tune)
 }
 
 // Prints nothing unless every code is accepted.
 fn run(options: Options) {
-  var studies = options.files.map(file => read_study(file))
-  if studies.is_empty() { studies.push(read_study(none)) }
+  var studies = options.files.map(file => read_study(file, options.tune))
+  if studies.is_empty() { studies.push(read_study(none, options.tune)) }
   sections = studies.flat_map(study => report.sections(study, not options.brief))
   io.with_stdout(add => add(sections.join("\n"))) catch e {
     fail Failure.write_failed("the output is incomplete: {e.text()}")

@@ -16,10 +16,10 @@ fn with_tool(scene: fn()) {
 
 test "a code's whole report" with scenarios {
   expected = """
-    Code flip
+    Code flip, with the best corrections for low noise
     3 positions, 2 independent checks, 1 stored qubit, distance 1
 
-    Best corrections for low noise
+    Corrections by signal
     signal  correction
     00      III
     01      IIX
@@ -45,7 +45,7 @@ test "a code's whole report" with scenarios {
 
 test "a brief report on a code from standard input, which stores nothing" with scenarios {
   expected = """
-    Code (standard input)
+    Code (standard input), with the best corrections for low noise
     1 position, 1 independent check, 0 stored qubits, no distance
 
     Errors by size
@@ -60,6 +60,17 @@ test "a brief report on a code from standard input, which stores nothing" with s
     """
   with_tool(() => {
     expect run_command("--brief", input: "Z\n") == CommandResult { stdout: expected }
+  })
+}
+
+test "a table is tuned to a rate at which an error is likelier than none" with scenarios {
+  with_tool(() => {
+    printed = run_command("--tune 0.9", input: "I").stdout
+    expect printed.starts_with(
+      "Code (standard input), with the best corrections for noise rate 0.9"
+    )
+    expect printed.contains("signal  correction\n0       X\n")
+    expect printed.ends_with("\n1 - 1/3*p\n")
   })
 }
 

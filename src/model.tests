@@ -72,6 +72,16 @@ pub fn by_size(errors: [Text], width: Int) -> List<Int> {
   List.filled_by(width + 1, wanted => errors.count(error => size(error) == wanted))
 }
 
+// The chance of these errors at the rate hits/trials, times (3 * trials) for each position.
+pub fn odds(counts: [Int], hits: Int, trials: Int) -> Int {
+  var total = 0
+  for hit, count in counts {
+    total += count * hits.pow(hit) * (3 * (trials - hits)).pow(counts.size - 1 - hit)
+  }
+
+  total
+}
+
 // Tries every error as the correction for its own signal, and keeps the one that scores highest on
 // the errors that it undoes. A tie goes to the lightest, and then to the alphabetically first.
 pub fn best_table(checks: [Text], score: fn([Int]) -> List<Int>) -> List<(Text, Text)> {

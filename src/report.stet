@@ -1,20 +1,27 @@
 // Writes what the command says about one code.
 import unicode
-import ./corrections { Table }
+import ./corrections { Goal, Table }
 import ./groups { Groups }
+import ./noise { Noise }
 import ./pauli { Positions }
 import ./tally { Tally }
-import ./code
+import ./chance { Rate }
+import ./code { Code }
 import ./polynomial
 
 // All that's been worked out about a code.
-pub data Study { name: Text, groups: Groups, table: Table, tally: Tally }
+pub data Study { name: Text, groups: Groups, tuned_to: Rate?, table: Table, tally: Tally }
 
-pub fn Study.new(name: Str, take stabilizer: code.Code) -> Study {
+pub fn Study.new(name: Str, take stabilizer: Code, tuned_to: Rate?) -> Study {
+  goal: Goal = match tuned_to {
+    some(rate) => :at_rate(Noise(rate.value, stabilizer.positions))
+    none => :low_noise
+  }
+
   groups = Groups(stabilizer)
-  table = corrections.for_low_noise(groups)
+  table = corrections.best(groups, goal)
   tally = Tally(table)
-  Study { name, groups, table, tally }
+  Study { name, groups, tuned_to, table, tally }
 }
 
 fn heading(study: Study) -> Text {
@@ -25,7 +32,8 @@ fn heading(study: Study) -> Text {
     subject.stored().with_noun("stored qubit", "stored qubits"),
     if study.groups.distance() is some(distance) { "distance {distance}" } else { "no distance" },
   ]
-  "Code {study.name}\n{facts.join(", ")}\n"
+  goal = if study.tuned_to is some(rate) { "noise rate {rate}" } else { "low noise" }
+  "Code {study.name}, with the best corrections for {goal}\n{facts.join(", ")}\n"
 }
 
 fn correction_table(table: Table) -> Text {
@@ -56,7 +64,7 @@ pub fn sections(study: Study, lists_corrections: Bool) -> List<Text> {
   positions = study.table.code.positions
   var parts: List<Text> = [heading(study)]
   if lists_corrections {
-    parts.push("Best corrections for low noise\n{correction_table(study.table)}")
+    parts.push("Corrections by signal\n{correction_table(study.table)}")
   }
 
   parts.push("Errors by size\n{count_table(study.tally, positions)}")

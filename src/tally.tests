@@ -1,8 +1,10 @@
 import ./groups { Groups }
 import ./known_codes { bit_flip, code_of, five_qubit, shor, steane }
 import ./model { Letter, Width }
+import ./chance
+import ./noise
 
-fn tally_of(checks: Str) -> Tally { Tally(corrections.for_low_noise(Groups(code_of(checks)))) }
+fn tally_of(checks: Str) -> Tally { Tally(corrections.best(Groups(code_of(checks)), :low_noise)) }
 
 expect tally_of(bit_flip).failed[..4] == [0, 6, 18, 24]
 expect tally_of(steane).failed[..3] == [0, 0, 147]
@@ -21,11 +23,25 @@ test "a code that checks nothing survives no error" {
   expect tally_of("II").failed[..3] == [0, 6, 9]
 }
 
-test "the table and its failures match the model's" (width: Width, rows: List<[Letter; 4]>) {
-  checks = model.drawn_code(width, rows)
-  table = corrections.for_low_noise(Groups(code_of(checks.join(" "))))
-  expected = model.best_table(checks, counts => counts)
+fn expect_model(checks: [Text], goal: corrections.Goal, expected: [(Text, Text)]) {
+  width = checks[0].size
+  table = corrections.best(Groups(code_of(checks.join(" "))), goal)
   expect table.by_signal.map(fix => (table.code.signal_text(fix), pauli.text(fix, width)))
     == expected
   expect Tally(table).failed[..=width] == model.by_size(model.failures(checks, expected), width)
+}
+
+test "the table and its failures match the model's" (width: Width, rows: List<[Letter; 4]>) {
+  checks = model.drawn_code(width, rows)
+  expect_model(checks, :low_noise, model.best_table(checks, counts => counts))
+}
+
+// These include 0 and 1, and 3/4, at which all errors are equally likely.
+type Twentieths = Int where 0 <= it <= 20
+
+test "so do those for a given rate" (width: Width, rows: List<[Letter; 4]>, rate: Twentieths) {
+  checks = model.drawn_code(width, rows)
+  expected = model.best_table(checks, counts => [model.odds(counts, rate, 20)] + counts)
+  exact = chance.parse("{rate}/20") else panic("not a chance")
+  expect_model(checks, :at_rate(noise.Noise(exact, width)), expected)
 }
