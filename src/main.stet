@@ -1,22 +1,24 @@
-// The command: reads the codes, and prints a report on each.
+// The command: reads the codes, prints a report on each, and compares them.
 import cli
 import io
 import printf
 import system
 import ./chance { Rate }
 import ./code_file
+import ./comparison
 import ./report { Study }
 
 // Counts the errors that defeat small quantum codes. Each FILE, or else standard input, holds one
 // code: a check on each line, written in I, X, Y and Z over at most ten positions.
 data Options {
   files: List<cli.File>,
-  tune: Rate?,  // choose the corrections for this noise rate, and not for low noise
-  brief: Bool,  // leave out the tables of corrections
+  rates: List<Rate>,  // compare the codes at this noise rate
+  tune: Rate?,        // choose the corrections for this noise rate, and not for low noise
+  brief: Bool,        // leave out the tables of corrections
 }
 
 Options is cli.Cli {
-  files as "FILE", tune as "-t --tune RATE", brief as "-b --brief"
+  files as "FILE", rates as "-p --rate RATE", tune as "-t --tune RATE", brief as "-b --brief"
 }
 
 type Failure = refused(Text) | read_failed(Text) | write_failed(Text)
@@ -36,7 +38,8 @@ fn read_study(file: cli.File?, tune: Rate?) -> Study {
 fn run(options: Options) {
   var studies = options.files.map(file => read_study(file, options.tune))
   if studies.is_empty() { studies.push(read_study(none, options.tune)) }
-  sections = studies.flat_map(study => report.sections(study, not options.brief))
+  var sections = studies.flat_map(study => report.sections(study, not options.brief))
+  for rate in options.rates { sections.push(comparison.section(studies, rate)) }
   io.with_stdout(add => add(sections.join("\n"))) catch e {
     fail Failure.write_failed("the output is incomplete: {e.text()}")
   }

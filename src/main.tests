@@ -81,6 +81,44 @@ test "several codes are reported in the order given" with scenarios {
   })
 }
 
+test "codes are ranked at each rate" with scenarios {
+  // At 3/4 every error is as likely as any other, so any code that stores a qubit fails as often.
+  expected = """
+    Comparison at noise rate 1e-2
+    code  stores  fails        if tuned     unprotected  verdict
+    five       1  9.77955e-04  9.77955e-04  1.00000e-02  helps
+    flip       1  1.98009e-02  1.98009e-02  1.00000e-02  hurts
+
+    Comparison at noise rate 3/4
+    code  stores  fails        if tuned     unprotected  verdict
+    flip       1  7.50000e-01  7.50000e-01  7.50000e-01  no change
+    five       1  7.50000e-01  7.50000e-01  7.50000e-01  no change
+
+    """
+  with_tool(() => {
+    expect run_command("flip five -p 1e-2 --rate 3/4")
+      == CommandResult { stdout: run_command("flip five").stdout + "\n" + expected }
+  })
+}
+
+test "a comparison shows what tuning would gain, and follows the table that's reported"
+    with scenarios {
+  with_tool(() => {
+    expect run_command("-p 0.9", input: "I").stdout
+      .ends_with("1  9.00000e-01  7.00000e-01  9.00000e-01  no change\n")
+    expect run_command("-p 0.9 -t 0.9", input: "I").stdout
+      .ends_with("1  7.00000e-01  7.00000e-01  9.00000e-01  helps\n")
+  })
+}
+
+test "a rate above 1 is refused" with scenarios {
+  with_tool(() => {
+    refused = run_command("flip -p 1.5")
+    expect refused.exit_code == 2 and refused.stdout == ""
+    expect refused.stderr.contains("must be a number from 0 to 1")
+  })
+}
+
 test "one bad file stops the whole run" with scenarios {
   with_tool(() => {
     expect run_command("flip clash") == CommandResult {
