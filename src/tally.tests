@@ -36,10 +36,17 @@ test "the table and its failures match the model's" (width: Width, rows: List<[L
   expect_model(checks, :low_noise, model.best_table(checks, counts => counts))
 }
 
+test "so do those of codes that are wider than the generated ones" {
+  checks = each(five_qubit, "XZZXII IXZZXI YYYYYY", "XXXXXX ZZIIII IIZZII IIIIYY")
+    .words()
+    .map(word => "{word}")
+  expect_model(checks, :low_noise, model.best_table(checks, counts => counts))
+}
+
 // These include 0 and 1, and 3/4, at which all errors are equally likely.
 type Twentieths = Int where 0 <= it <= 20
 
-test "so do those for a given rate" (width: Width, rows: List<[Letter; 4]>, rate: Twentieths) {
+test "a tuned table matches the model's" (width: Width, rows: List<[Letter; 4]>, rate: Twentieths) {
   checks = model.drawn_code(width, rows)
   expected = model.best_table(checks, counts => [model.odds(counts, rate, 20)] + counts)
   exact = chance.parse("{rate}/20") else panic("not a chance")

@@ -1,0 +1,34 @@
+#!/bin/sh
+# Runs the built program, $PROGRAM, on codes of ten positions whose answers follow from smaller ones.
+set -eu
+
+expect_line() {
+  tr -s ' ' < out | sed 's/^ //' | grep -qxF -- "$1" || { echo "expected '$1' in:"; tail -n 30 out; exit 1; }
+}
+
+# Two five-qubit codes side by side survive only if both do, so their counts multiply:
+# (1 + 15x + 60x^3 + 135x^4 + 45x^5)^2.
+for check in XZZXI IXZZX XIXZZ ZXIXZ; do printf '%s\n' "${check}IIIII" "IIIII${check}"; done > pair
+"$PROGRAM" pair --rate 0.1 > out
+expect_line '10 positions, 8 independent checks, 2 stored qubits, distance 3'
+expect_line '2 405 225 180'
+expect_line '10 59049 2025 57024'
+expect_line 'all 1048576 65536 983040'
+expect_line 'pair 2 1.52695e-01 1.52695e-01 1.90000e-01 helps'
+
+# The most groups: each error is one of its own.
+echo IIIIIIIIII > bare
+"$PROGRAM" bare --rate 1e-999 > out
+expect_line 'all 1048576 1 1048575'
+expect_line 'bare 10 1.00000e-998 1.00000e-998 1.00000e-998 no change'
+
+# The most signals, from all 1,024 patterns of I and Z, of which ten are independent.
+printf '%s\n' I Z > full
+for _ in 2 3 4 5 6 7 8 9 10; do
+  sed 'h; s/$/I/; p; g; s/$/Z/' full > longer
+  mv longer full
+done
+"$PROGRAM" full --tune 1e-999 > out
+expect_line '10 positions, 10 independent checks, 0 stored qubits, no distance'
+expect_line 'all 1048576 1048576 0'
+test "$(grep -E '^[01]{1024}  [IX]{10}$' out | cut -d ' ' -f 1 | sort -u | wc -l)" -eq 1024
