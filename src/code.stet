@@ -10,6 +10,16 @@ pub spec fn is_product(checks: [Pauli], pattern: Pauli) -> Bool {
   is_product(earlier, pattern) or is_product(earlier, product(pattern, last))
 }
 
+// Reads which of the checks an error trips as a binary number.
+pub spec fn signal_of(checks: [Pauli], error: Pauli) -> Int {
+  last = checks.last() else return 0
+  signal_of(checks[..checks.size - 1], error) * 2 + if conflicts(last, error) { 1 } else { 0 }
+}
+
+pub spec fn trip_alike(checks: [Pauli], a: Pauli, b: Pauli) -> Bool {
+  every check in checks { conflicts(check, a) == conflicts(check, b) }
+}
+
 pub type Code {
   pub readonly positions: Positions,
   pub readonly checks: List<Pauli>,
@@ -22,6 +32,9 @@ pub type Code {
     every b in @checks { not conflicts(a, b) }
   }
   claim every pattern: Pauli { @products.has(pattern) == is_product(@checks, pattern) }
+  claim every pattern: Pauli { @products.has(pattern) == is_product(@independent, pattern) }
+  claim every check in @checks { @products.has(check) }
+  claim every check in @independent { @checks.has(check) }
 
 // A new check conflicts with the one at this index.
 pub data Conflict { earlier: Size }
@@ -83,8 +96,12 @@ pub fn Code.signal_count(self) -> Int { 1 << @independent.size }
 // Numbers an error's signal, with a bit for each independent check, the first one highest. The
 // other checks follow from those.
 pub fn Code.signal(self, error: Pauli) -> Int {
+  claim result == signal_of(@independent, error)
+
   var bits = 0
-  for check in @independent {
+  for at, check in @independent {
+    invariant bits == signal_of(@independent[..at], error)
+
     bits = bits * 2 + if conflicts(check, error) { 1 } else { 0 }
   }
 
@@ -99,4 +116,32 @@ pub fn Code.signal_text(self, error: Pauli) -> Text {
   }
 
   digits
+}
+
+// Two errors get one number exactly when they trip the same checks, redundant ones included.
+pub proof fn signals_are_faithful(code: Code, a: Pauli, b: Pauli) {
+  claim (signal_of(code.independent, a) == signal_of(code.independent, b))
+    == trip_alike(code.checks, a, b)
+
+  digits_are_faithful(code.independent, a, b)
+  if trip_alike(code.independent, a, b) {
+    prove every check in code.checks { conflicts(check, a) == conflicts(check, b) } by {
+      products_trip_alike(code.independent, a, b, check)
+    }
+  }
+}
+
+// A product of checks trips none of them, so all the errors of a group give one signal.
+pub proof fn products_are_silent(code: Code, error: Pauli, factor: Pauli) {
+  require code.products.has(factor)
+  claim signal_of(code.independent, product(error, factor)) == signal_of(code.independent, error)
+
+  prove every check in code.checks {
+    conflicts(check, product(error, factor)) == conflicts(check, error)
+  } by {
+    products_agree(code.checks, check, factor)
+    pauli.conflict_laws(check, error, factor)
+  }
+
+  signals_are_faithful(code, product(error, factor), error)
 }

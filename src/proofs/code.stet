@@ -35,3 +35,24 @@ pub proof fn products_are_closed(checks: [Pauli], pattern: Pauli, factor: Pauli)
     products_are_closed(earlier, product(pattern, last), rest)
   }
 }
+
+proof fn digits_are_faithful(checks: [Pauli], a: Pauli, b: Pauli) {
+  claim (signal_of(checks, a) == signal_of(checks, b)) == trip_alike(checks, a, b)
+
+  if not checks.is_empty() { digits_are_faithful(checks[..checks.size - 1], a, b) }
+}
+
+// Errors that trip the same checks also agree on every product of them.
+proof fn products_trip_alike(checks: [Pauli], a: Pauli, b: Pauli, pattern: Pauli) {
+  require trip_alike(checks, a, b), is_product(checks, pattern)
+  claim conflicts(pattern, a) == conflicts(pattern, b)
+
+  prove every check in checks { not conflicts(product(a, b), check) } by {
+    pauli.conflict_laws(check, a, b)
+    pauli.conflict_laws(check, product(a, b), b)
+  }
+
+  products_agree(checks, product(a, b), pattern)
+  pauli.conflict_laws(pattern, a, b)
+  pauli.conflict_laws(pattern, product(a, b), b)
+}
