@@ -1,37 +1,88 @@
 // Sorts all of a code's errors into groups. Two errors are in one group if they differ by a product
 // of checks: they then give the same signal, and have the same effect on the stored information. A
 // correction undoes its own group, and no other.
-import ./code { Code }
-import ./pauli { Counts, Pauli, no_counts, pattern_count, product, weight }
+part proofs/groups
+
+import ./code { Code, products_are_closed, products_are_silent, signal_of }
+import ./pauli { Counts, Pauli, max_positions, no_counts, pattern_count, product, weight }
 
 // The groups of one signal: how many errors of each weight a group has, and its lightest error.
 // Groups with equal counts are equally likely at every noise rate, so only the first is kept.
 pub type Candidates = Map<Counts, Pauli>
 
+// Each candidate is filed under its own signal, with its own group's counts.
+pub spec fn is_filed_right(code: Code, by_signal: [Candidates]) -> Bool {
+  every signal, candidates in by_signal {
+    every counts, error in candidates {
+      signal_of(code.independent, error) == signal
+        and counts == count_group(code.products.keys(), error)
+    }
+  }
+}
+
+// The group of `error`, or one with the same counts, is a candidate for its signal.
+pub spec fn is_listed(code: Code, by_signal: [Candidates], error: Pauli) -> Bool {
+  signal = signal_of(code.independent, error)
+  0 <= signal < by_signal.size and by_signal[signal].has(count_group(code.products.keys(), error))
+}
+
 pub type Groups { pub readonly code: Code, pub readonly by_signal: List<Candidates> }
+  claim is_filed_right(@code, @by_signal)
+  claim every error in 0..pattern_count(@code.positions) { is_listed(@code, @by_signal, error) }
 
 // Lists every error, lightest first and then alphabetically, which is the order that breaks ties.
 fn lightest_first(code: Code) -> List<Pauli> {
+  claim every error in 0..pattern_count(code.positions) { result.has(error) }
+
   var errors: List<Pauli> = List.filled_by(pattern_count(code.positions), error => error)
+  prove every error in 0..errors.size { errors[error] == error and errors.has(error) }
   errors.sort_by_int(error => weight(error))
   errors
 }
 
 // Counts the errors of each weight in the group of `error`.
-fn count_group(products: [Pauli], error: Pauli) -> Counts {
+pub fn count_group(products: [Pauli], error: Pauli) -> Counts {
+  claim never panics
+  claim every size in 0..=max_positions {
+    result[size] == products.count(factor => weight(product(error, factor)) == size)
+  }
+
   var counts = no_counts
-  for factor in products { counts[weight(product(error, factor))] += 1 }
+  for at, factor in products {
+    invariant every size in 0..=max_positions {
+      counts[size] == products[..at].count(done => weight(product(error, done)) == size)
+    }
+
+    counts[weight(product(error, factor))] += 1
+  }
+
   counts
 }
 
 pub fn Groups.new(take code: Code) -> Groups {
+  claim identical(result.code, old code)
+
   products = code.products.keys()
   var by_signal = List.filled(code.signal_count(), Candidates())
   var is_grouped = List.filled(pattern_count(code.positions), false)
-  for error in lightest_first(code) {
+  errors = lightest_first(code)
+  for at, error in errors {
+    invariant is_filed_right(code, by_signal)
+    invariant every done in errors[..at] { is_listed(code, by_signal, done) }
+    invariant every marked: Pauli {
+      if marked < is_grouped.size and is_grouped[marked] { is_listed(code, by_signal, marked) }
+    }
+
     if is_grouped[error] { continue }
-    for factor in products { is_grouped[product(error, factor)] = true }
     _ = by_signal[code.signal(error)].get_or_insert(count_group(products, error), error)
+    for factor in products {
+      invariant every marked: Pauli {
+        if marked < is_grouped.size and is_grouped[marked] { is_listed(code, by_signal, marked) }
+      }
+
+      proof members_are_alike(code, error, factor)
+      is_grouped[product(error, factor)] = true
+    }
   }
 
   Groups { code, by_signal }
