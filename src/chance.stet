@@ -44,6 +44,10 @@ pub fn parse(text: Str) -> Chance? {
 
 // Returns -1, 0 or 1 if this chance is less than, equal to or greater than the other.
 pub fn Chance.compare(self, other: Chance) -> Int {
+  spec gap =
+    @numerator.value() * other.denominator.value() - other.numerator.value() * @denominator.value()
+  claim (result < 0) == (gap < 0) and (result > 0) == (gap > 0)
+
   @numerator.mul(other.denominator).compare(other.numerator.mul(@denominator))
 }
 

@@ -3,29 +3,53 @@ import big { Nat }
 import ./chance { Chance }
 import ./pauli { Counts, Positions }
 
-// One error of weight w has the chance `shares[w] / whole`.
-pub type Noise { shares: List<Nat>, whole: Nat }
+// At the rate a/b, each of X, Y and Z has the chance a / 3b, and I has 3(b - a) / 3b. This is the
+// chance of one error of this size, times 3b for each position.
+pub spec fn error_share(rate: Chance, positions: Int, size: Int) -> Int {
+  require 0 <= size <= positions
+
+  hit = rate.numerator.value()
+  hit.power(size) * ((rate.denominator.value() - hit) * 3).power(positions - size)
+}
+
+pub type Noise { pub readonly rate: Chance, pub readonly positions: Positions, shares: List<Nat> }
+  claim @shares.size == @positions + 1
+  claim every size, share in @shares { share.value() == error_share(@rate, @positions, size) }
+
+pub spec fn Noise.exact_share(self, counts: Counts) -> Int {
+  range_list(0, @positions + 1).sum(size => error_share(@rate, @positions, size) * counts[size])
+}
 
 // The share of positions that the noise leaves alone, over the rate's own denominator.
 fn spared(rate: Chance) -> Nat {
   rate.denominator.checked_sub(rate.numerator) else panic("a chance is at most 1")
 }
 
+fn share_of_one(rate: Chance, positions: Positions, size: Size) -> Nat {
+  require size <= positions
+  claim result.value() == error_share(rate, positions, size)
+
+  missed = spared(rate).mul(Nat.from_u64(3))
+  prove missed.value() == (rate.denominator.value() - rate.numerator.value()) * 3
+  rate.numerator.pow(size).mul(missed.pow(positions - size))
+}
+
 pub fn Noise.new(rate: Chance, positions: Positions) -> Noise {
-  // At the rate a/b, each of X, Y and Z has the chance a / 3b, and I has 3(b - a) / 3b.
-  three = Nat.from_u64(3)
-  hit = rate.numerator
-  missed = spared(rate).mul(three)
-  Noise {
-    shares: List.filled_by(positions + 1, size => hit.pow(size).mul(missed.pow(positions - size))),
-    whole: rate.denominator.mul(three).pow(positions),
-  }
+  claim result.rate == rate and result.positions == positions
+
+  shares = List.filled_by(positions + 1, size => share_of_one(rate, positions, size))
+  Noise { rate, positions, shares }
 }
 
 // Adds up the shares of the errors that are counted. A larger share is a larger chance.
 pub fn Noise.share(self, counts: Counts) -> Nat {
+  claim result.value() == @exact_share(counts)
+
   var total = Nat.zero()
   for size, share in @shares {
+    invariant total.value()
+      == range_list(0, size).sum(done => error_share(@rate, @positions, done) * counts[done])
+
     total = total.add(share.mul(Nat.from_u64(u64(counts[size]))))
   }
 
@@ -34,7 +58,11 @@ pub fn Noise.share(self, counts: Counts) -> Nat {
 
 // The chance that the error is one of those counted.
 pub fn Noise.chance_of(self, counts: Counts) -> Chance {
-  Chance { numerator: @share(counts), denominator: @whole }
+  claim result.numerator.value() == @exact_share(counts)
+  claim result.denominator.value() == (@rate.denominator.value() * 3).power(@positions)
+
+  whole = @rate.denominator.mul(Nat.from_u64(3)).pow(@positions)
+  Chance { numerator: @share(counts), denominator: whole }
 }
 
 // The chance that any of these qubits is hit, if they're stored with no code.
