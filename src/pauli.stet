@@ -23,14 +23,25 @@ const low_bits = 0x5_5555  // The lower bit of every letter.
 // The patterns on this many positions are the numbers below this one.
 pub fn pattern_count(positions: Positions) -> Int { 1 << (2 * positions) }
 
-// Applies one pattern after the other. Equal letters cancel, and two of X, Y and Z make the third.
-pub fn product(a: Pauli, b: Pauli) -> Pauli { a ^ b }
-
 // Counts from the last position.
 spec fn letter_at(pattern: Pauli, place: Int) -> Int {
   require 0 <= place < max_positions
 
   (pattern >> (2 * place)) & 3
+}
+
+// I changes nothing, equal letters cancel, and two of X, Y and Z make the third.
+spec fn letter_product(a: Int, b: Int) -> Int {
+  if a == 0 { b } else if b == 0 { a } else if a == b { 0 } else { (1 + 2 + 3) - a - b }
+}
+
+// Applies one pattern after the other.
+pub fn product(a: Pauli, b: Pauli) -> Pauli {
+  claim every place in 0..max_positions {
+    letter_at(result, place) == letter_product(letter_at(a, place), letter_at(b, place))
+  }
+
+  a ^ b
 }
 
 // Returns the size of an error: the number of positions that aren't I.
