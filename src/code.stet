@@ -99,9 +99,7 @@ pub fn Code.signal(self, error: Pauli) -> Int {
   claim result == signal_of(@independent, error)
 
   var bits = 0
-  for at, check in @independent {
-    invariant bits == signal_of(@independent[..at], error)
-
+  for check in @independent {
     bits = bits * 2 + if conflicts(check, error) { 1 } else { 0 }
   }
 

@@ -41,7 +41,6 @@ fn likeliest(candidates: Candidates, goal: Goal) -> Counts {
   rivals = candidates.keys()
   var leader = rivals.first() else panic("independent checks can give every signal")
   for at, counts in rivals {
-    invariant candidates.has(leader)
     invariant every seen in rivals[..at] { not goal.is_better(seen, leader) }
 
     if goal.prefers(counts, leader) { leader = counts }

@@ -35,7 +35,6 @@ fn lightest_first(code: Code) -> List<Pauli> {
   claim every error in 0..pattern_count(code.positions) { result.has(error) }
 
   var errors: List<Pauli> = List.filled_by(pattern_count(code.positions), error => error)
-  prove every error in 0..errors.size { errors[error] == error and errors.has(error) }
   errors.sort_by_int(error => weight(error))
   errors
 }
@@ -48,13 +47,7 @@ pub fn count_group(products: [Pauli], error: Pauli) -> Counts {
   }
 
   var counts = no_counts
-  for at, factor in products {
-    invariant every size in 0..=max_positions {
-      counts[size] == products[..at].count(done => weight(product(error, done)) == size)
-    }
-
-    counts[weight(product(error, factor))] += 1
-  }
+  for factor in products { counts[weight(product(error, factor))] += 1 }
 
   counts
 }

@@ -6,7 +6,6 @@ proof fn products_agree(checks: [Pauli], other: Pauli, pattern: Pauli) {
   require is_product(checks, pattern)
   claim not conflicts(other, pattern)
 
-  pauli.conflict_laws(other, pattern, pattern)
   if checks.last() is some(last) {
     earlier = checks[..checks.size - 1]
     pauli.conflict_laws(other, pattern, last)
@@ -23,12 +22,9 @@ pub proof fn products_are_closed(checks: [Pauli], pattern: Pauli, factor: Pauli)
   require is_product(checks, factor)
   claim is_product(checks, product(pattern, factor)) == is_product(checks, pattern)
 
-  pauli.product_laws(pattern, factor, factor)
   if checks.last() is some(last) {
     earlier = checks[..checks.size - 1]
-    pauli.product_laws(pattern, factor, last)
     pauli.product_laws(pattern, last, factor)
-    pauli.product_laws(factor, last, pattern)
     pauli.product_laws(product(pattern, last), factor, last)
     rest = if is_product(earlier, factor) { factor } else { product(factor, last) }
     products_are_closed(earlier, pattern, rest)
@@ -49,10 +45,8 @@ proof fn products_trip_alike(checks: [Pauli], a: Pauli, b: Pauli, pattern: Pauli
 
   prove every check in checks { not conflicts(product(a, b), check) } by {
     pauli.conflict_laws(check, a, b)
-    pauli.conflict_laws(check, product(a, b), b)
   }
 
   products_agree(checks, product(a, b), pattern)
-  pauli.conflict_laws(pattern, a, b)
   pauli.conflict_laws(pattern, product(a, b), b)
 }

@@ -33,7 +33,6 @@ proof fn shifted_count(from: [Pauli], to: [Pauli], error: Pauli, factor: Pauli, 
     rest = from[..from.size - 1]
     at = to.find(product(factor, last)) else return
     pauli.product_laws(error, factor, last)
-    distinct_without(to, at, item => item)
     prove every item in rest { to.without(at).has(product(factor, item)) } by {
       pauli.product_laws(item, factor, last)
       pauli.product_laws(last, factor, item)
