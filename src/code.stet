@@ -65,6 +65,14 @@ pub fn Code.add(edit self, check: Pauli) {
 
       @products.add(product(member, check))
     }
+
+    // The new products are the old ones, with and without the new check.
+    prove every pattern: Pauli {
+      @products.has(pattern)
+        == (old @products.has(pattern) or old @products.has(product(pattern, check)))
+    }
+
+    proof one_more_check(old @independent, check)
   } else {
     prove every earlier in @checks { not conflicts(earlier, check) } by {
       products_agree(@checks, earlier, check)

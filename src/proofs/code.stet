@@ -17,6 +17,13 @@ proof fn products_agree(checks: [Pauli], other: Pauli, pattern: Pauli) {
   }
 }
 
+proof fn one_more_check(checks: [Pauli], check: Pauli) {
+  claim every pattern: Pauli {
+    is_product(checks + [check], pattern)
+      == (is_product(checks, pattern) or is_product(checks, product(pattern, check)))
+  }
+}
+
 // Multiplying by a product of checks doesn't change whether a pattern is one.
 pub proof fn products_are_closed(checks: [Pauli], pattern: Pauli, factor: Pauli) {
   require is_product(checks, factor)
