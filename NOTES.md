@@ -21,3 +21,20 @@
 4. Every signal that can occur has one correction, which trips exactly the checks of that signal.
 5. No other correction for a signal would fail less often.
 6. The polynomial and the comparisons are exact. A number is rounded only as it's printed.
+
+## Other rules that a user would notice
+
+- Checks may repeat, or follow from others. Each keeps its digit in the signal, and only the signals
+  that can occur are listed, in ascending order.
+- Letters are capitals, with no spaces between them, and all of a code's checks have one length.
+- A file with no checks is refused, since it doesn't give the positions. `III` is a code that checks
+  nothing.
+- Only the first fault is reported. For a conflict, that's the first check that conflicts with an
+  earlier one, and the earliest such partner. If any file is refused, no report is printed.
+- Of groups that are equally likely at the `--tune` rate, the one that's likelier at low noise wins.
+  Any tie that's left goes to the lightest error, and then to the alphabetically first.
+- A code that stores nothing never fails, and has no distance.
+- A rate is from 0 to 1. Its exponent has at most three digits, since exact arithmetic on a longer one
+  could fill the memory. A smaller rate can still be written out in full.
+- Chances are printed to six significant digits, with a tie rounded to even. Rankings and verdicts use
+  the exact values, and codes that tie stay in the order given.
