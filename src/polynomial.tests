@@ -1,5 +1,3 @@
-import arrays
-
 test "the five-qubit code has its published polynomial" {
   expect text(expand([0, 0, 90, 210, 270, 198, 0, 0, 0, 0, 0], 5))
     == "10*p^2 - 200/9*p^3 + 160/9*p^4 - 128/27*p^5"
@@ -12,7 +10,8 @@ expect text([0, -1, 0, 27]) == "-1/3*p + p^3"
 
 // Eleven points fix a polynomial of degree ten.
 test "expanding keeps the value" (counts: [u16; 11], positions: Positions) {
-  failed = arrays.map(counts, count => Int(count))
+  var failed = pauli.no_counts
+  for weight, count in counts { failed[weight] = count }
   coefficients = expand(failed, positions)
   for third in -5..=5 {
     var direct = 0, expanded = 0
