@@ -8,6 +8,7 @@ fn with_tool(scene: fn()) {
     files: [
       ("flip", "ZZI\nIZZ\n"),
       ("five", "XZZXI\nIXZZX\nXIXZZ\nZXIXZ\n"),
+      ("steane", "IIIXXXX\nIXXIIXX\nXIXIXIX\nIIIZZZZ\nIZZIIZZ\nZIZIZIZ\n"),
       ("clash", "ZZI\nIZZ\nIIX\n"),
     ],
     scene,
@@ -74,6 +75,27 @@ test "a table is tuned to a rate at which an error is likelier than none" with s
   })
 }
 
+test "a tuned table weighs the errors on every position" with scenarios {
+  expected = """
+    Errors by size
+    size  patterns  corrected  failed
+       0         1          0       1
+       1        15          0      15
+       2        90         30      60
+       3       270         70     200
+       4       405         90     315
+       5       243         66     177
+     all      1024        256     768
+
+    Chance of failure at noise rate p
+    1 - 10/3*p^2 + 200/27*p^3 - 160/27*p^4 + 128/81*p^5
+
+    """
+  with_tool(() => {
+    expect run_command("five --tune 0.8").stdout.ends_with(expected)
+  })
+}
+
 test "several codes are reported in the order given" with scenarios {
   with_tool(() => {
     expect run_command("five flip").stdout
@@ -108,6 +130,38 @@ test "a comparison shows what tuning would gain, and follows the table that's re
       .ends_with("1  9.00000e-01  7.00000e-01  9.00000e-01  no change\n")
     expect run_command("-p 0.9 -t 0.9", input: "I").stdout
       .ends_with("1  7.00000e-01  7.00000e-01  9.00000e-01  helps\n")
+  })
+}
+
+test "a verdict follows the exact values, where the printed ones agree" with scenarios {
+  // The five-qubit code breaks even between these two rates.
+  row = "five       1  1.37628e-01  1.37628e-01  1.37628e-01"
+  with_tool(() => {
+    expect run_command("five --rate 0.13762756").stdout.ends_with("{row}  helps\n")
+    expect run_command("five --rate 0.1376276").stdout.ends_with("{row}  hurts\n")
+  })
+}
+
+test "a ranking follows the exact values, where the printed ones agree" with scenarios {
+  expected = """
+    five         1  7.50000e-01  7.50000e-01  7.49900e-01  hurts
+    steane       1  7.50000e-01  7.50000e-01  7.49900e-01  hurts
+
+    """
+  with_tool(() => {
+    expect run_command("steane five --rate 0.7499").stdout.ends_with(expected)
+  })
+}
+
+test "a ranking follows the table that's reported, and not the tuned one" with scenarios {
+  expected = """
+    steane       1  7.88752e-01  7.14678e-01  1.00000e+00  helps
+    five         1  8.14815e-01  7.28395e-01  1.00000e+00  helps
+    flip         1  8.88889e-01  6.29630e-01  1.00000e+00  helps
+
+    """
+  with_tool(() => {
+    expect run_command("five flip steane --rate 1").stdout.ends_with(expected)
   })
 }
 

@@ -16,10 +16,18 @@ expect_line '10 59049 2025 57024'
 expect_line 'all 1048576 65536 983040'
 expect_line 'pair 2 1.52695e-01 1.52695e-01 1.90000e-01 helps'
 
+# If one of them fails with the chance f, the pair fails with the chance 1 - (1 - f)^2. That holds
+# for their tuned tables too.
+expect_line '20*p^2 - 400/9*p^3 - 580/9*p^4 + 11744/27*p^5 - 68800/81*p^6 + 71680/81*p^7 - 128000/243*p^8 + 40960/243*p^9 - 16384/729*p^10'
+"$PROGRAM" pair --tune 0.8 --rate 0.8 > out
+expect_line '1 - 100/9*p^4 + 4000/81*p^5 - 68800/729*p^6 + 71680/729*p^7 - 128000/2187*p^8 + 40960/2187*p^9 - 16384/6561*p^10'
+expect_line 'pair 2 9.37408e-01 9.37408e-01 9.60000e-01 helps'
+
 # The most groups: each error is one of its own.
 echo IIIIIIIIII > bare
 "$PROGRAM" bare --rate 1e-999 > out
 expect_line 'all 1048576 1 1048575'
+expect_line '10*p - 45*p^2 + 120*p^3 - 210*p^4 + 252*p^5 - 210*p^6 + 120*p^7 - 45*p^8 + 10*p^9 - p^10'
 expect_line 'bare 10 1.00000e-998 1.00000e-998 1.00000e-998 no change'
 
 # The most signals, from all 1,024 patterns of I and Z, of which ten are independent.
