@@ -1,5 +1,7 @@
 // These tests run the real main on a simulated machine.
-import server/scenarios { CommandResult, run_command, start_command }
+import server/scenarios { CommandResult, run_command, start_command, write_file }
+import ./model { Letter, Width }
+import ./model_output { File, Twentieths }
 
 fn with_tool(scene: fn()) {
   scenarios.run(
@@ -163,6 +165,44 @@ test "a ranking follows the table that's reported, and not the tuned one" with s
   with_tool(() => {
     expect run_command("five flip steane --rate 1").stdout.ends_with(expected)
   })
+}
+
+fn expect_model(files: [File], tune: Twentieths?, rates: [Twentieths], is_brief: Bool) {
+  var arguments = files.map(file => file.name) + rates.map(rate => "--rate {rate}/20")
+  if tune is some(rate) { arguments.push("--tune {rate}/20") }
+  if is_brief { arguments.push("--brief") }
+  with_tool(() => {
+    for file in files { write_file(file.name, file.checks.join("\n")) }
+    outcome = run_command(arguments.join(" "))
+    expect outcome.exit_code == 0 and outcome.stderr == ""
+    expect (outcome.stdout + "\n").lines().map(line => line.words().list().join(" "))
+      == model_output.lines(files, tune, rates, is_brief)
+  })
+}
+
+type DrawnCodes = List<(Width, List<[Letter; 4]>)> where 1 <= it.size <= 3
+type DrawnRates = List<Twentieths> where it.size <= 2
+
+test "all that's printed matches the model's" (
+  codes: DrawnCodes,
+  tune: Twentieths?,
+  rates: DrawnRates,
+  is_brief: Bool,
+) with scenarios {
+  var files = List<File>()
+  for at, (width, rows) in codes {
+    files.push(File { name: "code{at}", checks: model.drawn_code(width, rows) })
+  }
+
+  expect_model(files, tune, rates, is_brief)
+}
+
+test "so does a tuned comparison of codes that are wider than the generated ones" with scenarios {
+  files = [
+    File { name: "six", checks: ["XZZXII", "IXZZXI", "YYYYYY"] },
+    File { name: "five", checks: ["XZZXI", "IXZZX", "XIXZZ", "ZXIXZ"] },
+  ]
+  expect_model(files, 16, [each(2, 19)], is_brief: false)
 }
 
 test "a rate above 1 is refused" with scenarios {

@@ -1,3 +1,5 @@
+import ./model_output
+
 test "the five-qubit code has its published polynomial" {
   expect text(expand([0, 0, 90, 210, 270, 198, 0, 0, 0, 0, 0], 5))
     == "10*p^2 - 200/9*p^3 + 160/9*p^4 - 128/27*p^5"
@@ -22,4 +24,10 @@ test "expanding keeps the value" (counts: [u16; 11], positions: Positions) {
 
     expect expanded == direct
   }
+}
+
+test "the text matches the model's" (counts: [u16; 11], positions: Positions) {
+  var failed = pauli.no_counts
+  for weight in 0..=positions { failed[weight] = counts[weight] }
+  expect text(expand(failed, positions)) == model_output.polynomial(failed[..=positions])
 }

@@ -1,6 +1,7 @@
 import ./groups { Groups }
 import ./known_codes { bit_flip, code_of, five_qubit, shor, steane }
 import ./model { Letter, Width }
+import ./model_output { Twentieths }
 import ./chance
 import ./noise
 
@@ -42,9 +43,6 @@ test "so do those of codes that are wider than the generated ones" {
     .map(word => "{word}")
   expect_model(checks, :low_noise, model.best_table(checks, counts => counts))
 }
-
-// These include 0 and 1, and 3/4, at which all errors are equally likely.
-type Twentieths = Int where 0 <= it <= 20
 
 test "a tuned table matches the model's" (width: Width, rows: List<[Letter; 4]>, rate: Twentieths) {
   checks = model.drawn_code(width, rows)
