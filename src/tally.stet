@@ -1,5 +1,5 @@
 // Tries a table of corrections on every error.
-import ./code { is_product }
+import ./code { is_product, signal_of }
 import ./corrections { Table }
 import ./pauli { Counts, Pauli, max_positions, no_counts, pattern_count, product, weight }
 
@@ -7,7 +7,8 @@ pub data Tally { corrected: Counts, failed: Counts }
 
 // Whether this error differs from its correction only by a product of checks.
 spec fn is_undone(table: Table, error: Pauli) -> Bool {
-  is_product(table.code.checks, product(error, table.correction_for(error)))
+  table.by_signal.get(signal_of(table.code.independent, error)) is some(correction)
+    and is_product(table.code.checks, product(error, correction))
 }
 
 // Counts the errors below `end` that have this weight and this outcome.
