@@ -17,7 +17,7 @@ data Entry {
 fn Entry.new(study: Study, rate: Chance) -> Entry {
   stored = study.table.code.stored()
   channel = Noise(rate, study.table.code.positions)
-  tuned = Tally(corrections.best(study.groups, :at_rate(channel)))
+  tuned = Tally(corrections.best(study.groups, :at_rate(rate)))
   Entry {
     name: study.name,
     stored,

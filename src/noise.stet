@@ -12,13 +12,14 @@ pub spec fn error_share(rate: Chance, positions: Int, size: Int) -> Int {
   hit.power(size) * ((rate.denominator.value() - hit) * 3).power(positions - size)
 }
 
+// The same for all the errors that are counted.
+pub spec fn exact_share(rate: Chance, positions: Positions, counts: Counts) -> Int {
+  range_list(0, positions + 1).sum(size => error_share(rate, positions, size) * counts[size])
+}
+
 pub type Noise { pub readonly rate: Chance, pub readonly positions: Positions, shares: List<Nat> }
   claim @shares.size == @positions + 1
   claim every size, share in @shares { share.value() == error_share(@rate, @positions, size) }
-
-pub spec fn Noise.exact_share(self, counts: Counts) -> Int {
-  range_list(0, @positions + 1).sum(size => error_share(@rate, @positions, size) * counts[size])
-}
 
 // The share of positions that the noise leaves alone, over the rate's own denominator.
 fn spared(rate: Chance) -> Nat {
@@ -43,7 +44,7 @@ pub fn Noise.new(rate: Chance, positions: Positions) -> Noise {
 
 // Adds up the shares of the errors that are counted. A larger share is a larger chance.
 pub fn Noise.share(self, counts: Counts) -> Nat {
-  claim result.value() == @exact_share(counts)
+  claim result.value() == exact_share(@rate, @positions, counts)
 
   var total = Nat.zero()
   for size, share in @shares {
@@ -58,7 +59,7 @@ pub fn Noise.share(self, counts: Counts) -> Nat {
 
 // The chance that the error is one of those counted.
 pub fn Noise.chance_of(self, counts: Counts) -> Chance {
-  claim result.numerator.value() == @exact_share(counts)
+  claim result.numerator.value() == exact_share(@rate, @positions, counts)
   claim result.denominator.value() == (@rate.denominator.value() * 3).power(@positions)
 
   whole = @rate.denominator.mul(Nat.from_u64(3)).pow(@positions)

@@ -2,7 +2,6 @@
 import unicode
 import ./corrections { Goal, Table }
 import ./groups { Groups }
-import ./noise { Noise }
 import ./pauli { Positions }
 import ./tally { Tally }
 import ./chance { Rate }
@@ -10,11 +9,24 @@ import ./code { Code }
 import ./polynomial
 
 // All that's been worked out about a code.
-pub data Study { name: Text, groups: Groups, tuned_to: Rate?, table: Table, tally: Tally }
+pub type Study {
+  pub readonly name: Text,
+  pub readonly groups: Groups,
+  pub readonly tuned_to: Rate?,
+  pub readonly table: Table,
+  pub readonly tally: Tally,
+}
+  claim identical(@table.code, @groups.code)
+  claim @table.is_best_for(if @tuned_to is some(rate) { :at_rate(rate.value) } else { :low_noise })
+  claim @tally.is_count_of(@table)
+  claim @tally.corrected.sum() + @tally.failed.sum() == 4.power(@table.code.positions)
 
 pub fn Study.new(name: Str, take stabilizer: Code, tuned_to: Rate?) -> Study {
+  claim result.name == name and result.tuned_to == tuned_to
+  claim identical(result.table.code, old stabilizer)
+
   goal: Goal = match tuned_to {
-    some(rate) => :at_rate(Noise(rate.value, stabilizer.positions))
+    some(rate) => :at_rate(rate.value)
     none => :low_noise
   }
 

@@ -16,13 +16,17 @@ spec fn count_below(table: Table, end: Int, size: Int, outcome: Bool) -> Int {
   range_list(0, end).count(error => weight(error) == size and is_undone(table, error) == outcome)
 }
 
-pub fn Tally.new(table: Table) -> Tally {
-  spec all = pattern_count(table.code.positions)
-  claim result.corrected.sum() + result.failed.sum() == 4.power(table.code.positions)
-  claim every size in 0..=max_positions {
-    result.corrected[size] == count_below(table, all, size, true)
-      and result.failed[size] == count_below(table, all, size, false)
+pub spec fn Tally.is_count_of(self, table: Table) -> Bool {
+  all = pattern_count(table.code.positions)
+  every size in 0..=max_positions {
+    @corrected[size] == count_below(table, all, size, true)
+      and @failed[size] == count_below(table, all, size, false)
   }
+}
+
+pub fn Tally.new(table: Table) -> Tally {
+  claim result.corrected.sum() + result.failed.sum() == 4.power(table.code.positions)
+  claim result.is_count_of(table)
 
   var corrected = no_counts, failed = no_counts
   for error in 0..pattern_count(table.code.positions) {

@@ -3,7 +3,6 @@ import ./known_codes { bit_flip, code_of, five_qubit, shor, steane }
 import ./model { Letter, Width }
 import ./model_output { Twentieths }
 import ./chance
-import ./noise
 
 fn tally_of(checks: Str) -> Tally { Tally(corrections.best(Groups(code_of(checks)), :low_noise)) }
 
@@ -48,5 +47,5 @@ test "a tuned table matches the model's" (width: Width, rows: List<[Letter; 4]>,
   checks = model.drawn_code(width, rows)
   expected = model.best_table(checks, counts => [model.odds(counts, rate, 20)] + counts)
   exact = chance.parse("{rate}/20") else panic("not a chance")
-  expect_model(checks, :at_rate(noise.Noise(exact, width)), expected)
+  expect_model(checks, :at_rate(exact), expected)
 }
