@@ -15,11 +15,13 @@ pub type Study {
   pub readonly tuned_to: Rate?,
   pub readonly table: Table,
   pub readonly tally: Tally,
+  pub readonly coefficients: List<Int>,  // of the failure polynomial
 }
   claim identical(@table.code, @groups.code)
   claim @table.is_best_for(if @tuned_to is some(rate) { :at_rate(rate.value) } else { :low_noise })
   claim @tally.is_count_of(@table)
   claim @tally.corrected.sum() + @tally.failed.sum() == 4.power(@table.code.positions)
+  claim polynomial.is_expansion(@coefficients, @tally.failed, @table.code.positions)
 
 pub fn Study.new(name: Str, take stabilizer: Code, tuned_to: Rate?) -> Study {
   claim result.name == name and result.tuned_to == tuned_to
@@ -33,7 +35,8 @@ pub fn Study.new(name: Str, take stabilizer: Code, tuned_to: Rate?) -> Study {
   groups = Groups(stabilizer)
   table = corrections.best(groups, goal)
   tally = Tally(table)
-  Study { name, groups, tuned_to, table, tally }
+  coefficients = polynomial.expand(tally.failed, table.code.positions)
+  Study { name, groups, tuned_to, table, tally, coefficients }
 }
 
 fn heading(study: Study) -> Text {
@@ -73,14 +76,12 @@ fn count_table(tally: Tally, positions: Positions) -> Text {
 
 // Returns the report's paragraphs, each of which ends with a newline.
 pub fn sections(study: Study, lists_corrections: Bool) -> List<Text> {
-  positions = study.table.code.positions
   var parts: List<Text> = [heading(study)]
   if lists_corrections {
     parts.push("Corrections by signal\n{correction_table(study.table)}")
   }
 
-  parts.push("Errors by size\n{count_table(study.tally, positions)}")
-  failure = polynomial.text(polynomial.expand(study.tally.failed, positions))
-  parts.push("Chance of failure at noise rate p\n{failure}\n")
+  parts.push("Errors by size\n{count_table(study.tally, study.table.code.positions)}")
+  parts.push("Chance of failure at noise rate p\n{polynomial.text(study.coefficients)}\n")
   parts
 }
