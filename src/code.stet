@@ -12,6 +12,8 @@ pub spec fn is_product(checks: [Pauli], pattern: Pauli) -> Bool {
 
 // Reads which of the checks an error trips as a binary number.
 pub spec fn signal_of(checks: [Pauli], error: Pauli) -> Int {
+  claim 0 <= result < 1 << checks.size
+
   last = checks.last() else return 0
   signal_of(checks[..checks.size - 1], error) * 2 + if conflicts(last, error) { 1 } else { 0 }
 }
@@ -35,12 +37,18 @@ pub type Code {
   claim every pattern: Pauli { @products.has(pattern) == is_product(@independent, pattern) }
   claim every check in @checks { @products.has(check) }
   claim every check in @independent { @checks.has(check) }
+  claim every pattern in @products { pattern < pattern_count(@positions) }
+
+  // Each independent check doubles the products, so none of them follows from the others.
+  claim @products.size == 1 << @independent.size
 
 // A new check conflicts with the one at this index.
 pub data Conflict { earlier: Size }
 
 // Returns a code that has no checks yet.
 pub fn Code.new(positions: Positions) -> Code {
+  claim result.positions == positions and result.checks.is_empty()
+
   Code { positions, checks: [], independent: [], products: Set.of([identity]) }
 }
 
@@ -63,6 +71,14 @@ pub fn Code.add(edit self, check: Pauli) {
         @products.has(pattern) == (known.has(pattern) or known[..at].has(product(pattern, check)))
       }
 
+      invariant @products.size == known.size + at
+      invariant every pattern in @products { pattern < pattern_count(@positions) }
+
+      proof pauli.width_laws(member, check, @positions)
+      proof products_are_closed(@checks, check, member)
+      proof pauli.product_laws(member, check, check)
+      prove not known.has(product(member, check))
+      prove not known[..at].has(member)
       @products.add(product(member, check))
     }
 
@@ -89,7 +105,11 @@ pub fn Code.add(edit self, check: Pauli) {
 }
 
 // The number of qubits that the code stores. Each independent check uses up one position.
-pub fn Code.stored(self) -> Int { @positions - @independent.size }
+pub fn Code.stored(self) -> Int {
+  claim result <= @positions and @products.size == 1 << (@positions - result)
+
+  @positions - @independent.size
+}
 
 // Whether `correction` undoes `error`, which it does if they differ only by a product of checks.
 pub fn Code.is_corrected(self, error: Pauli, correction: Pauli) -> Bool {

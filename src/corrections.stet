@@ -6,8 +6,10 @@ import ./noise { Noise, exact_share }
 import ./pauli { Counts, Pauli, Positions, pattern_count }
 
 pub type Table { pub readonly code: Code, pub readonly by_signal: List<Pauli> }
+  claim @by_signal.size == 1 << @code.independent.size
   claim every signal, correction in @by_signal {
-    signal_of(@code.independent, correction) == signal
+    correction < pattern_count(@code.positions)
+      and signal_of(@code.independent, correction) == signal
   }
 
 // The noise that a table is meant for.

@@ -14,7 +14,8 @@ pub type Candidates = Map<Counts, Pauli>
 pub spec fn is_filed_right(code: Code, by_signal: [Candidates]) -> Bool {
   every signal, candidates in by_signal {
     every counts, error in candidates {
-      signal_of(code.independent, error) == signal
+      error < pattern_count(code.positions)
+        and signal_of(code.independent, error) == signal
         and counts == count_group(code.products.keys(), error)
     }
   }
@@ -27,12 +28,14 @@ pub spec fn is_listed(code: Code, by_signal: [Candidates], error: Pauli) -> Bool
 }
 
 pub type Groups { pub readonly code: Code, pub readonly by_signal: List<Candidates> }
+  claim @by_signal.size == 1 << @code.independent.size
   claim is_filed_right(@code, @by_signal)
   claim every error in 0..pattern_count(@code.positions) { is_listed(@code, @by_signal, error) }
 
 // Lists every error, lightest first and then alphabetically, which is the order that breaks ties.
 fn lightest_first(code: Code) -> List<Pauli> {
   claim every error in 0..pattern_count(code.positions) { result.has(error) }
+  claim every error in result { error < pattern_count(code.positions) }
 
   var errors: List<Pauli> = List.filled_by(pattern_count(code.positions), error => error)
   errors.sort_by_int(error => weight(error))

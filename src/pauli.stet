@@ -99,6 +99,13 @@ pub proof fn product_laws(a: Pauli, b: Pauli, c: Pauli) {
   claim product(product(a, b), c) == product(product(a, c), b)
 }
 
+pub proof fn width_laws(a: Pauli, b: Pauli, positions: Positions) {
+  require a < pattern_count(positions), b < pattern_count(positions)
+  claim product(a, b) < pattern_count(positions)
+  claim weight(a) <= positions
+  claim (weight(product(a, b)) == 0) == (a == b)
+}
+
 pub proof fn conflict_laws(a: Pauli, b: Pauli, c: Pauli) {
   claim not conflicts(a, a) and not conflicts(a, identity)
   claim conflicts(a, b) == conflicts(b, a)
