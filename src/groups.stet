@@ -3,8 +3,12 @@
 // correction undoes its own group, and no other.
 part proofs/groups
 
-import ./code { Code, products_are_closed, products_are_silent, signal_of }
-import ./pauli { Counts, Pauli, max_positions, no_counts, pattern_count, product, weight }
+import ./code {
+  Code, is_product, products_are_closed, products_are_silent, signal_of, signals_are_faithful,
+}
+import ./pauli {
+  Counts, Pauli, conflicts, identity, max_positions, no_counts, pattern_count, product, weight,
+}
 
 // The groups of one signal: how many errors of each weight a group has, and its lightest error.
 // Groups with equal counts are equally likely at every noise rate, so only the first is kept.
@@ -84,9 +88,49 @@ pub fn Groups.new(take code: Code) -> Groups {
   Groups { code, by_signal }
 }
 
-// The weight of the lightest error that trips no check and yet changes the stored information. A
-// code that stores nothing has no such error.
+// Whether this error trips no check, and yet changes the stored information.
+spec fn slips_through(code: Code, error: Pauli) -> Bool {
+  not is_product(code.checks, error) and every check in code.checks { not conflicts(check, error) }
+}
+
+// The weight of a group's lightest error.
+fn least_weight(counts: Counts) -> Int {
+  claim 0 <= result <= max_positions and counts[result] > 0
+  claim every size in 0..result { counts[size] <= 0 }
+
+  counts.find_where(count => count > 0) else panic("a group isn't empty")
+}
+
+// The weight of the lightest error that slips through. A code that stores nothing has none.
 pub fn Groups.distance(self) -> Int? {
-  unnoticed = @by_signal[0].values().filter(error => not @code.products.has(error))
-  unnoticed.map(error => weight(error)).min()
+  spec all = pattern_count(@code.positions)
+  claim every error in 0..all {
+    if slips_through(@code, error) { result is some(least) and least <= weight(error) }
+  }
+
+  claim if result is some(least) {
+    any error in 0..all { slips_through(@code, error) and weight(error) == least }
+  }
+
+  // Only the group of the checks' products has an error of weight 0.
+  harmful = @by_signal[0].keys().filter(counts => counts[0] == 0)
+  weights = harmful.map(counts => least_weight(counts))
+  prove every error in 0..all {
+    if slips_through(@code, error) {
+      any size in weights { size <= weight(error) }
+    }
+  } by {
+    slipping(@code, error)
+    prove is_listed(@code, @by_signal, error)
+    prove harmful.has(count_group(@code.products.keys(), error))
+  }
+
+  prove every at, size in weights {
+    any error in 0..all { slips_through(@code, error) and weight(error) == size }
+  } by {
+    prove @by_signal[0].has(harmful[at])
+    has_member(@code, @by_signal[0][harmful[at]], size)
+  }
+
+  weights.min()
 }
