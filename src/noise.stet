@@ -6,8 +6,6 @@ import ./pauli { Counts, Positions }
 // At the rate a/b, each of X, Y and Z has the chance a / 3b, and I has 3(b - a) / 3b. This is the
 // chance of one error of this size, times 3b for each position.
 pub spec fn error_share(rate: Chance, positions: Int, size: Int) -> Int {
-  require 0 <= size <= positions
-
   hit = rate.numerator.value()
   hit.power(size) * ((rate.denominator.value() - hit) * 3).power(positions - size)
 }

@@ -1,7 +1,14 @@
 // Tries a table of corrections on every error.
-import ./code { is_product, signal_of }
-import ./corrections { Table }
-import ./pauli { Counts, Pauli, max_positions, no_counts, pattern_count, product, weight }
+part proofs/tally
+
+import ./chance { Chance }
+import ./code { is_product, products_are_silent, signal_of }
+import ./corrections { Goal, Table }
+import ./groups { count_group }
+import ./noise { error_share, exact_share }
+import ./pauli {
+  Counts, Pauli, Positions, identity, max_positions, no_counts, pattern_count, product, weight,
+}
 
 pub data Tally { corrected: Counts, failed: Counts }
 
@@ -44,4 +51,32 @@ pub fn Tally.new(table: Table) -> Tally {
   }
 
   Tally { corrected, failed }
+}
+
+spec fn failing_share(table: Table, rate: Chance, error: Pauli) -> Int {
+  if is_undone(table, error) { 0 } else { error_share(rate, table.code.positions, weight(error)) }
+}
+
+// The chance that the table fails at the rate a/b, times 3b for each position.
+pub spec fn failure_share(table: Table, rate: Chance) -> Int {
+  range_list(0, pattern_count(table.code.positions)).sum(error => failing_share(table, rate, error))
+}
+
+pub proof fn counts_give_the_failure(tally: Tally, table: Table, rate: Chance) {
+  require tally.is_count_of(table)
+  claim exact_share(rate, table.code.positions, tally.failed) == failure_share(table, rate)
+
+  share_of_counts(tally, table, rate, table.code.positions + 1)
+  share_by_size(table, rate, pattern_count(table.code.positions))
+}
+
+// No other table for the code fails less often than one that's tuned to the rate.
+pub proof fn tuned_fails_least(table: Table, other: Table, rate: Chance) {
+  require identical(table.code, other.code), table.is_best_for(:at_rate(rate))
+  claim failure_share(table, rate) <= failure_share(other, rate)
+
+  share_by_size(table, rate, pattern_count(table.code.positions))
+  share_by_size(other, rate, pattern_count(table.code.positions))
+  tuned_leads(table, other, rate, table.by_signal.size)
+  lead_is_the_gap(table, other, rate, table.code.positions + 1)
 }
