@@ -80,3 +80,22 @@ pub proof fn tuned_fails_least(table: Table, other: Table, rate: Chance) {
   tuned_leads(table, other, rate, table.by_signal.size)
   lead_is_the_gap(table, other, rate, table.code.positions + 1)
 }
+
+// No other table fails less often than the one for low noise, as the rate nears zero: at the
+// smallest size where their failures differ, it has fewer.
+pub proof fn low_noise_fails_least(table: Table, other: Table, size: Int) {
+  spec all = pattern_count(table.code.positions)
+
+  require identical(table.code, other.code),
+    table.is_best_for(:low_noise),
+    0 <= size <= max_positions
+  require every smaller in 0..size {
+    count_below(table, all, smaller, false) == count_below(other, all, smaller, false)
+  }
+
+  claim count_below(table, all, size, false) <= count_below(other, all, size, false)
+
+  low_noise_leads(table, other, table.by_signal.size)
+  ahead_after_ties(table, other, size)
+  failures_are_the_rest(table, other, size)
+}

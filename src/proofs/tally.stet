@@ -279,3 +279,72 @@ proof fn lead_is_the_gap(table: Table, other: Table, rate: Chance, sizes: Int) {
     failures_are_the_rest(table, other, sizes - 1)
   }
 }
+
+// At the first size from `from` on where the tables differ, `table` undoes more.
+spec fn is_ahead(table: Table, other: Table, signals: Int, from: Int) -> Bool {
+  decreases max_positions + 1 - from
+
+  if from < 0 or from > max_positions { return true }
+  gap = lead(table, other, signals, from)
+  gap > 0 or (gap == 0 and is_ahead(table, other, signals, from + 1))
+}
+
+proof fn stays_ahead(table: Table, other: Table, signal: Int, from: Int) {
+  spec ours = group_of(table, signal)
+  spec theirs = group_of(other, signal)
+
+  require 0 <= signal, 0 <= from <= max_positions + 1, is_ahead(table, other, signal, from)
+  require not (theirs > ours), every size in 0..from { ours[size] == theirs[size] }
+
+  claim is_ahead(table, other, signal + 1, from)
+
+  decreases max_positions + 1 - from
+
+  if from <= max_positions {
+    prove ours[from] >= theirs[from]
+    prove lead(table, other, signal + 1, from)
+      == lead(table, other, signal, from) + ours[from] - theirs[from]
+    if lead(table, other, signal + 1, from) == 0 { stays_ahead(table, other, signal, from + 1) }
+  }
+}
+
+proof fn starts_level(table: Table, other: Table, from: Int) {
+  claim is_ahead(table, other, 0, from)
+  decreases max_positions + 1 - from
+
+  if 0 <= from <= max_positions { starts_level(table, other, from + 1) }
+}
+
+proof fn low_noise_leads(table: Table, other: Table, signals: Int) {
+  require identical(table.code, other.code), table.is_best_for(:low_noise)
+  require 0 <= signals <= table.by_signal.size
+  claim is_ahead(table, other, signals, 0)
+  decreases signals
+
+  if signals > 0 {
+    low_noise_leads(table, other, signals - 1)
+    no_group_is_better(table, other, :low_noise, signals - 1)
+    stays_ahead(table, other, signals - 1, 0)
+  } else {
+    starts_level(table, other, 0)
+  }
+}
+
+proof fn ahead_after_ties(table: Table, other: Table, size: Int) {
+  spec all = pattern_count(table.code.positions)
+
+  require identical(table.code, other.code), 0 <= size <= max_positions
+  require is_ahead(table, other, table.by_signal.size, 0)
+  require every smaller in 0..size {
+    count_below(table, all, smaller, false) == count_below(other, all, smaller, false)
+  }
+
+  claim is_ahead(table, other, table.by_signal.size, size)
+
+  decreases size
+
+  if size > 0 {
+    ahead_after_ties(table, other, size - 1)
+    failures_are_the_rest(table, other, size - 1)
+  }
+}
