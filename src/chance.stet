@@ -42,11 +42,13 @@ pub fn parse(text: Str) -> Chance? {
   Chance { numerator, denominator }
 }
 
+pub spec fn Chance.is_below(self, other: Chance) -> Bool {
+  @numerator.value() * other.denominator.value() < other.numerator.value() * @denominator.value()
+}
+
 // Returns -1, 0 or 1 if this chance is less than, equal to or greater than the other.
 pub fn Chance.compare(self, other: Chance) -> Int {
-  spec gap =
-    @numerator.value() * other.denominator.value() - other.numerator.value() * @denominator.value()
-  claim (result < 0) == (gap < 0) and (result > 0) == (gap > 0)
+  claim (result < 0) == @is_below(other) and (result > 0) == other.is_below(self)
 
   @numerator.mul(other.denominator).compare(other.numerator.mul(@denominator))
 }

@@ -104,9 +104,14 @@ pub fn Code.add(edit self, check: Pauli) {
   @checks.push(check)
 }
 
-// The number of qubits that the code stores. Each independent check uses up one position.
+// Each doubling of the checks' products uses up one position, and the rest store a qubit each.
+pub spec fn Code.stores(self, qubits: Int) -> Bool {
+  qubits <= @positions and @products.size == 1 << (@positions - qubits)
+}
+
+// The number of qubits that the code stores.
 pub fn Code.stored(self) -> Int {
-  claim result <= @positions and @products.size == 1 << (@positions - result)
+  claim @stores(result)
 
   @positions - @independent.size
 }

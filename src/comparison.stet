@@ -1,10 +1,11 @@
 // Ranks codes by their chance of failure at one noise rate.
 import unicode
 import ./chance { Chance, Rate }
-import ./corrections
-import ./noise { Noise, unprotected }
+import ./code { Code }
+import ./corrections { Table }
+import ./noise { Noise, is_any_hit, unprotected }
 import ./report { Study }
-import ./tally { Tally }
+import ./tally { Tally, counts_give_the_failure, failure_share, tuned_fails_least }
 
 data Entry {
   name: Text,
@@ -14,20 +15,63 @@ data Entry {
   unprotected: Chance,
 }
 
+spec fn is_failure_of(failure: Chance, table: Table, rate: Chance) -> Bool {
+  failure.numerator.value() == failure_share(table, rate)
+    and failure.denominator.value() == (rate.denominator.value() * 3).power(table.code.positions)
+}
+
+// Some table for the code fails with this chance, and none fails less.
+spec fn is_least_failure(least: Chance, stabilizer: Code, rate: Chance) -> Bool {
+  (any table: Table {
+    identical(table.code, stabilizer) and is_failure_of(least, table, rate)
+  })
+    and every table: Table {
+      if identical(table.code, stabilizer) { least.numerator.value() <= failure_share(table, rate) }
+    }
+}
+
+spec fn Entry.describes(self, study: Study, rate: Chance) -> Bool {
+  @name == study.name
+    and study.table.code.stores(@stored)
+    and is_failure_of(@failure, study.table, rate)
+    and is_least_failure(@least_failure, study.table.code, rate)
+    and is_any_hit(@unprotected, rate, @stored)
+}
+
 fn Entry.new(study: Study, rate: Chance) -> Entry {
+  claim result.describes(study, rate)
+
+  // Tuning never does harm.
+  claim not result.failure.is_below(result.least_failure)
+
   stored = study.table.code.stored()
   channel = Noise(rate, study.table.code.positions)
-  tuned = Tally(corrections.best(study.groups, :at_rate(rate)))
+  tuned = corrections.best(study.groups, :at_rate(rate))
+  tuned_tally = Tally(tuned)
+  proof counts_give_the_failure(study.tally, study.table, rate)
+  proof counts_give_the_failure(tuned_tally, tuned, rate)
+  prove every other: Table {
+    if identical(other.code, tuned.code) {
+      failure_share(tuned, rate) <= failure_share(other, rate)
+    }
+  } by {
+    tuned_fails_least(tuned, other, rate)
+  }
+
   Entry {
     name: study.name,
     stored,
     failure: channel.chance_of(study.tally.failed),
-    least_failure: channel.chance_of(tuned.failed),
+    least_failure: channel.chance_of(tuned_tally.failed),
     unprotected: unprotected(rate, stored),
   }
 }
 
 fn Entry.verdict(self) -> Str {
+  claim (result == "helps") == @failure.is_below(@unprotected)
+  claim (result == "hurts") == @unprotected.is_below(@failure)
+  claim result == "helps" or result == "hurts" or result == "no change"
+
   order = @failure.compare(@unprotected)
   if order < 0 { "helps" } else if order > 0 { "hurts" } else { "no change" }
 }

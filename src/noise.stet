@@ -19,6 +19,11 @@ pub type Noise { pub readonly rate: Chance, pub readonly positions: Positions, s
   claim @shares.size == @positions + 1
   claim every size, share in @shares { share.value() == error_share(@rate, @positions, size) }
 
+// The library states its powers with a function of its own.
+proof fn powers_agree(base: Int, exponent: Int) {
+  claim big.power(base, exponent) == base.power(exponent)
+}
+
 // The share of positions that the noise leaves alone, over the rate's own denominator.
 fn spared(rate: Chance) -> Nat {
   rate.denominator.checked_sub(rate.numerator) else panic("a chance is at most 1")
@@ -30,6 +35,8 @@ fn share_of_one(rate: Chance, positions: Positions, size: Size) -> Nat {
 
   missed = spared(rate).mul(Nat.from_u64(3))
   prove missed.value() == (rate.denominator.value() - rate.numerator.value()) * 3
+  proof powers_agree(rate.numerator.value(), size)
+  proof powers_agree(missed.value(), positions - size)
   rate.numerator.pow(size).mul(missed.pow(positions - size))
 }
 
@@ -64,8 +71,19 @@ pub fn Noise.chance_of(self, counts: Counts) -> Chance {
   Chance { numerator: @share(counts), denominator: whole }
 }
 
+// At the rate a/b, all of the qubits are spared with the chance (b - a)^qubits / b^qubits.
+pub spec fn is_any_hit(any_hit: Chance, rate: Chance, qubits: Int) -> Bool {
+  whole = rate.denominator.value().power(qubits)
+  none_hit = (rate.denominator.value() - rate.numerator.value()).power(qubits)
+  any_hit.numerator.value() == whole - none_hit and any_hit.denominator.value() == whole
+}
+
 // The chance that any of these qubits is hit, if they're stored with no code.
 pub fn unprotected(rate: Chance, qubits: Size) -> Chance {
+  claim is_any_hit(result, rate, qubits)
+
+  proof powers_agree(rate.denominator.value(), qubits)
+  proof powers_agree(rate.denominator.value() - rate.numerator.value(), qubits)
   whole = rate.denominator.pow(qubits)
   hit = whole.checked_sub(spared(rate).pow(qubits)) else panic("a chance is at most 1")
   Chance { numerator: hit, denominator: whole }
