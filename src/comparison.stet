@@ -4,6 +4,7 @@ import ./chance { Chance, Rate }
 import ./code { Code }
 import ./corrections { Table }
 import ./noise { Noise, is_any_hit, unprotected }
+import ./ranking { is_ranking, least_first }
 import ./report { Study }
 import ./tally { Tally, counts_give_the_failure, failure_share, tuned_fails_least }
 
@@ -76,13 +77,10 @@ fn Entry.verdict(self) -> Str {
   if order < 0 { "helps" } else if order > 0 { "hurts" } else { "no change" }
 }
 
-// Lists the code that fails least first. Codes that tie stay in the order given.
-pub fn section(studies: [Study], rate: Rate) -> Text {
-  var entries = studies.map(study => Entry(study, rate.value))
-  entries.sort_with((a, b) => a.failure.compare(b.failure) < 0)
-
+fn layout(entries: [Entry], order: [Int], rate: Rate) -> Text {
   var rows: List<List<Text>> = [["code", "stores", "fails", "if tuned", "unprotected", "verdict"]]
-  for entry in entries {
+  for index in order {
+    entry = entries[index]
     rows.push([
       entry.name,
       "{entry.stored}",
@@ -94,4 +92,18 @@ pub fn section(studies: [Study], rate: Rate) -> Text {
   }
 
   "Comparison at noise rate {rate}\n{unicode.format_table(rows, [:left, :right])}"
+}
+
+// Lists the code that fails least first. Codes that tie stay in the order given.
+pub fn section(studies: [Study], rate: Rate) -> Text {
+  claim any layout(entries, order, shown) returned text {
+    result == text
+      and shown == rate
+      and entries.size == studies.size
+      and (every at, study in studies { entries[at].describes(study, rate.value) })
+      and is_ranking(order, entries.map(entry => entry.failure))
+  }
+
+  entries = studies.map(study => Entry(study, rate.value))
+  layout(entries, least_first(entries.map(entry => entry.failure)), rate)
 }
