@@ -141,6 +141,11 @@ pub fn Code.signal(self, error: Pauli) -> Int {
 
 // Writes an error's signal with a digit for every check, which is 1 if the error trips it.
 pub fn Code.signal_text(self, error: Pauli) -> Text {
+  claim result.size == @checks.size
+  claim every at, check in @checks {
+    result[at] == if conflicts(check, error) { '1' } else { '0' }
+  }
+
   var digits = ""
   for check in @checks {
     digits.push(if conflicts(check, error) { '1' } else { '0' })

@@ -1,5 +1,6 @@
 // Patterns of the letters I, X, Y and Z, one for each position. Errors, checks and corrections are
 // all such patterns. Signs and phases are ignored, since no parity depends on them.
+part proofs/pauli
 
 pub const max_positions = 10  // This limit comes from the spec.
 
@@ -66,17 +67,60 @@ pub fn conflicts(a: Pauli, b: Pauli) -> Bool {
   (clashes & low_bits).count_ones() % 2 == 1
 }
 
+spec fn letter_number(letter: u8) -> Int? {
+  match letter {
+    'I' => 0
+    'X' => 1
+    'Y' => 2
+    'Z' => 3
+    else => none
+  }
+}
+
+pub spec fn is_well_written(written: [u8]) -> Bool {
+  written.size <= max_positions and every letter in written { letter_number(letter) is not none }
+}
+
+// Whether `written` has the pattern's letters, from the first position to the last.
+pub spec fn spells(written: [u8], pattern: Pauli) -> Bool {
+  written.size <= max_positions
+    and pattern < 1 << (2 * written.size)
+    and every at, letter in written {
+      letter_number(letter) == letter_at(pattern, written.size - 1 - at)
+    }
+}
+
+spec fn clash_at(a: [u8], b: [u8], at: Int) -> Bool {
+  a.get(at) is some(ours)
+    and b.get(at) is some(theirs)
+    and ours != 'I'
+    and theirs != 'I'
+    and ours != theirs
+}
+
+// The rule for a conflict, as a reader would apply it to two lines of letters.
+pub spec fn conflict_as_written(a: [u8], b: [u8]) -> Bool {
+  range_list(0, a.size).count(at => clash_at(a, b, at)) % 2 == 1
+}
+
 pub type ParseError = not_a_letter(position: Int) | too_long(positions: Int)
 
 pub fn parse(text: [u8]) -> Pauli {
+  claim succeeds == is_well_written(text)
+  claim if succeeds { spells(text, result) }
+
   if text.find_where(letter => not letters.has(letter)) is some(index) {
     fail ParseError.not_a_letter(index + 1)
   }
 
   if text.size > max_positions { fail ParseError.too_long(text.size) }
   var pattern = identity
-  for letter in text {
-    pattern = pattern * 4 + (letters.find(letter) else panic("the letters were checked"))
+  for at, letter in text {
+    invariant spells(text[..at], pattern)
+
+    number = letters.find(letter) else panic("the letters were checked")
+    proof one_more_letter(text[..at], pattern, letter, number)
+    pattern = pattern * 4 + number
   }
 
   pattern
@@ -84,9 +128,18 @@ pub fn parse(text: [u8]) -> Pauli {
 
 pub fn text(pattern: Pauli, positions: Positions) -> Text {
   require pattern < pattern_count(positions)
+  claim result.size == positions and spells(result, pattern)
 
   var written = ""
-  for place in reverse 0..positions { written.push(letters[(pattern >> (2 * place)) & 3]) }
+  for place in reverse 0..positions {
+    invariant written.size == positions - place
+    invariant every at, letter in written.bytes {
+      letter_number(letter) == letter_at(pattern, positions - 1 - at)
+    }
+
+    written.push(letters[(pattern >> (2 * place)) & 3])
+  }
+
   written
 }
 
@@ -110,4 +163,11 @@ pub proof fn conflict_laws(a: Pauli, b: Pauli, c: Pauli) {
   claim not conflicts(a, a) and not conflicts(a, identity)
   claim conflicts(a, b) == conflicts(b, a)
   claim conflicts(a, product(b, c)) == (conflicts(a, b) != conflicts(a, c))
+}
+
+pub proof fn conflicts_are_as_written(a: Pauli, b: Pauli, a_written: [u8], b_written: [u8]) {
+  require spells(a_written, a), spells(b_written, b), a_written.size == b_written.size
+  claim conflicts(a, b) == conflict_as_written(a_written, b_written)
+
+  clashes_from_the_end(a, b, a_written, b_written, max_positions)
 }
