@@ -56,6 +56,11 @@ pub fn Code.add(edit self, check: Pauli) {
   require check < pattern_count(@positions)
   claim fails == (old @checks).any(earlier => conflicts(earlier, check))
   claim if fails Conflict(named) { conflicts(@checks[named.earlier], check) }
+  claim if fails Conflict(named) {
+    every earlier in @checks[..named.earlier] { not conflicts(earlier, check) }
+  }
+
+  claim @positions == old @positions
   claim @checks == if succeeds { old @checks + [check] } else { old @checks }
 
   // A product of the checks conflicts with none of them, so a long list isn't searched for each.

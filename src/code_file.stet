@@ -1,6 +1,8 @@
 // Reads a code from text that has one check on each line. A # starts a comment.
 import ./code { Code }
-import ./pauli { max_positions }
+import ./pauli {
+  conflict_as_written, conflicts, conflicts_are_as_written, is_well_written, max_positions, spells,
+}
 
 // A check as it was written.
 pub data Line { number: Int, letters: Text }
@@ -26,6 +28,12 @@ pub fn Refusal.message(self) -> Text {
 fn Line.label(self) -> Text { "{@letters} (line {@number})" }
 
 fn Line.check(self) -> pauli.Pauli {
+  claim succeeds == is_well_written(@letters)
+  claim if succeeds { spells(@letters, result) }
+  claim if fails Refusal(why) {
+    why is :not_a_letter(line, _) | :too_long(line, _) and line == @number
+  }
+
   pauli.parse(@letters) catch e {
     fail match e {
       :not_a_letter(position) => Refusal.not_a_letter(@number, position)
@@ -34,9 +42,20 @@ fn Line.check(self) -> pauli.Pauli {
   }
 }
 
-fn check_lines(text: Str) -> List<Line> {
+spec fn uncommented(line: [u8]) -> [u8] { line.cut('#').0.trim() }
+
+// Returns each of the lines that has more than a comment, in order, and numbered from 1.
+fn check_lines(all: [Str]) -> List<Line> {
+  claim result.map(line => line.number - 1)
+    == range_list(0, all.size).filter(index => uncommented(all[index]).size > 0)
+  claim every line in result {
+    1 <= line.number <= all.size
+      and line.letters.size > 0
+      and line.letters == uncommented(all[line.number - 1])
+  }
+
   var lines = List<Line>()
-  for index, line in text.trim_prefix("\u{feff}").lines() {
+  for index, line in all {
     letters = line.cut('#').0.trim()
     if not letters.is_empty() { lines.push(Line { number: index + 1, letters }) }
   }
@@ -44,15 +63,63 @@ fn check_lines(text: Str) -> List<Line> {
   lines
 }
 
+// The lines are checks of one length, no two of which conflict.
+spec fn are_acceptable(lines: [Line]) -> Bool {
+  every at, line in lines {
+    is_well_written(line.letters)
+      and line.letters.size == lines[0].letters.size
+      and every earlier in lines[..at] { not conflict_as_written(earlier.letters, line.letters) }
+  }
+}
+
+// The code's checks are just those of the lines, in order.
+spec fn has_just(built: Code, lines: [Line]) -> Bool {
+  built.checks.size == lines.size and every at, line in lines {
+    line.letters.size == built.positions and spells(line.letters, built.checks[at])
+  }
+}
+
+// `second` is the first line that's at fault, and `first` is the earliest that it conflicts with.
+spec fn is_first_conflict(lines: [Line], first: Line, second: Line) -> Bool {
+  any later in 0..lines.size {
+    any earlier in 0..later {
+      lines[earlier] == first
+        and lines[later] == second
+        and are_acceptable(lines[..later])
+        and is_well_written(second.letters)
+        and second.letters.size == first.letters.size
+        and conflict_as_written(first.letters, second.letters)
+        and every line in lines[..earlier] { not conflict_as_written(line.letters, second.letters) }
+    }
+  }
+}
+
 // Fails for the first line that's at fault.
 pub fn parse(text: Str) -> Code {
-  lines = check_lines(text)
+  spec given = check_lines(text.trim_prefix("\u{feff}").lines())
+  claim succeeds == (given.size > 0 and are_acceptable(given))
+  claim if succeeds { has_just(result, given) }
+  claim if fails Refusal(why) {
+    if why is :conflict(first, second) { is_first_conflict(given, first, second) }
+  }
+
+  lines = check_lines(text.trim_prefix("\u{feff}").lines())
   first = lines.first() else fail Refusal.no_checks
   _ = first.check()  // This refuses a length that no code can have.
   var built = Code.new(first.letters.size)
-  for line in lines {
+  for at, line in lines {
+    invariant built.positions == first.letters.size
+    invariant are_acceptable(lines[..at]) and has_just(built, lines[..at])
+
     check = line.check()
     if line.letters.size != built.positions { fail Refusal.uneven(first, line) }
+    prove every earlier in 0..at {
+      conflicts(built.checks[earlier], check)
+        == conflict_as_written(lines[earlier].letters, line.letters)
+    } by {
+      conflicts_are_as_written(built.checks[earlier], check, lines[earlier].letters, line.letters)
+    }
+
     built.add(check) catch conflict { fail Refusal.conflict(lines[conflict.earlier], line) }
   }
 

@@ -33,6 +33,39 @@ test "the first pair that conflicts is named" (width: Width, rows: List<[Letter;
   expect parse(checks.join("\n")).checks.map(check => pauli.text(check, width)) == checks
 }
 
+// What follows a check in a file, up to the next one.
+table Gap | text: Str {
+  newline | "\n"
+  windows | "\r\n"
+  blank   | " \n\n\t"
+  comment | "# XX\n#ZZ\n"
+}
+
+// Two random checks conflict half the time, so those that would are left out, all but the last.
+test "a file of any width gives its checks, or the lines of its conflict" (
+  width: pauli.Positions,
+  rows: List<([Letter; 10], Gap)>,
+  last: [Letter; 10],
+) {
+  var text = "", kept = List<(Text, Int)>()
+  for (row, gap) in rows {
+    check = model.written(row[..width])
+    if kept.any(((earlier, _)) => model.trips(earlier, check)) { continue }
+    kept.push((check, text.count("\n") + 1))
+    text.add(check + gap.text)
+  }
+
+  check = model.written(last[..width])
+  line = text.count("\n") + 1
+  text.add(check)
+  if kept.first_where(((earlier, _)) => model.trips(earlier, check)) is some((earlier, number)) {
+    expect refusal(text) == "checks {earlier} (line {number}) and {check} (line {line}) conflict"
+  } else {
+    expect parse(text).checks.map(found => pauli.text(found, width))
+      == kept.map(entry => entry.0) + [check]
+  }
+}
+
 test "a damaged file is read or refused" (at: u8, byte: u8?) {
   var text = copy "# Ten\nXXXXXXXXXX\n\nZZZZZZZZZZ # é\n".bytes
   index = Int(at) % text.size

@@ -3,9 +3,11 @@
 pub type Letter = i | x | y | z
 pub type Width = Int where 1 <= it <= 4
 
+pub fn written(row: [Letter]) -> Text { row.map(letter => letter.name.upper_ascii()).join("") }
+
 // Turns generated letters into checks of one width, which may conflict or repeat.
 pub fn drawn_checks(width: Width, rows: [[Letter; 4]]) -> List<Text> {
-  checks = rows.map(row => row[..width].map(letter => letter.name.upper_ascii()).join(""))
+  checks = rows.map(row => written(row[..width]))
   if checks.is_empty() { ["I".repeat(width)] } else { checks }
 }
 
