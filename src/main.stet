@@ -25,6 +25,15 @@ type Failure = refused(Text) | read_failed(Text) | write_failed(Text)
 
 // Reads standard input if there's no file.
 fn read_study(file: cli.File?, tune: Rate?) -> Study {
+  claim if succeeds { result.tuned_to == tune }
+  claim if succeeds {
+    any io.Reader.read_all(_, _) returned input {
+      any code_file.parse(text) returned stabilizer {
+        text == input.utf8_lossy() and identical(result.table.code, stabilizer)
+      }
+    }
+  }
+
   name = printf.replace_control_chars(file?.text() else "(standard input)")
   input = io.reader_or_stdin(file?.path()).read_all() catch e { fail Failure.read_failed("{e}") }
   stabilizer = code_file.parse(input.utf8_lossy()) catch e {
@@ -34,13 +43,50 @@ fn read_study(file: cli.File?, tune: Rate?) -> Study {
   Study(name, stabilizer, tune)
 }
 
+fn output(studies: [Study], rates: [Rate], is_brief: Bool) -> Text {
+  reports = studies.flat_map(study => report.sections(study, not is_brief))
+  comparisons = rates.map(rate => comparison.section(studies, rate))
+  (reports + comparisons).join("\n")
+}
+
+// Reads the files in order, or standard input if there are none.
+fn read_studies(files: [cli.File], tune: Rate?) -> List<Study> {
+  claim if succeeds {
+    read_study never failed and result.size == max(files.size, 1)
+  }
+
+  claim if succeeds {
+    every study in result { study.tuned_to == tune }
+  }
+
+  claim if succeeds {
+    every at, study in result {
+      any read_study(file, _) returned found { file == files.get(at) and identical(found, study) }
+    }
+  }
+
+  if files.is_empty() { return [read_study(none, tune)] }
+  files.map(file => read_study(file, tune))
+}
+
 // Prints nothing unless every code is accepted.
 fn run(options: Options) {
-  var studies = options.files.map(file => read_study(file, options.tune))
-  if studies.is_empty() { studies.push(read_study(none, options.tune)) }
-  var sections = studies.flat_map(study => report.sections(study, not options.brief))
-  for rate in options.rates { sections.push(comparison.section(studies, rate)) }
-  io.with_stdout(add => add(sections.join("\n"))) catch e {
+  claim before io.with_stdout(_) { read_study never failed }
+  claim if succeeds {
+    any read_studies(files, tune) returned found {
+      any output(studies, rates, is_brief) returned text {
+        files == options.files
+          and tune == options.tune
+          and identical(studies, found)
+          and rates == options.rates
+          and is_brief == options.brief
+          and io.printed() == text
+      }
+    }
+  }
+
+  text = output(read_studies(options.files, options.tune), options.rates, options.brief)
+  io.with_stdout(add => add(text)) catch e {
     fail Failure.write_failed("the output is incomplete: {e.text()}")
   }
 }

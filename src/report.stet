@@ -76,6 +76,22 @@ fn count_table(tally: Tally, positions: Positions) -> Text {
 
 // Returns the report's paragraphs, each of which ends with a newline.
 pub fn sections(study: Study, lists_corrections: Bool) -> List<Text> {
+  claim if lists_corrections {
+    any correction_table(table) returned text {
+      identical(table, study.table) and result.has("Corrections by signal\n{text}")
+    }
+  }
+
+  claim any count_table(tally, positions) returned text {
+    tally == study.tally
+      and positions == study.table.code.positions
+      and result.has("Errors by size\n{text}")
+  }
+
+  claim any polynomial.text(coefficients) returned text {
+    coefficients == study.coefficients and result.has("Chance of failure at noise rate p\n{text}\n")
+  }
+
   var parts: List<Text> = [heading(study)]
   if lists_corrections {
     parts.push("Corrections by signal\n{correction_table(study.table)}")
