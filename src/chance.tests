@@ -46,3 +46,21 @@ test "what's printed is within half of the last digit" (a: u32, b: u32) {
   expect 100_000 <= digits <= 999_999
   expect -denominator <= 2 * (digits * denominator - numerator * scale) <= denominator
 }
+
+type Digit = Int where 0 <= it <= 9
+type Exponent = Int where 0 <= it <= 999
+
+test "no digit of a long or a tiny rate is lost" (digits: List<Digit>, exponent: Exponent) {
+  written = digits.map(digit => "{digit}").join("") + "7"
+  exact = chance("{written}/1{"0".repeat(written.size + exponent)}")
+  expect chance("0.{written}e-{exponent}").compare(exact) == 0
+  expect chance("0.{"0".repeat(exponent)}{written}").compare(exact) == 0
+}
+
+test "a tie is broken by a digit far past those that are printed" (zeros: Exponent) {
+  shown = "e-{(zeros + 1).zero_pad(2)}"
+  start = "0.{"0".repeat(zeros)}"
+  expect chance("{start}1234565").scientific() == "1.23456{shown}"
+  expect chance("{start}1234565{"0".repeat(40)}1").scientific() == "1.23457{shown}"
+  expect chance("{start}1234574{"9".repeat(40)}").scientific() == "1.23457{shown}"
+}
