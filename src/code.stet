@@ -93,6 +93,8 @@ pub fn Code.add(edit self, check: Pauli) {
         == (old @products.has(pattern) or old @products.has(product(pattern, check)))
     }
 
+    // The new check is one of them.
+    prove @products.has(check) by { pauli.product_laws(check, check, check) }
     proof one_more_check(old @independent, check)
   } else {
     prove every earlier in @checks { not conflicts(earlier, check) } by {

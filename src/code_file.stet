@@ -108,7 +108,6 @@ pub fn parse(text: Str) -> Code {
   _ = first.check()  // This refuses a length that no code can have.
   var built = Code.new(first.letters.size)
   for at, line in lines {
-    invariant built.positions == first.letters.size
     invariant are_acceptable(lines[..at]) and has_just(built, lines[..at])
 
     check = line.check()
@@ -120,7 +119,16 @@ pub fn parse(text: Str) -> Code {
       conflicts_are_as_written(built.checks[earlier], check, lines[earlier].letters, line.letters)
     }
 
-    built.add(check) catch conflict { fail Refusal.conflict(lines[conflict.earlier], line) }
+    built.add(check) catch conflict {
+      // The code's checks are numbered as the lines are.
+      prove conflict.earlier < at
+        and conflict_as_written(lines[conflict.earlier].letters, line.letters)
+      prove every other in lines[..conflict.earlier] {
+        not conflict_as_written(other.letters, line.letters)
+      }
+
+      fail Refusal.conflict(lines[conflict.earlier], line)
+    }
   }
 
   built

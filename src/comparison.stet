@@ -49,6 +49,8 @@ fn Entry.new(study: Study, rate: Chance) -> Entry {
   channel = Noise(rate, study.table.code.positions)
   tuned = corrections.best(study.groups, :at_rate(rate))
   tuned_tally = Tally(tuned)
+
+  // Both tallies give their table's failure, and no table beats the tuned one.
   proof counts_give_the_failure(study.tally, study.table, rate)
   proof counts_give_the_failure(tuned_tally, tuned, rate)
   prove every other: Table {

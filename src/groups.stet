@@ -76,10 +76,6 @@ pub fn Groups.new(take code: Code) -> Groups {
     if is_grouped[error] { continue }
     _ = by_signal[code.signal(error)].get_or_insert(count_group(products, error), error)
     for factor in products {
-      invariant every marked: Pauli {
-        if marked < is_grouped.size and is_grouped[marked] { is_listed(code, by_signal, marked) }
-      }
-
       proof members_are_alike(code, error, factor)
       is_grouped[product(error, factor)] = true
     }

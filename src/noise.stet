@@ -34,7 +34,8 @@ fn share_of_one(rate: Chance, positions: Positions, size: Size) -> Nat {
   claim result.value() == error_share(rate, positions, size)
 
   missed = spared(rate).mul(Nat.from_u64(3))
-  prove missed.value() == (rate.denominator.value() - rate.numerator.value()) * 3
+
+  // Each factor is one of `error_share`'s.
   proof powers_agree(rate.numerator.value(), size)
   proof powers_agree(missed.value(), positions - size)
   rate.numerator.pow(size).mul(missed.pow(positions - size))
@@ -82,6 +83,7 @@ pub spec fn is_any_hit(any_hit: Chance, rate: Chance, qubits: Int) -> Bool {
 pub fn unprotected(rate: Chance, qubits: Size) -> Chance {
   claim is_any_hit(result, rate, qubits)
 
+  // Each power is one of `is_any_hit`'s.
   proof powers_agree(rate.denominator.value(), qubits)
   proof powers_agree(rate.denominator.value() - rate.numerator.value(), qubits)
   whole = rate.denominator.pow(qubits)

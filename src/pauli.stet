@@ -133,9 +133,6 @@ pub fn text(pattern: Pauli, positions: Positions) -> Text {
   var written = ""
   for place in reverse 0..positions {
     invariant written.size == positions - place
-    invariant every at, letter in written.bytes {
-      letter_number(letter) == letter_at(pattern, positions - 1 - at)
-    }
 
     written.push(letters[(pattern >> (2 * place)) & 3])
   }

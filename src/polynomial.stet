@@ -33,7 +33,6 @@ pub fn expand(failed: Counts, positions: Positions) -> List<Int> {
 
   var coefficients = List<Int>()
   for weight in 0..positions + 1 {
-    invariant coefficients.size == weight
     invariant every rate: Chance { agrees(coefficients, failed, rate) }
 
     spec lighter = coefficients
@@ -43,6 +42,8 @@ pub fn expand(failed: Counts, positions: Positions) -> List<Int> {
     spec before = coefficients
     for power in reverse 1..weight + 1 {
       invariant coefficients.size == before.size
+
+      // The higher powers are done, and the lower ones are untouched.
       invariant every k in 0..=weight {
         coefficients[k] == before[k] - if k < power { 0 } else { 3 * before[k - 1] }
       }

@@ -29,10 +29,11 @@ pub fn least_first(chances: [Chance]) -> List<Int> {
   var order = List<Int>()
   for index, next in chances {
     invariant is_permutation(order, range_list(0, index))
-    invariant every placed in order { 0 <= placed < index }
-    invariant is_in_order(order, chances)
+    invariant is_in_order(order, chances)  // The chances before this one are ranked.
 
     at = order.partition_point(placed => chances[placed].compare(next) <= 0)
+
+    // The search compared it with both of its neighbors.
     prove at == 0 or comes_first(chances, order[at - 1], index)
     prove at == order.size or comes_first(chances, index, order[at])
     proof inserting(order, chances, at, index)

@@ -45,10 +45,7 @@ proof fn shifted_count(from: [Pauli], to: [Pauli], error: Pauli, factor: Pauli, 
 proof fn identity_is_silent(checks: [Pauli]) {
   claim signal_of(checks, identity) == 0
 
-  if checks.last() is some(last) {
-    pauli.conflict_laws(last, last, last)
-    identity_is_silent(checks[..checks.size - 1])
-  }
+  if checks.last() is some(last) { identity_is_silent(checks[..checks.size - 1]) }
 }
 
 // The errors that slip through are those with no signal whose group has nothing of weight 0.

@@ -6,14 +6,6 @@ proof fn one_more_letter(written: [u8], pattern: Pauli, letter: u8, number: Int)
     and spells(written + [letter], pattern * 4 + number)
 
   prove 0 <= number <= 3
-  prove pattern < 1 << 18 and pattern * 4 + number < 1 << (2 * (written.size + 1)) by {
-    cases written.size
-  }
-
-  prove letter_at(pattern * 4 + number, 0) == number
-  prove every place in 1..max_positions {
-    letter_at(pattern * 4 + number, place) == letter_at(pattern, place - 1)
-  }
 }
 
 // The last few places of two patterns clash as often as the last few of their letters.
@@ -31,13 +23,9 @@ proof fn clashes_from_the_end(a: Pauli, b: Pauli, a_written: [u8], b_written: [u
 
   if places > 0 {
     clashes_from_the_end(a, b, a_written, b_written, places - 1)
-    if places > size {
-      prove letter_at(a, places - 1) == 0
-    } else {
+    if places <= size {
       prove letter_number(a_written[size - places]) == letter_at(a, places - 1)
       prove letter_number(b_written[size - places]) == letter_at(b, places - 1)
-      prove clash_at(a_written, b_written, size - places)
-        == letters_clash(letter_at(a, places - 1), letter_at(b, places - 1))
     }
   }
 }

@@ -13,12 +13,7 @@ proof fn horner_is_sum(factors: [Int], x: Int, y: Int, degree: Int, end: Int) {
     == horner(factors[..end], x, y) * y.power(degree + 1 - end)
   decreases end
 
-  if end > 0 {
-    horner_is_sum(factors, x, y, degree, end - 1)
-    prove horner(factors[..end], x, y)
-      == horner(factors[..end - 1], x, y) * y + factors[end - 1] * x.power(end - 1)
-    prove y.power(degree + 2 - end) == y * y.power(degree + 1 - end)
-  }
+  if end > 0 { horner_is_sum(factors, x, y, degree, end - 1) }
 }
 
 // Each coefficient of `after` is that of `before`, less three times the one below it.
@@ -38,9 +33,6 @@ proof fn multiplying(before: [Int], after: [Int], x: Int, y: Int) {
   if degree > 0 {
     multiplying(before[..degree], after[..degree], x, y)
     prove x.power(degree) == x * x.power(degree - 1)
-    prove horner(before[..degree], x, y)
-      == horner(before[..degree - 1], x, y) * y + before[degree - 1] * x.power(degree - 1)
-    prove after[degree] == before[degree] - 3 * before[degree - 1]
   }
 }
 
@@ -61,11 +53,6 @@ proof fn one_more_weight(before: [Int], after: [Int], failed: [Int], rate: Chanc
   hit = rate.numerator.value()
   whole = rate.denominator.value() * 3
   multiplying(before + [failed[before.size]], after, hit, whole)
-  prove horner(before + [failed[before.size]], hit, whole)
-    == horner(before, hit, whole) * whole + failed[before.size] * hit.power(before.size)
-  prove horner(failed[..after.size], hit, whole - 3 * hit)
-    == horner(failed[..before.size], hit, whole - 3 * hit) * (whole - 3 * hit)
-      + failed[before.size] * hit.power(before.size)
 }
 
 proof fn all_weights(coefficients: [Int], failed: Counts, positions: Positions, rate: Chance) {

@@ -1,5 +1,6 @@
 part of ranking
 
+// A chance that fits between its neighbors is in order with all the others.
 proof fn inserting(order: [Int], chances: [Chance], at: Int, index: Int) {
   require is_in_order(order, chances), 0 <= at <= order.size
   require at == 0 or comes_first(chances, order[at - 1], index)
@@ -12,6 +13,7 @@ proof fn inserting(order: [Int], chances: [Chance], at: Int, index: Int) {
     }
   }
 
+  // The same goes for those after it.
   prove every later in at..order.size { comes_first(chances, index, order[later]) } by {
     if later > at { order_is_transitive(chances, index, order[at], order[later]) }
   }
@@ -20,16 +22,4 @@ proof fn inserting(order: [Int], chances: [Chance], at: Int, index: Int) {
 proof fn order_is_transitive(chances: [Chance], a: Int, b: Int, c: Int) {
   require comes_first(chances, a, b), comes_first(chances, b, c)
   claim comes_first(chances, a, c)
-
-  no_gaps(chances[a], chances[c], chances[b])
-  no_gaps(chances[b], chances[a], chances[c])
-  no_gaps(chances[c], chances[b], chances[a])
-}
-
-proof fn no_gaps(low: Chance, other: Chance, high: Chance) {
-  claim if low.is_below(high) { low.is_below(other) or other.is_below(high) }
-
-  prove low.denominator.value() > 0
-    and other.denominator.value() > 0
-    and high.denominator.value() > 0
 }

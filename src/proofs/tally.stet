@@ -1,3 +1,5 @@
+// Why the best guess for each signal makes the table that fails least. A table undoes the groups of
+// its corrections and nothing else, so two tables can be compared one signal at a time.
 part of tally
 
 // The share of the failures below `end` whose weight is below `sizes`, added up size by size.
@@ -74,15 +76,8 @@ proof fn near_is_group(factors: [Pauli], correction: Pauli, positions: Positions
   if factors.last() is some(last) {
     rest = factors[..factors.size - 1]
     near_is_group(rest, correction, positions, size)
-    pauli.width_laws(correction, last, positions)
     prove every error: Pauli {
       (product(error, correction) == last) == (error == product(correction, last))
-    }
-
-    prove not rest.has(last)
-    prove every error: Pauli {
-      factors.has(product(error, correction))
-        == (rest.has(product(error, correction)) or error == product(correction, last))
     }
 
     count_differs_at(
@@ -160,15 +155,6 @@ proof fn undone_signal_by_signal(table: Table, signals: Int, size: Int) {
   }
 }
 
-proof fn undone_or_failed(table: Table, end: Int, size: Int) {
-  require 0 <= end <= pattern_count(table.code.positions)
-  claim count_below(table, end, size, false) + count_early(table, table.by_signal.size, end, size)
-    == range_list(0, end).count(error => weight(error) == size)
-  decreases end
-
-  if end > 0 { undone_or_failed(table, end - 1, size) }
-}
-
 // One table fails on as many more errors of a size as the other's groups have more.
 proof fn failures_are_the_rest(table: Table, other: Table, size: Int) {
   spec all = pattern_count(table.code.positions)
@@ -181,8 +167,6 @@ proof fn failures_are_the_rest(table: Table, other: Table, size: Int) {
 
   undone_signal_by_signal(table, signals, size)
   undone_signal_by_signal(other, signals, size)
-  undone_or_failed(table, all, size)
-  undone_or_failed(other, all, size)
 }
 
 // How many more errors of this weight `table` undoes than `other` does, over the first signals.
@@ -233,13 +217,11 @@ proof fn lead_one_more_signal(
   }
 }
 
+// Another table's correction is itself an error with that signal, so it's no better a guess.
 proof fn no_group_is_better(table: Table, other: Table, goal: Goal, signal: Int) {
-  require identical(table.code, other.code),
-    table.is_best_for(goal),
-    0 <= signal < table.by_signal.size
+  require identical(table.code, other.code), table.is_best_for(goal)
+  require 0 <= signal < table.by_signal.size
   claim not goal.is_better(table.code.positions, group_of(other, signal), group_of(table, signal))
-
-  prove signal_of(table.code.independent, other.by_signal[signal]) == signal
 }
 
 proof fn tuned_leads(table: Table, other: Table, rate: Chance, signals: Int) {
@@ -257,8 +239,7 @@ proof fn tuned_leads(table: Table, other: Table, rate: Chance, signals: Int) {
     theirs = group_of(other, signals - 1)
     tuned_leads(table, other, rate, signals - 1)
     lead_one_more_signal(table, other, rate, signals - 1, ours, theirs, positions + 1)
-    no_group_is_better(table, other, :at_rate(rate), signals - 1)
-    prove exact_share(rate, positions, ours) >= exact_share(rate, positions, theirs)
+    no_group_is_better(table, other, :at_rate(rate), signals - 1)  // This signal adds to the lead.
   } else {
     no_lead(table, other, rate, positions + 1)
   }
@@ -301,18 +282,8 @@ proof fn stays_ahead(table: Table, other: Table, signal: Int, from: Int) {
   decreases max_positions + 1 - from
 
   if from <= max_positions {
-    prove ours[from] >= theirs[from]
-    prove lead(table, other, signal + 1, from)
-      == lead(table, other, signal, from) + ours[from] - theirs[from]
     if lead(table, other, signal + 1, from) == 0 { stays_ahead(table, other, signal, from + 1) }
   }
-}
-
-proof fn starts_level(table: Table, other: Table, from: Int) {
-  claim is_ahead(table, other, 0, from)
-  decreases max_positions + 1 - from
-
-  if 0 <= from <= max_positions { starts_level(table, other, from + 1) }
 }
 
 proof fn low_noise_leads(table: Table, other: Table, signals: Int) {
@@ -323,10 +294,8 @@ proof fn low_noise_leads(table: Table, other: Table, signals: Int) {
 
   if signals > 0 {
     low_noise_leads(table, other, signals - 1)
-    no_group_is_better(table, other, :low_noise, signals - 1)
+    no_group_is_better(table, other, :low_noise, signals - 1)  // This signal keeps it ahead.
     stays_ahead(table, other, signals - 1, 0)
-  } else {
-    starts_level(table, other, 0)
   }
 }
 
