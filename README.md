@@ -60,27 +60,60 @@ bad option or a file that can't be read, and 3 if the output can't be written.
 
 ## What's proved
 
-These hold for every code, once it has been read:
+These hold for every code and rate, in each run that doesn't stop at a check (see the last section).
 
-- A check is refused as conflicting exactly when it conflicts with an earlier one, and the earlier
-  one that's picked does conflict with it.
-- Every error has a correction, which trips the same checks as it does.
-- No error with the same signal would be a likelier guess than the correction, counting all the
-  errors that each would undo. For low noise, "likelier" means more of them at the smallest size
-  where the two differ.
-- The counts by size are exact, and an error counts as corrected just when it differs from its
-  correction by a product of checks.
+**Reading a code**
+
+- A file is accepted exactly when it has checks, all of one length, in at most ten of the four
+  letters, and no two of them conflict. The code then has just those checks, in order.
+- Two lines that are named as conflicting do conflict, letter by letter, and have the numbers given.
+  They're the first check that's at fault and its earliest partner.
+
+**The table and its counts**
+
+- Every error has a correction, which trips the same checks as it does. No signal has two.
+- No other table for the code fails less often at the `--tune` rate. Without `--tune`, it has fewer
+  failures than any other table at the smallest size where their counts differ.
+- The counts by size are exact for that table, and an error counts as corrected just when it differs
+  from its correction by a product of checks.
 - Corrected and failed patterns together number four to the power of the positions.
-- Counts become a chance at a given rate with no rounding, and two chances are compared with none.
+- The polynomial's coefficients give that table's exact chance of failure, at every rate.
+- The distance is the size of the lightest error that trips no check and isn't a product of checks,
+  and there's none just when there's no such error.
+- A code with n positions and 2^r different products of checks is said to store n - r qubits.
+
+**Comparisons,** before their numbers are rounded
+
+- `fails` is the exact chance that the reported table fails. `if tuned` is the least such chance of any
+  table, and so is never above `fails`. `unprotected` is 1 - (1 - p)^k, for k stored qubits.
+- The verdict is "helps" just when `fails` is below `unprotected`, and "hurts" just when it's above.
+- The ranking has each code once, in the order of `fails`. Codes that tie stay in the order given.
+
+**From there to the output**
+
+- Each code that's read is studied with the `--tune` rate that was given. Its table, counts and
+  polynomial, and each ranking, reach the functions that write them unchanged.
+- A correction's letters and a signal's digits are written rightly.
+- No report is printed if any file is refused or can't be read.
 
 ## What's only tested
 
-- Reading files and rates, the line numbers in messages, and all that's printed, including the
-  ranking, the verdicts, the `unprotected` column and the rounding.
-- Expanding the counts into the polynomial.
-- The distance, the number of stored qubits, and which of several equally good corrections is shown.
+The proofs start from the options, the exact rates and the bytes that were read. They stop at the
+functions that lay out text. So these are only tested:
 
-Tables, counts and distances are compared with a slow model (src/model.tests) on generated codes of up
-to four positions. Wider codes are tested by examples, and test/largest.sh runs ten positions.
+- Reading the options and the rates, and opening the right files.
+- The wording of messages, and which fault is reported when it isn't reported as a conflict.
+- Writing the headings, the tables' rows and columns, and the polynomial's terms, rounding chances to
+  six digits, and putting the sections together.
+- The order of the signals, and which of several equally good corrections is shown.
+- That a code which stores nothing never fails, and has no distance.
 
-That every signal in a table has an error that gives it, and that no chance exceeds 1, are checked on every run.
+All that's printed, but for its spacing, is compared with a slow model (src/model.tests and
+src/model_output.tests) on generated options and codes of up to four positions, and on two codes of
+five and six. Files and polynomials are generated at every width. Wider reports are tested by
+examples, and test/largest.sh runs ten positions.
+
+## What's checked on every run
+
+The command would stop with a panic, and print no report, if a signal in a table had no error that
+gives it, if a chance exceeded 1, or if a count or a coefficient overflowed.
