@@ -71,6 +71,7 @@ fn read_studies(files: [cli.File], tune: Rate?) -> List<Study> {
 
 // Prints nothing unless every code is accepted.
 fn run(options: Options) {
+  claim never uses Stdout except [io.with_stdout]
   claim before io.with_stdout(_) { read_study never failed }
   claim if succeeds {
     any read_studies(files, tune) returned found {

@@ -22,7 +22,11 @@ const letters = "IXYZ"
 const low_bits = 0x5_5555  // The lower bit of every letter.
 
 // The patterns on this many positions are the numbers below this one.
-pub fn pattern_count(positions: Positions) -> Int { 1 << (2 * positions) }
+pub fn pattern_count(positions: Positions) -> Int {
+  claim result == 4.power(positions)
+
+  1 << (2 * positions)
+}
 
 // Counts from the last position.
 spec fn letter_at(pattern: Pauli, place: Int) -> Int {
