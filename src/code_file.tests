@@ -20,6 +20,13 @@ expect refusal("XXXXXXXXXXX") == "line 1: the check has 11 positions, and the mo
 expect refusal("XX\nIXX") == "checks XX (line 1) and IXX (line 2) differ in length"
 expect refusal("ZZI\n\nIZZ\n# Oops\nIIX") == "checks IZZ (line 3) and IIX (line 5) conflict"
 
+test "a check that follows a comment and a lone CR isn't silently dropped" {
+  expect refusal("ZZI # left\rIZZ # right\rIIX\r")
+    == "line 1: the comment runs past a line break that isn't LF or CR LF"
+  expect refusal("ZZI\n# Right\rIZZ\n")
+    == "line 2: the comment runs past a line break that isn't LF or CR LF"
+}
+
 test "the first pair that conflicts is named" (width: Width, rows: List<[Letter; 4]>) {
   checks = model.drawn_checks(width, rows)
   for second, later in checks {
