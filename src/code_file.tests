@@ -73,6 +73,49 @@ test "a file of any width gives its checks, or the lines of its conflict" (
   }
 }
 
+// All that Unicode counts as the end of a line.
+table Break | text: Str {
+  lf        | "\n"
+  cr_lf     | "\r\n"
+  cr        | "\r"
+  vertical  | "\u{b}"
+  form_feed | "\u{c}"
+  next_line | "\u{85}"
+  line      | "\u{2028}"
+  paragraph | "\u{2029}"
+}
+
+// The last two letters share bytes with line breaks.
+table Remark | text: Str {
+  absent     | ""
+  empty      | "#"
+  letters    | " # XX"
+  accents    | "\t# Å ₨ "
+}
+
+type Row = (Bool, Letter, Remark, Break)
+type Rows = List<Row> where it.size <= 4
+
+test "however its lines end, a file gives every check that its writer sees, or is refused" (
+  rows: Rows,
+) {
+  var text = "II", seen: List<Text> = ["II"]
+  for (has_check, letter, remark, ending) in rows {
+    text.add(remark.text + ending.text)
+    if has_check {
+      check = model.written([letter, letter])  // No two of these conflict.
+      text.add(check)
+      seen.push(check)
+    }
+  }
+
+  if refusal(text) is none {
+    expect parse(text).checks.map(check => pauli.text(check, 2)) == seen
+  } else {
+    expect rows.any(((_, _, _, ending)) => ending is not :lf | :cr_lf)
+  }
+}
+
 test "a damaged file is read or refused" (at: u8, byte: u8?) {
   var text = copy "# Ten\nXXXXXXXXXX\n\nZZZZZZZZZZ # é\n".bytes
   index = Int(at) % text.size
