@@ -27,6 +27,8 @@
 - Checks may repeat, or follow from others. Each keeps its digit in the signal, and only the signals
   that can occur are listed, in ascending order.
 - Letters are capitals, with no spaces between them, and all of a code's checks have one length.
+- A line ends with LF or CR LF. A file is refused if a comment runs on past any other line break, such
+  as a lone CR, since it could hide checks. That's looked for before any other fault.
 - A file with no checks is refused, since it doesn't give the positions. `III` is a code that checks
   nothing.
 - Only the first fault is reported. For a conflict, that's the first check that conflicts with an

@@ -65,7 +65,8 @@ These hold for every code and rate, in each run that doesn't stop at a check (se
 **Reading a code**
 
 - A file is accepted exactly when it has checks, all of one length, in at most ten of the four
-  letters, and no two of them conflict. The code then has just those checks, in order.
+  letters, no two of them conflict, and no comment is found to run past a line break. The code then
+  has just those checks, in order.
 - Two lines that are named as conflicting do conflict, letter by letter, and have the numbers given.
   They're the first check that's at fault and its earliest partner.
 
@@ -102,6 +103,7 @@ The proofs start from the options, the exact rates and the bytes that were read.
 functions that lay out text. So these are only tested:
 
 - Reading the options and the rates, and opening the right files.
+- Finding the comments that run past a line break other than LF or CR LF.
 - The wording of messages, and which fault is reported when it isn't reported as a conflict.
 - Writing the headings, the tables' rows and columns, and the polynomial's terms, rounding chances to
   six digits, and putting the sections together.

@@ -8,6 +8,7 @@ import ./pauli {
 pub data Line { number: Int, letters: Text }
 
 pub type Refusal =
+  | runaway_comment(line: Int)
   | no_checks
   | not_a_letter(line: Int, position: Int)
   | too_long(line: Int, positions: Int)
@@ -16,6 +17,8 @@ pub type Refusal =
 
 pub fn Refusal.message(self) -> Text {
   match self {
+    :runaway_comment(line) =>
+      "line {line}: the comment runs past a line break that isn't LF or CR LF"
     :no_checks => "there are no checks"
     :not_a_letter(line, position) => "line {line}: position {position} isn't I, X, Y or Z"
     :too_long(line, positions) =>
@@ -40,6 +43,15 @@ fn Line.check(self) -> pauli.Pauli {
       :too_long(positions) => Refusal.too_long(@number, positions)
     }
   }
+}
+
+// An editor may start a new line at any of these, but `lines` doesn't.
+const other_breaks: List<Text> = ["\r", "\u{b}", "\u{c}", "\u{85}", "\u{2028}", "\u{2029}"]
+
+// Whether the line's comment could hide what its writer sees as further lines.
+fn has_runaway_comment(line: Str) -> Bool {
+  comment = line.cut('#').1 else return false
+  other_breaks.any(other => comment.trim_end().contains(other))
 }
 
 spec fn uncommented(line: [u8]) -> [u8] { line.cut('#').0.trim() }
@@ -94,16 +106,21 @@ spec fn is_first_conflict(lines: [Line], first: Line, second: Line) -> Bool {
   }
 }
 
-// Fails for the first line that's at fault.
+// Fails for the first runaway comment, or else for the first check that's at fault.
 pub fn parse(text: Str) -> Code {
-  spec given = check_lines(text.trim_prefix("\u{feff}").lines())
-  claim succeeds == (given.size > 0 and are_acceptable(given))
+  spec written = text.trim_prefix("\u{feff}").lines()
+  spec given = check_lines(written)
+  claim succeeds
+    == (not written.any(has_runaway_comment) and given.size > 0 and are_acceptable(given))
   claim if succeeds { has_just(result, given) }
   claim if fails Refusal(why) {
     if why is :conflict(first, second) { is_first_conflict(given, first, second) }
   }
 
-  lines = check_lines(text.trim_prefix("\u{feff}").lines())
+  all = text.trim_prefix("\u{feff}").lines()
+  if all.find_where(has_runaway_comment) is some(index) { fail Refusal.runaway_comment(index + 1) }
+
+  lines = check_lines(all)
   first = lines.first() else fail Refusal.no_checks
   _ = first.check()  // This refuses a length that no code can have.
   var built = Code.new(first.letters.size)

@@ -27,6 +27,10 @@ test "a check that follows a comment and a lone CR isn't silently dropped" {
     == "line 2: the comment runs past a line break that isn't LF or CR LF"
 }
 
+test "a comment may end in a spare CR, which hides nothing" {
+  expect parse("ZZI # left\r\r\nIZZ # right\r").checks == parse("ZZI\nIZZ").checks
+}
+
 test "the first pair that conflicts is named" (width: Width, rows: List<[Letter; 4]>) {
   checks = model.drawn_checks(width, rows)
   for second, later in checks {
