@@ -69,6 +69,8 @@ These hold for every code and rate, in each run that doesn't stop at a check (se
   has just those checks, in order.
 - Two lines that are named as conflicting do conflict, letter by letter, and have the numbers given.
   They're the first check that's at fault and its earliest partner.
+- Any other refusal is for a fault that the file has, on the lines named. So a file whose only fault is
+  a conflict is refused with the pair named.
 
 **The table and its counts**
 
@@ -104,7 +106,8 @@ functions that lay out text. So these are only tested:
 
 - Reading the options and the rates, and opening the right files.
 - Finding the comments that run past a line break other than LF or CR LF.
-- The wording of messages, and which fault is reported when it isn't reported as a conflict.
+- The wording of messages, what they say of a bad letter or a long check besides its line, and which
+  of several faults is reported when it isn't a conflict.
 - Writing the headings, the tables' rows and columns, and the polynomial's terms, rounding chances to
   six digits, and putting the sections together.
 - The order of the signals, and which of several equally good corrections is shown.

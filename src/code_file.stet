@@ -114,7 +114,16 @@ pub fn parse(text: Str) -> Code {
     == (not written.any(has_runaway_comment) and given.size > 0 and are_acceptable(given))
   claim if succeeds { has_just(result, given) }
   claim if fails Refusal(why) {
-    if why is :conflict(first, second) { is_first_conflict(given, first, second) }
+    match why {
+      :runaway_comment(line) => written.get(line - 1) is some(named) and has_runaway_comment(named)
+      :no_checks => given.is_empty()
+      :not_a_letter(line, _) | :too_long(line, _) => any named in given {
+        named.number == line and not is_well_written(named.letters)
+      }
+      :uneven(first, other) =>
+        given.has(first) and given.has(other) and first.letters.size != other.letters.size
+      :conflict(first, second) => is_first_conflict(given, first, second)
+    }
   }
 
   all = text.trim_prefix("\u{feff}").lines()
