@@ -94,17 +94,19 @@ These hold for every code and rate, in each run that doesn't stop at a check (se
 
 **From there to the output**
 
-- Each code that's read is studied with the `--tune` rate that was given. Its table, counts and
-  polynomial, and each ranking, reach the functions that write them unchanged.
+- Each code that's read is studied with the `--tune` rate that was given, and the command refuses no
+  file that the rules above accept.
+- Every code's table, counts and polynomial, and a ranking of all the codes at every rate given, reach
+  the functions that write them unchanged.
 - A correction's letters and a signal's digits are written rightly.
-- No report is printed if any file is refused or can't be read.
+- No report is printed if any file is refused or can't be read, and the exit code then isn't 0.
 
 ## What's only tested
 
 The proofs start from the options, the exact rates and the bytes that were read. They stop at the
 functions that lay out text. So these are only tested:
 
-- Reading the options and the rates, and opening the right files.
+- Reading the options and the rates, opening the right files, and which exit code a failure gets.
 - Finding the comments that run past a line break other than LF or CR LF.
 - The wording of messages, what they say of a bad letter or a long check besides its line, and which
   of several faults is reported when it isn't a conflict.

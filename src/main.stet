@@ -34,6 +34,10 @@ fn read_study(file: cli.File?, tune: Rate?) -> Study {
     }
   }
 
+  // Nothing is refused here that `parse` accepts.
+  claim if fails Failure(why) { (why is :refused(_)) == code_file.parse failed _ }
+  claim if code_file.parse returned _ { succeeds }
+
   name = printf.replace_control_chars(file?.text() else "(standard input)")
   input = io.reader_or_stdin(file?.path()).read_all() catch e { fail Failure.read_failed("{e}") }
   stabilizer = code_file.parse(input.utf8_lossy()) catch e {
@@ -44,6 +48,19 @@ fn read_study(file: cli.File?, tune: Rate?) -> Study {
 }
 
 fn output(studies: [Study], rates: [Rate], is_brief: Bool) -> Text {
+  // No code or rate is left out, or has another put in its place.
+  claim every study in studies {
+    any report.sections(shown, lists_corrections) returned _ {
+      identical(shown, study) and lists_corrections == not is_brief
+    }
+  }
+
+  claim every rate in rates {
+    any comparison.section(compared, shown) returned _ {
+      identical(compared, studies) and shown == rate
+    }
+  }
+
   reports = studies.flat_map(study => report.sections(study, not is_brief))
   comparisons = rates.map(rate => comparison.section(studies, rate))
   (reports + comparisons).join("\n")
@@ -97,6 +114,12 @@ fn report_error(exit_code: u8, message: Str) -> u8 {
 }
 
 fn main() -> u8 {
+  claim never uses Stdout except [cli.read, cli.report, run]
+  claim if run failed _ { result != 0 }
+  claim before run(options) {
+    any cli.read<Options>(_, _, _, _, _) returned given { identical(given, options) }
+  }
+
   options = cli.read<Options>("survive") catch e { return cli.report(e) }
   run(options) catch failure {
     return match failure {
