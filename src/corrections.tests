@@ -1,4 +1,4 @@
-import ./known_codes { bit_flip, code_of, shor }
+import ./known_codes { bit_flip, code_of, shor, steane }
 
 fn written(table: Table) -> List<Text> {
   table.by_signal.map(correction => pauli.text(correction, table.code.positions))
@@ -15,4 +15,17 @@ test "a group with two light errors beats a group with one" {
   // IIZ, IZI and ZII give one signal, and the last two differ by a check.
   table = best(Groups(code_of("ZZI XXX")), :low_noise)
   expect table.correction_for(pauli.parse("IIZ")) == pauli.parse("IZI")
+}
+
+test "no error that's as good a correction is lighter, or as light and alphabetically earlier" {
+  stabilizer = code_of(each(steane, shor, "XZZXIIII IXZZXIII XIXZZIII ZXIXZIII IIIIIZZI IIIIIIZZ"))
+  goal = each(Goal.low_noise, Goal.at_rate(chance.parse("0.9") else panic("not a chance")))
+  table = best(Groups(stabilizer), goal)
+  products = stabilizer.products.keys()
+  for error in 0..pattern_count(stabilizer.positions) {
+    shown = table.correction_for(error)
+    if (pauli.weight(error), error) < (pauli.weight(shown), shown) {
+      expect count_group(products, error) != count_group(products, shown)
+    }
+  }
 }
