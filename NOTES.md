@@ -35,6 +35,8 @@
   earlier one, and the earliest such partner. If any file is refused, no report is printed.
 - Of groups that are equally likely at the `--tune` rate, the one that's likelier at low noise wins.
   Any tie that's left goes to the lightest error, and then to the alphabetically first.
+- If `--tune` is given more than once, the last one counts.
+- A code is named by its file's path, with each control character shown as U+FFFD.
 - A code that stores nothing never fails, and has no distance.
 - A rate is from 0 to 1. Its exponent has at most three digits, since exact arithmetic on a longer one
   could fill the memory. A smaller rate can still be written out in full.

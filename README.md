@@ -53,7 +53,8 @@ chance with the best table for this rate. `unprotected` is for as many qubits wi
 verdict sets `fails` against it.
 
 With no file, the code is read from standard input. The exit code is 1 if a code is refused, 2 for a
-bad option or a file that can't be read, and 3 if the output can't be written.
+bad option or a file that can't be read, and 3 if the report can't be written. If a pipe's reader
+stops early, as `head` may, the command ends quietly with 141.
 
     $ printf 'ZZI\nIZZ\nIIX\n' | tmp/main
     survive: (standard input): checks IZZ (line 2) and IIX (line 3) conflict

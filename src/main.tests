@@ -205,6 +205,22 @@ test "so does a tuned comparison of codes that are wider than the generated ones
   expect_model(files, 16, [each(2, 19)], is_brief: false)
 }
 
+test "the last rate to tune to is the one that counts" with scenarios {
+  with_tool(() => {
+    expect run_command("five -t 0.1 -t 0.9")
+      == CommandResult { stdout: run_command("five -t 0.9").stdout }
+  })
+}
+
+test "a code is named in full, with its control characters replaced" with scenarios {
+  with_tool(() => {
+    write_file("three-qubit-repetition\u{1b}.txt", "ZZI\nIZZ\n")
+    expect run_command("three-qubit-repetition\u{1b}.txt -p 0.1").stdout
+        .count("three-qubit-repetition\u{fffd}.txt")
+      == 2
+  })
+}
+
 test "a rate above 1 is refused" with scenarios {
   with_tool(() => {
     refused = run_command("flip -p 1.5")

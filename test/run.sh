@@ -29,5 +29,9 @@ expect_text err 'checks XI (line 1) and ZI (line 2) conflict'
 expect_exit 2 "$PROGRAM" missing
 expect_text err 'no such file or folder'
 
+without_output() { "$@" >&-; }
+expect_exit 3 without_output "$PROGRAM" five
+expect_text err 'the output is incomplete'
+
 expect_exit 0 "$PROGRAM" --help
 expect_text out usage
