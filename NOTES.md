@@ -10,7 +10,12 @@
 - **What is compared?** Codes with each other, each code with storing its information unprotected,
   and each table with the best one for the rate.
 - **Do checks have signs?** The spec has only four letters, so they don't. XX, ZZ and YY are accepted
-  together, as a code in which the third check follows from the other two.
+  together, as a code in which the third check follows from the other two. Read with plus signs, no
+  state passes all three, since XX times ZZ is minus YY. Such a list could be refused, though it has
+  no pair to name.
+- **How are codes of different sizes ranked?** By the chance that any stored qubit is spoiled. That
+  favors codes that store less, and one that stores nothing is never beaten. A chance for each
+  stored qubit would be the alternative.
 
 ## Rules that must always hold
 
@@ -19,7 +24,8 @@
 2. An error counts as corrected exactly when it differs from its correction by a product of checks.
 3. Corrected and failed patterns together number exactly four to the power of the positions.
 4. Every signal that can occur has one correction, which trips exactly the checks of that signal.
-5. No other correction for a signal would fail less often.
+5. No other correction for a signal would fail less often at the `--tune` rate, or without one, as the
+   rate nears zero.
 6. The polynomial and the comparisons are exact. A number is rounded only as it's printed.
 
 ## Other rules that a user would notice
