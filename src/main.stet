@@ -68,9 +68,8 @@ fn output(studies: [Study], rates: [Rate], is_brief: Bool) -> Text {
 
 // Reads the files in order, or standard input if there are none.
 fn read_studies(files: [cli.File], tune: Rate?) -> List<Study> {
-  claim if succeeds {
-    read_study never failed and result.size == max(files.size, 1)
-  }
+  claim fails == read_study failed _
+  claim if succeeds { result.size == max(files.size, 1) }
 
   claim if succeeds {
     every study in result { study.tuned_to == tune }
@@ -90,6 +89,7 @@ fn read_studies(files: [cli.File], tune: Rate?) -> List<Study> {
 fn run(options: Options) {
   claim never uses Stdout except [io.with_stdout]
   claim before io.with_stdout(_) { read_study never failed }
+  claim if fails { read_studies failed _ or io.with_stdout failed _ }
   claim if succeeds {
     any read_studies(files, tune) returned found {
       any output(studies, rates, is_brief) returned text {
@@ -115,7 +115,9 @@ fn report_error(exit_code: u8, message: Str) -> u8 {
 
 fn main() -> u8 {
   claim never uses Stdout except [cli.read, cli.report, run]
+  claim after cli.read(_, _, _, _, _) returned _ { run called }
   claim if run failed _ { result != 0 }
+  claim if run returned _ { result == 0 }
   claim before run(options) {
     any cli.read<Options>(_, _, _, _, _) returned given { identical(given, options) }
   }
