@@ -30,15 +30,18 @@ fn parse_decimal(text: Str) -> (Nat, Nat)? {
   (digits.mul(power_of_ten(max(shift, 0))), power_of_ten(max(-shift, 0)))
 }
 
-// Reads a number from 0 to 1 that's written like 0.01, 1e-2 or 1/100.
-pub fn parse(text: Str) -> Chance? {
-  (numerator, denominator) = if text.cut('/') is (above, some(below)) {
-    (try parse_whole(above), try parse_whole(below))
-  } else {
-    try parse_decimal(text)
-  }
+// Reads a number that's written like 0.01, 1e-2 or 1/100, as a numerator and a denominator.
+pub fn parse_fraction(text: Str) -> (Nat, Nat)? {
+  (above, some(below)) = text.cut('/') else return parse_decimal(text)
+  denominator = try parse_whole(below)
+  if denominator.is_zero() { return none }
+  (try parse_whole(above), denominator)
+}
 
-  if denominator.is_zero() or numerator.compare(denominator) > 0 { return none }
+// Reads such a number if it's from 0 to 1.
+pub fn parse(text: Str) -> Chance? {
+  (numerator, denominator) = try parse_fraction(text)
+  if numerator.compare(denominator) > 0 { return none }
   Chance { numerator, denominator }
 }
 
