@@ -1,6 +1,7 @@
 // How the noise's hits are shared among X, Y and Z.
 import big { Nat }
 import ./chance { parse_fraction }
+import ./pauli { Pauli, letter_count, weight }
 
 // A hit is X, Y or Z in these proportions.
 pub data Bias { x: Nat, y: Nat, z: Nat } where not (x.is_zero() and y.is_zero() and z.is_zero())
@@ -8,6 +9,17 @@ pub data Bias { x: Nat, y: Nat, z: Nat } where not (x.is_zero() and y.is_zero() 
 // Equal shares, in lowest terms.
 pub fn even() -> Bias {
   Bias { x: Nat.from_u64(1), y: Nat.from_u64(1), z: Nat.from_u64(1) }
+}
+
+// How likely an error is, beside the others of its size: the product of its letters' shares.
+pub spec fn Bias.odds(self, error: Pauli) -> Int {
+  @x.value().power(letter_count(error, 1)) * @y.value().power(letter_count(error, 2))
+    * @z.value().power(letter_count(error, 3))
+}
+
+// Adds up the odds of those errors that have this size. With even shares, that counts them.
+pub spec fn Bias.odds_of_size(self, errors: [Pauli], size: Int) -> Int {
+  errors.sum(error => if weight(error) == size { @odds(error) } else { 0 })
 }
 
 // Reads X:Y:Z into lowest terms, so that mixes with the same proportions give the same value.

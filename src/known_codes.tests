@@ -1,4 +1,7 @@
 // Codes from the literature, and a way to generate others, for the tests of every module.
+import arrays
+import big { Nat }
+import ./bias { Bias }
 import ./code { Code }
 import ./pauli
 
@@ -13,4 +16,10 @@ pub fn code_of(checks: Str) -> Code {
   var built = Code.new(checks.find_or_end(' '))
   for check in checks.words() { built.add(pauli.parse(check)) }
   built
+}
+
+// Keeps the shares as they are, and not in lowest terms.
+pub fn bias_of(shares: [Int; 3]) -> Bias {
+  [x, y, z] = arrays.map(shares, share => Nat.from_u64(u64(share)))
+  Bias { x, y, z }
 }

@@ -74,6 +74,29 @@ pub fn by_size(errors: [Text], width: Int) -> List<Int> {
   List.filled_by(width + 1, wanted => errors.count(error => size(error) == wanted))
 }
 
+// The shares of X, Y and Z.
+pub type Shares = [Int; 3]
+
+// Adds up, for each size, the product of the shares of each error's letters.
+pub fn weighed(errors: [Text], width: Int, shares: Shares) -> List<Int> {
+  var totals = List.filled(width + 1, 0)
+  for error in errors {
+    var likelihood = 1
+    for letter in error.bytes {
+      if "XYZ".find(letter) is some(at) { likelihood *= shares[at] }
+    }
+
+    totals[size(error)] += likelihood
+  }
+
+  totals
+}
+
+pub type Share = Int where 0 <= it <= 9
+pub type DrawnShares = [Share; 3] where it.any(share => share > 0)
+
+pub fn shares_of(drawn: DrawnShares) -> Shares { [drawn[0], drawn[1], drawn[2]] }
+
 // The chance of these errors at the rate hits/trials, times (3 * trials) for each position.
 pub fn odds(counts: [Int], hits: Int, trials: Int) -> Int {
   var total = 0

@@ -56,6 +56,14 @@ pub fn weight(pattern: Pauli) -> Int {
   ((pattern | (pattern >> 1)) & low_bits).count_ones()
 }
 
+// Returns the number of positions that hold this letter, which is 1, 2 or 3 for X, Y or Z.
+pub fn letter_count(pattern: Pauli, letter: Int) -> Int {
+  require 1 <= letter <= 3
+  claim result == range_list(0, max_positions).count(place => letter_at(pattern, place) == letter)
+
+  max_positions - weight(pattern ^ (letter * low_bits))
+}
+
 spec fn letters_clash(a: Int, b: Int) -> Bool { a != 0 and b != 0 and a != b }
 
 // Whether the patterns hold different letters, neither of them I, at an odd number of positions.

@@ -2,6 +2,9 @@ expect weight(parse("IXIYZ")) == 3
 expect weight(parse("YYYYYYYYYY")) == 10
 expect text(product(parse("IXXXYZ"), parse("YXYZZI")), 6) == "YIZYXZ"
 
+expect [1, 2, 3].map(letter => letter_count(parse("ZXIYZZY"), letter)) == [1, 2, 3]
+expect [1, 2, 3].map(letter => letter_count(parse("YYYYYYYYYY"), letter)) == [0, 10, 0]
+
 expect conflicts(parse("XI"), parse("ZI"))
 expect not conflicts(parse("XX"), parse("ZZ"))
 expect not conflicts(parse("XI"), parse("XZ"))

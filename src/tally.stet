@@ -1,6 +1,7 @@
 // Tries a table of corrections on every error.
 part proofs/tally
 
+import ./census { Census }
 import ./chance { Chance }
 import ./code { is_product, products_are_silent, signal_of }
 import ./corrections { Goal, Table }
@@ -10,7 +11,7 @@ import ./pauli {
   Counts, Pauli, Positions, identity, max_positions, no_counts, pattern_count, product, weight,
 }
 
-pub data Tally { corrected: Counts, failed: Counts }
+pub data Tally { corrected: Counts, failed: Counts, corrected_kinds: Census, failed_kinds: Census }
 
 // Whether this error differs from its correction only by a product of checks.
 spec fn is_undone(table: Table, error: Pauli) -> Bool {
@@ -23,12 +24,27 @@ spec fn count_below(table: Table, end: Int, size: Int, outcome: Bool) -> Int {
   range_list(0, end).count(error => weight(error) == size and is_undone(table, error) == outcome)
 }
 
+// The errors below `end` that have this outcome.
+spec fn errors_below(table: Table, end: Int, outcome: Bool) -> [Pauli] {
+  range_list(0, end).filter(error => is_undone(table, error) == outcome)
+}
+
+pub spec fn successes(table: Table) -> [Pauli] {
+  errors_below(table, pattern_count(table.code.positions), true)
+}
+
+pub spec fn failures(table: Table) -> [Pauli] {
+  errors_below(table, pattern_count(table.code.positions), false)
+}
+
 pub spec fn Tally.is_count_of(self, table: Table) -> Bool {
   all = pattern_count(table.code.positions)
-  every size in 0..=max_positions {
-    @corrected[size] == count_below(table, all, size, true)
-      and @failed[size] == count_below(table, all, size, false)
-  }
+  @corrected_kinds.is_of(successes(table))
+    and @failed_kinds.is_of(failures(table))
+    and every size in 0..=max_positions {
+      @corrected[size] == count_below(table, all, size, true)
+        and @failed[size] == count_below(table, all, size, false)
+    }
 }
 
 pub fn Tally.new(table: Table) -> Tally {
@@ -36,8 +52,11 @@ pub fn Tally.new(table: Table) -> Tally {
   claim result.is_count_of(table)
 
   var corrected = no_counts, failed = no_counts
+  var corrected_kinds = Census(), failed_kinds = Census()
   for error in 0..pattern_count(table.code.positions) {
     invariant corrected.sum() + failed.sum() == error
+    invariant corrected_kinds.is_of(errors_below(table, error, true))
+    invariant failed_kinds.is_of(errors_below(table, error, false))
     invariant every size in 0..=max_positions {
       corrected[size] == count_below(table, error, size, true)
         and failed[size] == count_below(table, error, size, false)
@@ -45,12 +64,14 @@ pub fn Tally.new(table: Table) -> Tally {
 
     if table.code.is_corrected(error, table.correction_for(error)) {
       corrected[weight(error)] += 1
+      corrected_kinds.add(error)
     } else {
       failed[weight(error)] += 1
+      failed_kinds.add(error)
     }
   }
 
-  Tally { corrected, failed }
+  Tally { corrected, failed, corrected_kinds, failed_kinds }
 }
 
 spec fn failing_share(table: Table, rate: Chance, error: Pauli) -> Int {

@@ -1,6 +1,6 @@
 import ./groups { Groups }
-import ./known_codes { bit_flip, code_of, five_qubit, shor, steane }
-import ./model { Letter, Width }
+import ./known_codes { bias_of, bit_flip, code_of, five_qubit, shor, steane }
+import ./model { DrawnShares, Letter, Width }
 import ./model_output { Twentieths }
 import ./chance
 
@@ -48,4 +48,20 @@ test "a tuned table matches the model's" (width: Width, rows: List<[Letter; 4]>,
   expected = model.best_table(checks, counts => [model.odds(counts, rate, 20)] + counts)
   exact = chance.parse("{rate}/20") else panic("not a chance")
   expect_model(checks, :at_rate(exact), expected)
+}
+
+test "the odds of each outcome match the model's" (
+  width: Width,
+  rows: List<[Letter; 4]>,
+  drawn: DrawnShares,
+) {
+  checks = model.drawn_code(width, rows)
+  shares = model.shares_of(drawn)
+  failed = model.failures(checks, model.best_table(checks, counts => counts))
+  corrected = model.all_errors(width).filter(error => not failed.has(error))
+  tally = tally_of(checks.join(" "))
+  for (kinds, errors) in [(tally.failed_kinds, failed), (tally.corrected_kinds, corrected)] {
+    expect kinds.weigh(bias_of(shares))[..=width].map(odds => odds.decimal())
+      == model.weighed(errors, width, shares).map(odds => "{odds}")
+  }
 }
