@@ -1,6 +1,6 @@
 // How the noise's hits are shared among X, Y and Z.
 import big { Nat }
-import ./chance { parse_fraction }
+import ./chance { divided, parse_fraction }
 import ./pauli { Pauli, letter_count, weight }
 
 // A hit is X, Y or Z in these proportions.
@@ -9,6 +9,14 @@ pub data Bias { x: Nat, y: Nat, z: Nat } where not (x.is_zero() and y.is_zero() 
 // Equal shares, in lowest terms.
 pub fn even() -> Bias {
   Bias { x: Nat.from_u64(1), y: Nat.from_u64(1), z: Nat.from_u64(1) }
+}
+
+pub spec fn Bias.whole(self) -> Int { @x.value() + @y.value() + @z.value() }
+
+pub fn Bias.total(self) -> Nat {
+  claim result.value() == @whole()
+
+  @x.add(@y).add(@z)
 }
 
 // How likely an error is, beside the others of its size: the product of its letters' shares.
@@ -35,8 +43,4 @@ pub fn parse(text: Str) -> Bias? {
   common = x.gcd(y).gcd(z)
   if common.is_zero() { return none }
   Bias { x: divided(x, common), y: divided(y, common), z: divided(z, common) }
-}
-
-fn divided(share: Nat, common: Nat) -> Nat {
-  (share.div_rem(common) else panic("the common factor isn't zero")).quotient
 }

@@ -1,8 +1,9 @@
 // Counts errors by kind. Errors are of one kind if they have as many Xs, as many Ys and as many Zs,
 // which makes them equally likely under every bias.
+import arrays
 import big { Nat }
 import ./bias { Bias }
-import ./pauli { Pauli, letter_count, max_positions, weight }
+import ./pauli { Counts, Pauli, letter_count, max_positions, weight }
 
 const radix = max_positions + 1
 pub const kind_count = radix * radix * radix
@@ -41,6 +42,13 @@ pub spec fn are_odds_of(odds: Odds, errors: [Pauli], bias: Bias) -> Bool {
   every size in 0..=max_positions { odds[size].value() == bias.odds_of_size(errors, size) }
 }
 
+// With even shares, each error has the odds 1.
+pub fn even_odds(counts: Counts) -> Odds {
+  claim every size in 0..=max_positions { result[size].value() == counts[size] }
+
+  arrays.map(counts, count => Nat.from_u64(u64(count)))
+}
+
 pub type Census { by_kind: List<Size> } where by_kind.size == kind_count
 
 pub spec fn Census.is_of(self, errors: [Pauli]) -> Bool {
@@ -54,6 +62,10 @@ pub fn Census.new() -> Census { Census { by_kind: List.filled(kind_count, 0) } }
 pub fn Census.add(edit self, error: Pauli) { @by_kind[kind_of(error)] += 1 }
 
 pub fn Census.weigh(self, bias: Bias) -> Odds {
+  claim every errors: List<Pauli> {
+    if @is_of(errors) { are_odds_of(result, errors, bias) }
+  }
+
   var odds: Odds = [Nat.zero(); max_positions + 1]
   for kind, count in @by_kind {
     if count == 0 { continue }

@@ -11,6 +11,11 @@ const places = 5  // The digits that are printed after the point.
 
 fn power_of_ten(exponent: Size) -> Nat { Nat.from_u64(10).pow(exponent) }
 
+// Takes out a factor that `gcd` found.
+pub fn divided(number: Nat, factor: Nat) -> Nat {
+  (number.div_rem(factor) else panic("a factor isn't zero")).quotient
+}
+
 fn parse_whole(digits: Str) -> Nat? { Nat.parse_decimal(digits, digits.size) }
 
 fn parse_exponent(text: Str) -> Int? {

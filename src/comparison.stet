@@ -1,5 +1,6 @@
 // Ranks codes by their chance of failure at one noise rate.
 import unicode
+import ./bias { even }
 import ./chance { Chance, Rate }
 import ./code { Code }
 import ./corrections { Table }
@@ -46,7 +47,7 @@ fn Entry.new(study: Study, rate: Chance) -> Entry {
   claim not result.failure.is_below(result.least_failure)
 
   stored = study.table.code.stored()
-  channel = Noise(rate, study.table.code.positions)
+  channel = Noise(rate, even(), study.table.code.positions)
   tuned = corrections.best(study.groups, :at_rate(rate))
   tuned_tally = Tally(tuned)
 
@@ -64,8 +65,8 @@ fn Entry.new(study: Study, rate: Chance) -> Entry {
   Entry {
     name: study.name,
     stored,
-    failure: channel.chance_of(study.tally.failed),
-    least_failure: channel.chance_of(tuned_tally.failed),
+    failure: channel.chance_of(study.tally.failed_kinds.weigh(even())),
+    least_failure: channel.chance_of(tuned_tally.failed_kinds.weigh(even())),
     unprotected: unprotected(rate, stored),
   }
 }

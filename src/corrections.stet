@@ -1,4 +1,6 @@
 // Chooses a correction for each signal.
+import ./bias { even }
+import ./census { even_odds }
 import ./chance { Chance }
 import ./code { Code, signal_of, signals_are_faithful, trip_alike }
 import ./groups { Candidates, Groups, count_group }
@@ -19,8 +21,11 @@ pub type Goal = low_noise | at_rate(Chance)
 // nears zero, one error outweighs any number of heavier ones, so the counts compare as lists do.
 // That also settles a tie at a given rate.
 pub spec fn Goal.is_better(self, positions: Positions, a: Counts, b: Counts) -> Bool {
-  if self is :at_rate(rate) and exact_share(rate, positions, a) != exact_share(rate, positions, b) {
-    exact_share(rate, positions, a) > exact_share(rate, positions, b)
+  if self is :at_rate(rate)
+      and exact_share(rate, even(), positions, even_odds(a))
+        != exact_share(rate, even(), positions, even_odds(b)) {
+    exact_share(rate, even(), positions, even_odds(a))
+      > exact_share(rate, even(), positions, even_odds(b))
   } else {
     a > b
   }
@@ -50,7 +55,7 @@ fn Judge.new(goal: Goal, positions: Positions) -> Judge {
   Judge {
     goal,
     positions,
-    noise: if goal is :at_rate(rate) { Noise(rate, positions) } else { none },
+    noise: if goal is :at_rate(rate) { Noise(rate, even(), positions) } else { none },
   }
 }
 
@@ -59,7 +64,12 @@ spec fn Judge.is_better(self, a: Counts, b: Counts) -> Bool { @goal.is_better(@p
 fn Judge.prefers(self, a: Counts, b: Counts) -> Bool {
   claim result == @is_better(a, b)
 
-  order = if @noise is some(noise) { noise.share(a).compare(noise.share(b)) } else { 0 }
+  order = if @noise is some(noise) {
+    noise.share(even_odds(a)).compare(noise.share(even_odds(b)))
+  } else {
+    0
+  }
+
   if order == 0 { a > b } else { order > 0 }
 }
 

@@ -32,18 +32,23 @@ fn choose(n: Int, k: Int) -> Int {
   if k == 0 { 1 } else { choose(n - 1, k - 1) * n / k }
 }
 
-// Expands each (p/3)^size (1 - p)^(width - size) by the binomial theorem.
-pub fn polynomial(failed: [Int]) -> Text {
+// Expands each (p/total)^size (1 - p)^(width - size) by the binomial theorem.
+pub fn polynomial(failed: [Int], total: Int) -> Text {
   width = failed.size - 1
   var terms = List<Text>()
   for power in 0..=width {
-    var above = 0, below = 3.pow(power)
+    var above = i128(0), below = total.pow(power)
     for hit in 0..=power {
-      above += failed[hit] * choose(width - hit, power - hit) * (-3).pow(power - hit)
+      above += i128(failed[hit]) * choose(width - hit, power - hit) * (-total).pow(power - hit)
     }
 
     if above == 0 { continue }
-    while above % 3 == 0 and below > 1 { (above, below) = (above / 3, below / 3) }
+    for prime in 2..=total {
+      while above % prime == 0 and below % prime == 0 {
+        (above, below) = (above / prime, below / prime)
+      }
+    }
+
     factor = if below == 1 { "{above}" } else { "{above}/{below}" }
     terms.push(
       if power == 0 { factor } else if power == 1 { "{factor}*p" } else { "{factor}*p^{power}" }
@@ -81,7 +86,7 @@ fn report(file: File, tune: Twentieths?, is_brief: Bool) -> List<Text> {
 
   total = 4.pow(file.width())
   lines.push("all {total} {total - failed.sum()} {failed.sum()}")
-  lines + ["", "Chance of failure at noise rate p", polynomial(failed), ""]
+  lines + ["", "Chance of failure at noise rate p", polynomial(failed, 3), ""]
 }
 
 // Every chance is a whole number of these parts, on up to six positions.

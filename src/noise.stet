@@ -1,23 +1,54 @@
-// Depolarizing noise: each position is hit on its own at the given rate, by X, Y or Z alike.
+// Noise: each position is hit on its own at the given rate, by X, Y or Z as the bias says.
 import big { Nat }
+import ./bias { Bias }
+import ./census { Odds, are_odds_of }
 import ./chance { Chance }
-import ./pauli { Counts, Positions }
+import ./pauli { Pauli, Positions, weight }
 
-// At the rate a/b, each of X, Y and Z has the chance a / 3b, and I has 3(b - a) / 3b. This is the
-// chance of one error of this size, times 3b for each position.
-pub spec fn error_share(rate: Chance, positions: Int, size: Int) -> Int {
+// At the rate a/b, with shares that add up to t, a letter with the share s has the chance sa / tb,
+// and I has t(b - a) / tb. This is the product of those numerators for an error of this size, but
+// for its letters' shares.
+pub spec fn size_share(rate: Chance, bias: Bias, positions: Int, size: Int) -> Int {
   hit = rate.numerator.value()
-  hit.power(size) * ((rate.denominator.value() - hit) * 3).power(positions - size)
+  hit.power(size) * ((rate.denominator.value() - hit) * bias.whole()).power(positions - size)
 }
 
-// The same for all the errors that are counted.
-pub spec fn exact_share(rate: Chance, positions: Positions, counts: Counts) -> Int {
-  range_list(0, positions + 1).sum(size => error_share(rate, positions, size) * counts[size])
+// The chance of one error, times tb for each position.
+pub spec fn error_share(rate: Chance, bias: Bias, positions: Int, error: Pauli) -> Int {
+  size_share(rate, bias, positions, weight(error)) * bias.odds(error)
 }
 
-pub type Noise { pub readonly rate: Chance, pub readonly positions: Positions, shares: List<Nat> }
+// The same for all of these errors.
+pub spec fn joint_share(rate: Chance, bias: Bias, positions: Int, errors: [Pauli]) -> Int {
+  errors.sum(error => error_share(rate, bias, positions, error))
+}
+
+// The same for all the errors that are weighed.
+pub spec fn exact_share(rate: Chance, bias: Bias, positions: Positions, odds: Odds) -> Int {
+  range_list(0, positions + 1)
+    .sum(size => size_share(rate, bias, positions, size) * odds[size].value())
+}
+
+// Adding up the shares size by size is the same as adding them up error by error.
+pub proof fn odds_give_the_share(
+  rate: Chance,
+  bias: Bias,
+  positions: Positions,
+  odds: Odds,
+  errors: [Pauli],
+) {
+  require are_odds_of(odds, errors, bias), every error in errors { weight(error) <= positions }
+  claim exact_share(rate, bias, positions, odds) == joint_share(rate, bias, positions, errors)
+}
+
+pub type Noise {
+  pub readonly rate: Chance,
+  pub readonly bias: Bias,
+  pub readonly positions: Positions,
+  shares: List<Nat>,
+}
   claim @shares.size == @positions + 1
-  claim every size, share in @shares { share.value() == error_share(@rate, @positions, size) }
+  claim every size, share in @shares { share.value() == size_share(@rate, @bias, @positions, size) }
 
 // The library states its powers with a function of its own.
 proof fn powers_agree(base: Int, exponent: Int) {
@@ -29,47 +60,47 @@ fn spared(rate: Chance) -> Nat {
   rate.denominator.checked_sub(rate.numerator) else panic("a chance is at most 1")
 }
 
-fn share_of_one(rate: Chance, positions: Positions, size: Size) -> Nat {
+fn share_of_size(rate: Chance, bias: Bias, positions: Positions, size: Size) -> Nat {
   require size <= positions
-  claim result.value() == error_share(rate, positions, size)
+  claim result.value() == size_share(rate, bias, positions, size)
 
-  missed = spared(rate).mul(Nat.from_u64(3))
+  missed = spared(rate).mul(bias.total())
 
-  // Each factor is one of `error_share`'s.
+  // Each factor is one of `size_share`'s.
   proof powers_agree(rate.numerator.value(), size)
   proof powers_agree(missed.value(), positions - size)
   rate.numerator.pow(size).mul(missed.pow(positions - size))
 }
 
-pub fn Noise.new(rate: Chance, positions: Positions) -> Noise {
-  claim result.rate == rate and result.positions == positions
+pub fn Noise.new(rate: Chance, bias: Bias, positions: Positions) -> Noise {
+  claim result.rate == rate and result.bias == bias and result.positions == positions
 
-  shares = List.filled_by(positions + 1, size => share_of_one(rate, positions, size))
-  Noise { rate, positions, shares }
+  shares = List.filled_by(positions + 1, size => share_of_size(rate, bias, positions, size))
+  Noise { rate, bias, positions, shares }
 }
 
-// Adds up the shares of the errors that are counted. A larger share is a larger chance.
-pub fn Noise.share(self, counts: Counts) -> Nat {
-  claim result.value() == exact_share(@rate, @positions, counts)
+// Adds up the shares of the errors that are weighed. A larger share is a larger chance.
+pub fn Noise.share(self, odds: Odds) -> Nat {
+  claim result.value() == exact_share(@rate, @bias, @positions, odds)
 
   var total = Nat.zero()
   for size, share in @shares {
-    invariant total.value()
-      == range_list(0, size).sum(done => error_share(@rate, @positions, done) * counts[done])
+    invariant total.value() == range_list(0, size)
+      .sum(done => size_share(@rate, @bias, @positions, done) * odds[done].value())
 
-    total = total.add(share.mul(Nat.from_u64(u64(counts[size]))))
+    total = total.add(share.mul(odds[size]))
   }
 
   total
 }
 
-// The chance that the error is one of those counted.
-pub fn Noise.chance_of(self, counts: Counts) -> Chance {
-  claim result.numerator.value() == exact_share(@rate, @positions, counts)
-  claim result.denominator.value() == (@rate.denominator.value() * 3).power(@positions)
+// The chance that the error is one of those weighed.
+pub fn Noise.chance_of(self, odds: Odds) -> Chance {
+  claim result.numerator.value() == exact_share(@rate, @bias, @positions, odds)
+  claim result.denominator.value() == (@rate.denominator.value() * @bias.whole()).power(@positions)
 
-  whole = @rate.denominator.mul(Nat.from_u64(3)).pow(@positions)
-  Chance { numerator: @share(counts), denominator: whole }
+  whole = @rate.denominator.mul(@bias.total()).pow(@positions)
+  Chance { numerator: @share(odds), denominator: whole }
 }
 
 // At the rate a/b, all of the qubits are spared with the chance (b - a)^qubits / b^qubits.

@@ -1,14 +1,42 @@
+import ./bias { even }
+import ./census { Census, even_odds }
+import ./known_codes { bias_of }
+import ./model { DrawnShares }
+
 fn exactly(text: Str) -> Chance { chance.parse(text) else panic("not a chance") }
 
 test "the five-qubit code's counts give the value of its polynomial" {
   // 10/10^2 - 200/9/10^3 + 160/9/10^4 - 128/27/10^5
-  failure = Noise(exactly("0.1"), 5).chance_of([0, 0, 90, 210, 270, 198, 0, 0, 0, 0, 0])
+  failure =
+    Noise(exactly("0.1"), even(), 5).chance_of(even_odds([0, 0, 90, 210, 270, 198, 0, 0, 0, 0, 0]))
   expect failure.compare(exactly("214672/2700000")) == 0
 }
 
 test "all errors together are certain" {
   rate = exactly(each("0", "1e-999", "1/3", "0.75", "1"))
-  expect Noise(rate, 2).chance_of([1, 6, 9, 0, 0, 0, 0, 0, 0, 0, 0]).compare(exactly("1")) == 0
+  expect Noise(rate, even(), 2)
+      .chance_of(even_odds([1, 6, 9, 0, 0, 0, 0, 0, 0, 0, 0]))
+      .compare(exactly("1"))
+    == 0
+}
+
+test "they are under every bias" (drawn: DrawnShares) {
+  shares = bias_of(model.shares_of(drawn))
+  var all = Census()
+  for error in 0..64 { all.add(error) }
+  for rate in ["0", "1e-99", "1/3", "0.75", "1"] {
+    expect Noise(exactly(rate), shares, 3).chance_of(all.weigh(shares)).compare(exactly("1")) == 0
+  }
+}
+
+test "an error's chance is the product of its letters' chances" {
+  shares = bias_of([1, 2, 7])
+  var one = Census()
+  one.add(pauli.parse("XIZZY"))
+
+  // 0.01 * 0.9 * 0.07 * 0.07 * 0.02
+  expect Noise(exactly("0.1"), shares, 5).chance_of(one.weigh(shares)).compare(exactly("8.82e-7"))
+    == 0
 }
 
 expect unprotected(exactly("0.1"), 0).scientific() == "0"

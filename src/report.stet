@@ -1,5 +1,8 @@
 // Writes what the command says about one code.
+import big { Integer }
 import unicode
+import ./bias { even }
+import ./census { even_odds }
 import ./corrections { Goal, Table }
 import ./groups { Groups }
 import ./pauli { Positions }
@@ -15,13 +18,18 @@ pub type Study {
   pub readonly tuned_to: Rate?,
   pub readonly table: Table,
   pub readonly tally: Tally,
-  pub readonly coefficients: List<Int>,  // of the failure polynomial
+  pub readonly coefficients: List<Integer>,  // of the failure polynomial
 }
   claim identical(@table.code, @groups.code)
   claim @table.is_best_for(if @tuned_to is some(rate) { :at_rate(rate.value) } else { :low_noise })
   claim @tally.is_count_of(@table)
   claim @tally.corrected.sum() + @tally.failed.sum() == 4.power(@table.code.positions)
-  claim polynomial.is_expansion(@coefficients, @tally.failed, @table.code.positions)
+  claim polynomial.is_expansion(
+    @coefficients,
+    even_odds(@tally.failed),
+    even(),
+    @table.code.positions,
+  )
 
 pub fn Study.new(name: Str, take stabilizer: Code, tuned_to: Rate?) -> Study {
   claim result.name == name and result.tuned_to == tuned_to
@@ -35,7 +43,7 @@ pub fn Study.new(name: Str, take stabilizer: Code, tuned_to: Rate?) -> Study {
   groups = Groups(stabilizer)
   table = corrections.best(groups, goal)
   tally = Tally(table)
-  coefficients = polynomial.expand(tally.failed, table.code.positions)
+  coefficients = polynomial.expand(tally.failed_kinds.weigh(even()), even(), table.code.positions)
   Study { name, groups, tuned_to, table, tally, coefficients }
 }
 
@@ -88,7 +96,7 @@ pub fn sections(study: Study, lists_corrections: Bool) -> List<Text> {
       and result.has("Errors by size\n{text}")
   }
 
-  claim any polynomial.text(coefficients) returned text {
+  claim any polynomial.text(coefficients, _) returned text {
     coefficients == study.coefficients and result.has("Chance of failure at noise rate p\n{text}\n")
   }
 
@@ -98,6 +106,6 @@ pub fn sections(study: Study, lists_corrections: Bool) -> List<Text> {
   }
 
   parts.push("Errors by size\n{count_table(study.tally, study.table.code.positions)}")
-  parts.push("Chance of failure at noise rate p\n{polynomial.text(study.coefficients)}\n")
+  parts.push("Chance of failure at noise rate p\n{polynomial.text(study.coefficients, even())}\n")
   parts
 }

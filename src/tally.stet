@@ -1,12 +1,13 @@
 // Tries a table of corrections on every error.
 part proofs/tally
 
-import ./census { Census }
+import ./bias { even }
+import ./census { Census, even_odds }
 import ./chance { Chance }
 import ./code { is_product, products_are_silent, signal_of }
 import ./corrections { Goal, Table }
 import ./groups { count_group }
-import ./noise { error_share, exact_share }
+import ./noise { exact_share, size_share }
 import ./pauli {
   Counts, Pauli, Positions, identity, max_positions, no_counts, pattern_count, product, weight,
 }
@@ -75,7 +76,11 @@ pub fn Tally.new(table: Table) -> Tally {
 }
 
 spec fn failing_share(table: Table, rate: Chance, error: Pauli) -> Int {
-  if is_undone(table, error) { 0 } else { error_share(rate, table.code.positions, weight(error)) }
+  if is_undone(table, error) {
+    0
+  } else {
+    size_share(rate, even(), table.code.positions, weight(error))
+  }
 }
 
 // The chance that the table fails at the rate a/b, times 3b for each position.
@@ -85,7 +90,8 @@ pub spec fn failure_share(table: Table, rate: Chance) -> Int {
 
 pub proof fn counts_give_the_failure(tally: Tally, table: Table, rate: Chance) {
   require tally.is_count_of(table)
-  claim exact_share(rate, table.code.positions, tally.failed) == failure_share(table, rate)
+  claim exact_share(rate, even(), table.code.positions, even_odds(tally.failed))
+    == failure_share(table, rate)
 
   share_of_counts(tally, table, rate, table.code.positions + 1)
   share_by_size(table, rate, pattern_count(table.code.positions))

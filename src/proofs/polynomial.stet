@@ -1,6 +1,10 @@
 part of polynomial
 
-// Horner's form of the sum of factors[k] * x^k * y^(degree - k). Both the counts and the
+spec fn values(numbers: [Integer]) -> [Int] { numbers.map(number => number.value()) }
+
+spec fn odds_values(odds: Odds) -> [Int] { odds.map(number => number.value()) }
+
+// Horner's form of the sum of factors[k] * x^k * y^(degree - k). Both the odds and the
 // coefficients give such a sum.
 spec fn horner(factors: [Int], x: Int, y: Int) -> Int {
   last = factors.last() else return 0
@@ -16,50 +20,57 @@ proof fn horner_is_sum(factors: [Int], x: Int, y: Int, degree: Int, end: Int) {
   if end > 0 { horner_is_sum(factors, x, y, degree, end - 1) }
 }
 
-// Each coefficient of `after` is that of `before`, less three times the one below it.
-spec fn is_multiplied(before: [Int], after: [Int]) -> Bool {
+// Each coefficient of `after` is that of `before`, less `total` times the one below it.
+spec fn is_multiplied(before: [Int], after: [Int], total: Int) -> Bool {
   after.size == before.size and every k in 0..after.size {
-    after[k] == before[k] - if k == 0 { 0 } else { 3 * before[k - 1] }
+    after[k] == before[k] - if k == 0 { 0 } else { total * before[k - 1] }
   }
 }
 
-proof fn multiplying(before: [Int], after: [Int], x: Int, y: Int) {
-  require before.size > 0, is_multiplied(before, after)
+proof fn multiplying(before: [Int], after: [Int], total: Int, x: Int, y: Int) {
+  require before.size > 0, is_multiplied(before, after, total)
   claim horner(after, x, y)
-    == horner(before, x, y) - 3 * x * horner(before[..before.size - 1], x, y)
+    == horner(before, x, y) - total * x * horner(before[..before.size - 1], x, y)
   decreases before.size
 
   degree = before.size - 1
   if degree > 0 {
-    multiplying(before[..degree], after[..degree], x, y)
+    multiplying(before[..degree], after[..degree], total, x, y)
     prove x.power(degree) == x * x.power(degree - 1)
   }
 }
 
-// The coefficients are right for the lightest counts, as many as there are coefficients.
-spec fn agrees(coefficients: [Int], failed: [Int], rate: Chance) -> Bool {
+// The coefficients are right for the lightest errors, of as many sizes as there are coefficients.
+spec fn agrees(coefficients: [Int], failed: Odds, bias: Bias, rate: Chance) -> Bool {
   hit = rate.numerator.value()
-  whole = rate.denominator.value() * 3
+  whole = rate.denominator.value() * bias.whole()
   coefficients.size <= failed.size
     and horner(coefficients, hit, whole)
-      == horner(failed[..coefficients.size], hit, whole - 3 * hit)
+      == horner(odds_values(failed)[..coefficients.size], hit, whole - bias.whole() * hit)
 }
 
-proof fn one_more_weight(before: [Int], after: [Int], failed: [Int], rate: Chance) {
-  require before.size < failed.size, agrees(before, failed, rate)
-  require is_multiplied(before + [failed[before.size]], after)
-  claim agrees(after, failed, rate)
+proof fn one_more_weight(before: [Int], after: [Int], failed: Odds, bias: Bias, rate: Chance) {
+  require before.size < failed.size, agrees(before, failed, bias, rate)
+  require is_multiplied(before + [failed[before.size].value()], after, bias.whole())
+  claim agrees(after, failed, bias, rate)
 
   hit = rate.numerator.value()
-  whole = rate.denominator.value() * 3
-  multiplying(before + [failed[before.size]], after, hit, whole)
+  whole = rate.denominator.value() * bias.whole()
+  multiplying(before + [failed[before.size].value()], after, bias.whole(), hit, whole)
 }
 
-proof fn all_weights(coefficients: [Int], failed: Counts, positions: Positions, rate: Chance) {
-  require coefficients.size == positions + 1, agrees(coefficients, failed, rate)
-  claim share_at(coefficients, rate) == exact_share(rate, positions, failed)
+proof fn all_weights(
+  coefficients: [Integer],
+  failed: Odds,
+  bias: Bias,
+  positions: Positions,
+  rate: Chance,
+) {
+  require coefficients.size == positions + 1, agrees(values(coefficients), failed, bias, rate)
+  claim share_at(coefficients, rate, bias) == exact_share(rate, bias, positions, failed)
 
   hit = rate.numerator.value()
-  horner_is_sum(coefficients, hit, rate.denominator.value() * 3, positions, positions + 1)
-  horner_is_sum(failed, hit, (rate.denominator.value() - hit) * 3, positions, positions + 1)
+  whole = rate.denominator.value() * bias.whole()
+  horner_is_sum(values(coefficients), hit, whole, positions, positions + 1)
+  horner_is_sum(odds_values(failed), hit, whole - bias.whole() * hit, positions, positions + 1)
 }

@@ -8,7 +8,12 @@ spec fn failed_share(table: Table, rate: Chance, end: Int, sizes: Int) -> Int {
 
   if sizes <= 0 { return 0 }
   failed_share(table, rate, end, sizes - 1)
-    + error_share(rate, table.code.positions, sizes - 1) * count_below(table, end, sizes - 1, false)
+    + size_share(rate, even(), table.code.positions, sizes - 1) * count_below(
+      table,
+      end,
+      sizes - 1,
+      false,
+    )
 }
 
 proof fn one_more_error(table: Table, rate: Chance, error: Pauli, sizes: Int) {
@@ -54,7 +59,7 @@ proof fn share_of_counts(tally: Tally, table: Table, rate: Chance, sizes: Int) {
   require tally.is_count_of(table), 0 <= sizes <= table.code.positions + 1
   claim failed_share(table, rate, pattern_count(table.code.positions), sizes)
     == range_list(0, sizes)
-      .sum(size => error_share(rate, table.code.positions, size) * tally.failed[size])
+      .sum(size => size_share(rate, even(), table.code.positions, size) * tally.failed[size])
   decreases sizes
 
   if sizes > 0 { share_of_counts(tally, table, rate, sizes - 1) }
@@ -181,7 +186,12 @@ spec fn lead_share(table: Table, other: Table, rate: Chance, signals: Int, sizes
 
   if sizes <= 0 { return 0 }
   lead_share(table, other, rate, signals, sizes - 1)
-    + error_share(rate, table.code.positions, sizes - 1) * lead(table, other, signals, sizes - 1)
+    + size_share(rate, even(), table.code.positions, sizes - 1) * lead(
+      table,
+      other,
+      signals,
+      sizes - 1,
+    )
 }
 
 proof fn no_lead(table: Table, other: Table, rate: Chance, sizes: Int) {
@@ -205,8 +215,8 @@ proof fn lead_one_more_signal(
 
   claim lead_share(table, other, rate, signal + 1, sizes)
       - lead_share(table, other, rate, signal, sizes)
-    == range_list(0, sizes).sum(size => error_share(rate, positions, size) * ours[size])
-      - range_list(0, sizes).sum(size => error_share(rate, positions, size) * theirs[size])
+    == range_list(0, sizes).sum(size => size_share(rate, even(), positions, size) * ours[size])
+      - range_list(0, sizes).sum(size => size_share(rate, even(), positions, size) * theirs[size])
 
   decreases sizes
 
