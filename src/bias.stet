@@ -11,6 +11,12 @@ pub fn even() -> Bias {
   Bias { x: Nat.from_u64(1), y: Nat.from_u64(1), z: Nat.from_u64(1) }
 }
 
+pub fn Bias.is_even(self) -> Bool {
+  claim result == (@x.value() == 1 and @y.value() == 1 and @z.value() == 1)
+
+  self == even()
+}
+
 pub spec fn Bias.whole(self) -> Int { @x.value() + @y.value() + @z.value() }
 
 pub fn Bias.total(self) -> Nat {

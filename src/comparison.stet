@@ -1,13 +1,13 @@
 // Ranks codes by their chance of failure at one noise rate.
 import unicode
-import ./bias { even }
+import ./bias { Bias, even }
 import ./chance { Chance, Rate }
 import ./code { Code }
 import ./corrections { Table }
 import ./noise { Noise, is_any_hit, unprotected }
 import ./ranking { is_ranking, least_first }
 import ./report { Study }
-import ./tally { Tally, counts_give_the_failure, failure_share, tuned_fails_least }
+import ./tally { Tally, failure_share, odds_give_the_failure, tuned_fails_least }
 
 data Entry {
   name: Text,
@@ -17,56 +17,60 @@ data Entry {
   unprotected: Chance,
 }
 
-spec fn is_failure_of(failure: Chance, table: Table, rate: Chance) -> Bool {
-  failure.numerator.value() == failure_share(table, rate)
-    and failure.denominator.value() == (rate.denominator.value() * 3).power(table.code.positions)
+spec fn is_failure_of(failure: Chance, table: Table, rate: Chance, bias: Bias) -> Bool {
+  failure.numerator.value() == failure_share(table, rate, bias)
+    and failure.denominator.value()
+      == (rate.denominator.value() * bias.whole()).power(table.code.positions)
 }
 
 // Some table for the code fails with this chance, and none fails less.
-spec fn is_least_failure(least: Chance, stabilizer: Code, rate: Chance) -> Bool {
+spec fn is_least_failure(least: Chance, stabilizer: Code, rate: Chance, bias: Bias) -> Bool {
   (any table: Table {
-    identical(table.code, stabilizer) and is_failure_of(least, table, rate)
+    identical(table.code, stabilizer) and is_failure_of(least, table, rate, bias)
   })
     and every table: Table {
-      if identical(table.code, stabilizer) { least.numerator.value() <= failure_share(table, rate) }
+      if identical(table.code, stabilizer) {
+        least.numerator.value() <= failure_share(table, rate, bias)
+      }
     }
 }
 
-spec fn Entry.describes(self, study: Study, rate: Chance) -> Bool {
+spec fn Entry.describes(self, study: Study, rate: Chance, bias: Bias) -> Bool {
   @name == study.name
     and study.table.code.stores(@stored)
-    and is_failure_of(@failure, study.table, rate)
-    and is_least_failure(@least_failure, study.table.code, rate)
+    and is_failure_of(@failure, study.table, rate, bias)
+    and is_least_failure(@least_failure, study.table.code, rate, bias)
     and is_any_hit(@unprotected, rate, @stored)
 }
 
-fn Entry.new(study: Study, rate: Chance) -> Entry {
-  claim result.describes(study, rate)
+fn Entry.new(study: Study, rate: Chance, bias: Bias) -> Entry {
+  claim result.describes(study, rate, bias)
 
   // Tuning never does harm.
   claim not result.failure.is_below(result.least_failure)
 
   stored = study.table.code.stored()
-  channel = Noise(rate, even(), study.table.code.positions)
-  tuned = corrections.best(study.groups, :at_rate(rate))
-  tuned_tally = Tally(tuned)
+  channel = Noise(rate, bias, study.table.code.positions)
+  failed = study.tally.failed_kinds.weigh(bias)
+  tuned = corrections.best(study.groups, :at_rate(rate), bias)
+  tuned_failed = Tally(tuned).failed_kinds.weigh(bias)
 
   // Both tallies give their table's failure, and no table beats the tuned one.
-  proof counts_give_the_failure(study.tally, study.table, rate)
-  proof counts_give_the_failure(tuned_tally, tuned, rate)
+  proof odds_give_the_failure(failed, study.table, rate, bias)
+  proof odds_give_the_failure(tuned_failed, tuned, rate, bias)
   prove every other: Table {
     if identical(other.code, tuned.code) {
-      failure_share(tuned, rate) <= failure_share(other, rate)
+      failure_share(tuned, rate, bias) <= failure_share(other, rate, bias)
     }
   } by {
-    tuned_fails_least(tuned, other, rate)
+    tuned_fails_least(tuned, other, rate, bias)
   }
 
   Entry {
     name: study.name,
     stored,
-    failure: channel.chance_of(study.tally.failed_kinds.weigh(even())),
-    least_failure: channel.chance_of(tuned_tally.failed_kinds.weigh(even())),
+    failure: channel.chance_of(failed),
+    least_failure: channel.chance_of(tuned_failed),
     unprotected: unprotected(rate, stored),
   }
 }
@@ -103,10 +107,10 @@ pub fn section(studies: [Study], rate: Rate) -> Text {
     result == text
       and shown == rate
       and entries.size == studies.size
-      and (every at, study in studies { entries[at].describes(study, rate.value) })
+      and (every at, study in studies { entries[at].describes(study, rate.value, even()) })
       and is_ranking(order, entries.map(entry => entry.failure))
   }
 
-  entries = studies.map(study => Entry(study, rate.value))
+  entries = studies.map(study => Entry(study, rate.value, even()))
   layout(entries, least_first(entries.map(entry => entry.failure)), rate)
 }

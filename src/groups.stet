@@ -11,7 +11,7 @@ import ./pauli {
 }
 
 // The groups of one signal: how many errors of each weight a group has, and its lightest error.
-// Groups with equal counts are equally likely at every noise rate, so only the first is kept.
+// With even shares, groups with equal counts are equally likely, so only the first is kept.
 pub type Candidates = Map<Counts, Pauli>
 
 // Each candidate is filed under its own signal, with its own group's counts.
@@ -31,10 +31,39 @@ pub spec fn is_listed(code: Code, by_signal: [Candidates], error: Pauli) -> Bool
   0 <= signal < by_signal.size and by_signal[signal].has(count_group(code.products.keys(), error))
 }
 
-pub type Groups { pub readonly code: Code, pub readonly by_signal: List<Candidates> }
+// The errors that are in one group with `error`.
+pub spec fn group_of(products: [Pauli], error: Pauli) -> [Pauli] {
+  products.map(factor => product(error, factor))
+}
+
+// Each leader is filed under its own signal.
+pub spec fn are_filed_right(code: Code, leaders: [List<Pauli>]) -> Bool {
+  every signal, filed in leaders {
+    every leader in filed {
+      leader < pattern_count(code.positions) and signal_of(code.independent, leader) == signal
+    }
+  }
+}
+
+// The group of `error` has a leader among those of its signal.
+pub spec fn is_led(code: Code, leaders: [List<Pauli>], error: Pauli) -> Bool {
+  signal = signal_of(code.independent, error)
+  0 <= signal < leaders.size
+    and any leader in leaders[signal] { code.products.has(product(leader, error)) }
+}
+
+pub type Groups {
+  pub readonly code: Code,
+  pub readonly by_signal: List<Candidates>,
+
+  // For each signal, the lightest error of every group, since a bias can tell any two apart.
+  pub readonly leaders: List<List<Pauli>>,
+}
   claim @by_signal.size == 1 << @code.independent.size
   claim is_filed_right(@code, @by_signal)
   claim every error in 0..pattern_count(@code.positions) { is_listed(@code, @by_signal, error) }
+  claim @leaders.size == @by_signal.size and are_filed_right(@code, @leaders)
+  claim every error in 0..pattern_count(@code.positions) { is_led(@code, @leaders, error) }
 
 // Lists every error, lightest first and then alphabetically, which is the order that breaks ties.
 fn lightest_first(code: Code) -> List<Pauli> {
@@ -64,6 +93,7 @@ pub fn Groups.new(take code: Code) -> Groups {
 
   products = code.products.keys()
   var by_signal = List.filled(code.signal_count(), Candidates())
+  var leaders = List.filled(code.signal_count(), List<Pauli>())
   var is_grouped = List.filled(pattern_count(code.positions), false)
   errors = lightest_first(code)
   for at, error in errors {
@@ -73,15 +103,23 @@ pub fn Groups.new(take code: Code) -> Groups {
       if marked < is_grouped.size and is_grouped[marked] { is_listed(code, by_signal, marked) }
     }
 
+    invariant leaders.size == by_signal.size and are_filed_right(code, leaders)
+    invariant every done in errors[..at] { is_led(code, leaders, done) }
+    invariant every marked: Pauli {
+      if marked < is_grouped.size and is_grouped[marked] { is_led(code, leaders, marked) }
+    }
+
     if is_grouped[error] { continue }
-    _ = by_signal[code.signal(error)].get_or_insert(count_group(products, error), error)
+    signal = code.signal(error)
+    _ = by_signal[signal].get_or_insert(count_group(products, error), error)
+    leaders[signal].push(error)
     for factor in products {
       proof members_are_alike(code, error, factor)
       is_grouped[product(error, factor)] = true
     }
   }
 
-  Groups { code, by_signal }
+  Groups { code, by_signal, leaders }
 }
 
 // Whether this error trips no check, and yet changes the stored information.

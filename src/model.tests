@@ -97,25 +97,35 @@ pub type DrawnShares = [Share; 3] where it.any(share => share > 0)
 
 pub fn shares_of(drawn: DrawnShares) -> Shares { [drawn[0], drawn[1], drawn[2]] }
 
-// The chance of these errors at the rate hits/trials, times (3 * trials) for each position.
-pub fn odds(counts: [Int], hits: Int, trials: Int) -> Int {
-  var total = 0
-  for hit, count in counts {
-    total += count * hits.pow(hit) * (3 * (trials - hits)).pow(counts.size - 1 - hit)
+pub const equal_shares: Shares = [1, 1, 1]
+
+// The chance of these errors at the rate hits/trials, times (total * trials) for each position.
+pub fn odds(totals: [Int], shares: Shares, hits: Int, trials: Int) -> Int {
+  var sum = 0
+  for hit, total in totals {
+    sum += total * hits.pow(hit) * (shares.sum() * (trials - hits)).pow(totals.size - 1 - hit)
   }
 
-  total
+  sum
+}
+
+// A group is judged at the rate, if there is one, then at low noise, and then as with no options.
+fn score(group: [Text], shares: Shares, twentieths: Int?) -> List<Int> {
+  width = group[0].size
+  totals = weighed(group, width, shares)
+  at_rate = if twentieths is some(hits) { odds(totals, shares, hits, 20) } else { 0 }
+  [at_rate] + totals + by_size(group, width)
 }
 
 // Tries every error as the correction for its own signal, and keeps the one that scores highest on
 // the errors that it undoes. A tie goes to the lightest, and then to the alphabetically first.
-pub fn best_table(checks: [Text], score: fn([Int]) -> List<Int>) -> List<(Text, Text)> {
-  width = checks[0].size
+pub fn best_table(checks: [Text], shares: Shares, twentieths: Int?) -> List<(Text, Text)> {
   harmless = products(checks)
-  errors = all_errors(width).sorted_by(error => size(error))
+  errors = all_errors(checks[0].size).sorted_by(error => size(error))
   var rows = List<(Text, Text)>()
   for digits, alike in errors.group_by(error => signal(checks, error)) {
-    best = alike.max_by(error => score(by_size(harmless.map(other => times(error, other)), width)))
+    best =
+      alike.max_by(error => score(harmless.map(other => times(error, other)), shares, twentieths))
     rows.push((digits, best else panic("a group isn't empty")))
   }
 

@@ -1,6 +1,8 @@
 // A slow model of all that the command prints, with one space between columns. Like the model that
 // it builds on, it calls none of the program's code.
-import ./model { all_errors, best_table, by_size, failures, odds, products, signal, size }
+import ./model {
+  all_errors, best_table, by_size, equal_shares, failures, odds, products, signal, size,
+}
 
 // A noise rate. These include 0 and 1, and 3/4, at which all errors are equally likely.
 pub type Twentieths = Int where 0 <= it <= 20
@@ -20,8 +22,7 @@ fn File.distance(self) -> Int? {
 }
 
 fn File.corrections(self, tune: Twentieths?) -> List<(Text, Text)> {
-  rate = tune else return best_table(@checks, counts => counts)
-  best_table(@checks, counts => [odds(counts, rate, 20)] + counts)
+  best_table(@checks, equal_shares, tune)
 }
 
 fn File.failed(self, tune: Twentieths?) -> List<Int> {
@@ -94,7 +95,7 @@ const widest = 6
 const parts = 60.pow(widest)
 
 fn in_parts(counts: [Int], rate: Twentieths) -> Int {
-  odds(counts, rate, 20) * 60.pow(widest - (counts.size - 1))
+  odds(counts, equal_shares, rate, 20) * 60.pow(widest - (counts.size - 1))
 }
 
 fn six_digits(chance: Int) -> Text {

@@ -1,7 +1,7 @@
 // Noise: each position is hit on its own at the given rate, by X, Y or Z as the bias says.
 import big { Nat }
 import ./bias { Bias }
-import ./census { Odds, are_odds_of }
+import ./census { Kind, Odds, are_odds_of, kind_odds, kind_of, kind_size }
 import ./chance { Chance }
 import ./pauli { Pauli, Positions, weight }
 
@@ -92,6 +92,18 @@ pub fn Noise.share(self, odds: Odds) -> Nat {
   }
 
   total
+}
+
+// The share of one error of this kind.
+pub fn Noise.kind_share(self, kind: Kind) -> Nat {
+  require kind_size(kind) <= @positions
+  claim every error: Pauli {
+    if kind_of(error) == kind {
+      result.value() == error_share(@rate, @bias, @positions, error)
+    }
+  }
+
+  @shares[kind_size(kind)].mul(kind_odds(kind, @bias))
 }
 
 // The chance that the error is one of those weighed.

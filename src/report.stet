@@ -3,8 +3,9 @@ import big { Integer }
 import unicode
 import ./bias { even }
 import ./census { even_odds }
-import ./corrections { Goal, Table }
+import ./corrections { Table }
 import ./groups { Groups }
+import ./judge { Goal }
 import ./pauli { Positions }
 import ./tally { Tally }
 import ./chance { Rate }
@@ -21,7 +22,10 @@ pub type Study {
   pub readonly coefficients: List<Integer>,  // of the failure polynomial
 }
   claim identical(@table.code, @groups.code)
-  claim @table.is_best_for(if @tuned_to is some(rate) { :at_rate(rate.value) } else { :low_noise })
+  claim @table.is_best_for(
+    if @tuned_to is some(rate) { :at_rate(rate.value) } else { :low_noise },
+    even(),
+  )
   claim @tally.is_count_of(@table)
   claim @tally.corrected.sum() + @tally.failed.sum() == 4.power(@table.code.positions)
   claim polynomial.is_expansion(
@@ -41,7 +45,7 @@ pub fn Study.new(name: Str, take stabilizer: Code, tuned_to: Rate?) -> Study {
   }
 
   groups = Groups(stabilizer)
-  table = corrections.best(groups, goal)
+  table = corrections.best(groups, goal, even())
   tally = Tally(table)
   coefficients = polynomial.expand(tally.failed_kinds.weigh(even()), even(), table.code.positions)
   Study { name, groups, tuned_to, table, tally, coefficients }

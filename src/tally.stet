@@ -1,13 +1,14 @@
 // Tries a table of corrections on every error.
 part proofs/tally
 
-import ./bias { even }
-import ./census { Census, even_odds }
+import ./bias { Bias }
+import ./census { Census, Odds, are_odds_of }
 import ./chance { Chance }
 import ./code { is_product, products_are_silent, signal_of }
-import ./corrections { Goal, Table }
-import ./groups { count_group }
-import ./noise { exact_share, size_share }
+import ./corrections { Table }
+import ./groups { group_of }
+import ./judge { Goal, low_noise_lead }
+import ./noise { error_share, exact_share, joint_share, odds_give_the_share }
 import ./pauli {
   Counts, Pauli, Positions, identity, max_positions, no_counts, pattern_count, product, weight,
 }
@@ -75,54 +76,54 @@ pub fn Tally.new(table: Table) -> Tally {
   Tally { corrected, failed, corrected_kinds, failed_kinds }
 }
 
-spec fn failing_share(table: Table, rate: Chance, error: Pauli) -> Int {
-  if is_undone(table, error) {
-    0
-  } else {
-    size_share(rate, even(), table.code.positions, weight(error))
+// The chance that the table fails at the rate a/b, times tb for each position, where t is the
+// total of the bias's shares.
+pub spec fn failure_share(table: Table, rate: Chance, bias: Bias) -> Int {
+  joint_share(rate, bias, table.code.positions, failures(table))
+}
+
+pub proof fn odds_give_the_failure(failed: Odds, table: Table, rate: Chance, bias: Bias) {
+  require are_odds_of(failed, failures(table), bias)
+  claim exact_share(rate, bias, table.code.positions, failed) == failure_share(table, rate, bias)
+
+  odds_give_the_share(rate, bias, table.code.positions, failed, failures(table))
+}
+
+// No other table for the code fails less often than one that's tuned to the rate and the bias.
+pub proof fn tuned_fails_least(table: Table, other: Table, rate: Chance, bias: Bias) {
+  require identical(table.code, other.code), table.is_best_for(:at_rate(rate), bias)
+  claim failure_share(table, rate, bias) <= failure_share(other, rate, bias)
+
+  positions = table.code.positions
+  failures_are_the_rest(table, error => error_share(rate, bias, positions, error))
+  failures_are_the_rest(other, error => error_share(rate, bias, positions, error))
+  prove every signal in 0..table.by_signal.size {
+    joint_share(rate, bias, positions, undone_by(other, signal))
+      <= joint_share(rate, bias, positions, undone_by(table, signal))
+  } by {
+    no_group_is_better(table, other, :at_rate(rate), bias, signal)
   }
-}
-
-// The chance that the table fails at the rate a/b, times 3b for each position.
-pub spec fn failure_share(table: Table, rate: Chance) -> Int {
-  range_list(0, pattern_count(table.code.positions)).sum(error => failing_share(table, rate, error))
-}
-
-pub proof fn counts_give_the_failure(tally: Tally, table: Table, rate: Chance) {
-  require tally.is_count_of(table)
-  claim exact_share(rate, even(), table.code.positions, even_odds(tally.failed))
-    == failure_share(table, rate)
-
-  share_of_counts(tally, table, rate, table.code.positions + 1)
-  share_by_size(table, rate, pattern_count(table.code.positions))
-}
-
-// No other table for the code fails less often than one that's tuned to the rate.
-pub proof fn tuned_fails_least(table: Table, other: Table, rate: Chance) {
-  require identical(table.code, other.code), table.is_best_for(:at_rate(rate))
-  claim failure_share(table, rate) <= failure_share(other, rate)
-
-  share_by_size(table, rate, pattern_count(table.code.positions))
-  share_by_size(other, rate, pattern_count(table.code.positions))
-  tuned_leads(table, other, rate, table.by_signal.size)
-  lead_is_the_gap(table, other, rate, table.code.positions + 1)
 }
 
 // No other table fails less often than the one for low noise, as the rate nears zero: at the
-// smallest size where their failures differ, it has fewer.
-pub proof fn low_noise_fails_least(table: Table, other: Table, size: Int) {
-  spec all = pattern_count(table.code.positions)
-
+// smallest size where the odds of their failures differ, its are lower.
+pub proof fn low_noise_fails_least(table: Table, other: Table, bias: Bias, size: Int) {
   require identical(table.code, other.code),
-    table.is_best_for(:low_noise),
+    table.is_best_for(:low_noise, bias),
     0 <= size <= max_positions
   require every smaller in 0..size {
-    count_below(table, all, smaller, false) == count_below(other, all, smaller, false)
+    bias.odds_of_size(failures(table), smaller) == bias.odds_of_size(failures(other), smaller)
   }
 
-  claim count_below(table, all, size, false) <= count_below(other, all, size, false)
+  claim bias.odds_of_size(failures(table), size) <= bias.odds_of_size(failures(other), size)
 
-  low_noise_leads(table, other, table.by_signal.size)
-  ahead_after_ties(table, other, size)
-  failures_are_the_rest(table, other, size)
+  ahead_after_ties(table, other, bias, size)
+  leads_add_up(table, other, bias, size)
+}
+
+// With even shares, that's the smallest size where their counts of failures differ.
+pub proof fn even_odds_are_counts(table: Table, bias: Bias, size: Int) {
+  require bias.is_even()
+  claim bias.odds_of_size(failures(table), size)
+    == count_below(table, pattern_count(table.code.positions), size, false)
 }

@@ -1,10 +1,13 @@
+import ./bias { even }
 import ./groups { Groups }
 import ./known_codes { bias_of, bit_flip, code_of, five_qubit, shor, steane }
-import ./model { DrawnShares, Letter, Width }
+import ./model { DrawnShares, Letter, Shares, Width, equal_shares }
 import ./model_output { Twentieths }
 import ./chance
 
-fn tally_of(checks: Str) -> Tally { Tally(corrections.best(Groups(code_of(checks)), :low_noise)) }
+fn tally_of(checks: Str) -> Tally {
+  Tally(corrections.best(Groups(code_of(checks)), :low_noise, even()))
+}
 
 expect tally_of(bit_flip).failed[..4] == [0, 6, 18, 24]
 expect tally_of(steane).failed[..3] == [0, 0, 147]
@@ -23,31 +26,47 @@ test "a code that checks nothing survives no error" {
   expect tally_of("II").failed[..3] == [0, 6, 9]
 }
 
-fn expect_model(checks: [Text], goal: corrections.Goal, expected: [(Text, Text)]) {
+fn goal_of(tune: Twentieths?) -> Goal {
+  rate = tune else return :low_noise
+  :at_rate(chance.parse("{rate}/20") else panic("not a chance"))
+}
+
+fn expect_model(checks: [Text], shares: Shares, tune: Twentieths?) {
   width = checks[0].size
-  table = corrections.best(Groups(code_of(checks.join(" "))), goal)
+  expected = model.best_table(checks, shares, tune)
+  table = corrections.best(Groups(code_of(checks.join(" "))), goal_of(tune), bias_of(shares))
   expect table.by_signal.map(fix => (table.code.signal_text(fix), pauli.text(fix, width)))
     == expected
   expect Tally(table).failed[..=width] == model.by_size(model.failures(checks, expected), width)
 }
 
 test "the table and its failures match the model's" (width: Width, rows: List<[Letter; 4]>) {
-  checks = model.drawn_code(width, rows)
-  expect_model(checks, :low_noise, model.best_table(checks, counts => counts))
+  expect_model(model.drawn_code(width, rows), equal_shares, none)
 }
 
 test "so do those of codes that are wider than the generated ones" {
   checks = each(five_qubit, "XZZXII IXZZXI YYYYYY", "XXXXXX ZZIIII IIZZII IIIIYY")
     .words()
     .map(word => "{word}")
-  expect_model(checks, :low_noise, model.best_table(checks, counts => counts))
+  expect_model(checks, each(equal_shares, [0, 0, 1], [3, 0, 1], [1, 2, 9]), none)
 }
 
 test "a tuned table matches the model's" (width: Width, rows: List<[Letter; 4]>, rate: Twentieths) {
-  checks = model.drawn_code(width, rows)
-  expected = model.best_table(checks, counts => [model.odds(counts, rate, 20)] + counts)
-  exact = chance.parse("{rate}/20") else panic("not a chance")
-  expect_model(checks, :at_rate(exact), expected)
+  expect_model(model.drawn_code(width, rows), equal_shares, rate)
+}
+
+test "a table for a bias matches the model's" (
+  width: Width,
+  rows: List<[Letter; 4]>,
+  drawn: DrawnShares,
+  tune: Twentieths?,
+) {
+  expect_model(model.drawn_code(width, rows), model.shares_of(drawn), tune)
+}
+
+test "so does one where most groups tie, since they never occur" {
+  checks = each(five_qubit, "XXXX ZZZZ", "ZZI XXX", "XYZI").words().map(word => "{word}")
+  expect_model(checks, each([0, 0, 1], [0, 1, 0], [1, 1, 0]), each(0, 10, 20))
 }
 
 test "the odds of each outcome match the model's" (
@@ -57,7 +76,7 @@ test "the odds of each outcome match the model's" (
 ) {
   checks = model.drawn_code(width, rows)
   shares = model.shares_of(drawn)
-  failed = model.failures(checks, model.best_table(checks, counts => counts))
+  failed = model.failures(checks, model.best_table(checks, equal_shares, none))
   corrected = model.all_errors(width).filter(error => not failed.has(error))
   tally = tally_of(checks.join(" "))
   for (kinds, errors) in [(tally.failed_kinds, failed), (tally.corrected_kinds, corrected)] {
