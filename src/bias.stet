@@ -50,3 +50,33 @@ pub fn parse(text: Str) -> Bias? {
   if common.is_zero() { return none }
   Bias { x: divided(x, common), y: divided(y, common), z: divided(z, common) }
 }
+
+// A bias, which keeps the text that the user wrote for it, if they gave one.
+pub data Mix { written: Text?, bias: Bias }
+
+// A run studies the mixes that it's given, or without any, even shares that it doesn't mention.
+pub spec fn are_mixes_for(given: [Mix], mixes: [Mix]) -> Bool {
+  if given.size > 0 { return mixes == given }
+  mixes.size == 1 and mixes[0].bias.is_even() and mixes[0].written is none
+}
+
+pub fn or_even(given: [Mix]) -> List<Mix> {
+  claim are_mixes_for(given, result)
+
+  if given.is_empty() { [Mix { written: none, bias: even() }] } else { given }
+}
+
+// What's added to a heading for this mix.
+pub fn Mix.suffix(self) -> Text {
+  if @written is some(text) { ", mix {text}" } else { "" }
+}
+
+pub Mix is Shown {
+  fn text(self) -> Text { @written else "1:1:1" }
+}
+
+pub Mix is FromText {
+  misfit = "must be three shares X:Y:Z that aren't negative or all zero, such as 1:1:100"
+
+  fn read(text: Str) -> Mix? { Mix { written: text, bias: try parse(text) } }
+}

@@ -1,6 +1,6 @@
-// Ranks codes by their chance of failure at one noise rate.
+// Ranks codes by their chance of failure at one noise rate, under one mix.
 import unicode
-import ./bias { Bias, even }
+import ./bias { Bias, Mix }
 import ./chance { Chance, Rate }
 import ./code { Code }
 import ./corrections { Table }
@@ -13,7 +13,7 @@ data Entry {
   name: Text,
   stored: Size,
   failure: Chance,        // with the table that was reported
-  least_failure: Chance,  // with the best table for this rate
+  least_failure: Chance,  // with the best table for this rate and mix
   unprotected: Chance,
 }
 
@@ -84,7 +84,7 @@ fn Entry.verdict(self) -> Str {
   if order < 0 { "helps" } else if order > 0 { "hurts" } else { "no change" }
 }
 
-fn layout(entries: [Entry], order: [Int], rate: Rate) -> Text {
+fn layout(entries: [Entry], order: [Int], rate: Rate, mix: Mix) -> Text {
   var rows: List<List<Text>> = [["code", "stores", "fails", "if tuned", "unprotected", "verdict"]]
   for index in order {
     entry = entries[index]
@@ -98,19 +98,20 @@ fn layout(entries: [Entry], order: [Int], rate: Rate) -> Text {
     ])
   }
 
-  "Comparison at noise rate {rate}\n{unicode.format_table(rows, [:left, :right])}"
+  "Comparison at noise rate {rate}{mix.suffix()}\n{unicode.format_table(rows, [:left, :right])}"
 }
 
 // Lists the code that fails least first. Codes that tie stay in the order given.
-pub fn section(studies: [Study], rate: Rate) -> Text {
-  claim any layout(entries, order, shown) returned text {
+pub fn section(studies: [Study], rate: Rate, mix: Mix) -> Text {
+  claim any layout(entries, order, shown_rate, shown_mix) returned text {
     result == text
-      and shown == rate
+      and shown_rate == rate
+      and shown_mix == mix
       and entries.size == studies.size
-      and (every at, study in studies { entries[at].describes(study, rate.value, even()) })
+      and (every at, study in studies { entries[at].describes(study, rate.value, mix.bias) })
       and is_ranking(order, entries.map(entry => entry.failure))
   }
 
-  entries = studies.map(study => Entry(study, rate.value, even()))
-  layout(entries, least_first(entries.map(entry => entry.failure)), rate)
+  entries = studies.map(study => Entry(study, rate.value, mix.bias))
+  layout(entries, least_first(entries.map(entry => entry.failure)), rate, mix)
 }

@@ -3,29 +3,37 @@ import cli
 import io
 import printf
 import system
+import ./bias { Mix, are_mixes_for, or_even }
 import ./chance { Rate }
 import ./code_file
 import ./comparison
 import ./report { Study }
 
 // Counts the errors that defeat small quantum codes. Each FILE, or else standard input, holds one
-// code: a check on each line, written in I, X, Y and Z over at most ten positions.
+// code: a check on each line, written in I, X, Y and Z over at most ten positions. Noise hits each
+// position at the given rate, by X, Y or Z alike unless there's a mix. With --mix 1:1:100 it makes
+// a hundred Zs to each X or Y. Corrections are chosen for the first mix, and tried under every mix.
 data Options {
   files: List<cli.File>,
   rates: List<Rate>,  // compare the codes at this noise rate
+  mixes: List<Mix>,   // split the hits among X, Y and Z in these proportions
   tune: Rate?,        // choose the corrections for this noise rate, and not for low noise
   brief: Bool,        // leave out the tables of corrections
 }
 
 Options is cli.Cli {
-  files as "FILE", rates as "-p --rate RATE", tune as "-t --tune RATE", brief as "-b --brief"
+  files as "FILE",
+  rates as "-p --rate RATE",
+  mixes as "-m --mix X:Y:Z",
+  tune as "-t --tune RATE",
+  brief as "-b --brief"
 }
 
 type Failure = refused(Text) | read_failed(Text) | write_failed(Text)
 
 // Reads standard input if there's no file.
-fn read_study(file: cli.File?, tune: Rate?) -> Study {
-  claim if succeeds { result.tuned_to == tune }
+fn read_study(file: cli.File?, tune: Rate?, mixes: [Mix]) -> Study {
+  claim if succeeds { result.is_for(tune, mixes) }
   claim if succeeds {
     any io.Reader.read_all(_, _) returned input {
       any code_file.parse(text) returned stabilizer {
@@ -44,45 +52,49 @@ fn read_study(file: cli.File?, tune: Rate?) -> Study {
     fail Failure.refused("{name}: {e.message()}")
   }
 
-  Study(name, stabilizer, tune)
+  Study(name, stabilizer, tune, mixes)
 }
 
-fn output(studies: [Study], rates: [Rate], is_brief: Bool) -> Text {
-  // No code or rate is left out, or has another put in its place.
+fn output(studies: [Study], rates: [Rate], mixes: [Mix], is_brief: Bool) -> Text {
+  // No code, rate or mix is left out, or has another put in its place.
   claim every study in studies {
     any report.sections(shown, lists_corrections) returned _ {
       identical(shown, study) and lists_corrections == not is_brief
     }
   }
 
-  claim every rate in rates {
-    any comparison.section(compared, shown) returned _ {
-      identical(compared, studies) and shown == rate
+  claim every mix in mixes {
+    every rate in rates {
+      any comparison.section(compared, shown_rate, shown_mix) returned _ {
+        identical(compared, studies) and shown_rate == rate and shown_mix == mix
+      }
     }
   }
 
   reports = studies.flat_map(study => report.sections(study, not is_brief))
-  comparisons = rates.map(rate => comparison.section(studies, rate))
+  comparisons = mixes.flat_map(mix => rates.map(rate => comparison.section(studies, rate, mix)))
   (reports + comparisons).join("\n")
 }
 
 // Reads the files in order, or standard input if there are none.
-fn read_studies(files: [cli.File], tune: Rate?) -> List<Study> {
+fn read_studies(files: [cli.File], tune: Rate?, mixes: [Mix]) -> List<Study> {
   claim fails == read_study failed _
   claim if succeeds { result.size == max(files.size, 1) }
 
   claim if succeeds {
-    every study in result { study.tuned_to == tune }
+    every study in result { study.is_for(tune, mixes) }
   }
 
   claim if succeeds {
     every at, study in result {
-      any read_study(file, _) returned found { file == files.get(at) and identical(found, study) }
+      any read_study(file, _, _) returned found {
+        file == files.get(at) and identical(found, study)
+      }
     }
   }
 
-  if files.is_empty() { return [read_study(none, tune)] }
-  files.map(file => read_study(file, tune))
+  if files.is_empty() { return [read_study(none, tune, mixes)] }
+  files.map(file => read_study(file, tune, mixes))
 }
 
 // Prints nothing unless every code is accepted.
@@ -91,19 +103,23 @@ fn run(options: Options) {
   claim before io.with_stdout(_) { read_study never failed }
   claim if fails { read_studies failed _ or io.with_stdout failed _ }
   claim if succeeds {
-    any read_studies(files, tune) returned found {
-      any output(studies, rates, is_brief) returned text {
+    any read_studies(files, tune, studied) returned found {
+      any output(studies, rates, compared, is_brief) returned text {
         files == options.files
           and tune == options.tune
           and identical(studies, found)
           and rates == options.rates
+          and are_mixes_for(options.mixes, studied)
+          and compared == studied
           and is_brief == options.brief
           and io.printed() == text
       }
     }
   }
 
-  text = output(read_studies(options.files, options.tune), options.rates, options.brief)
+  mixes = or_even(options.mixes)
+  found = read_studies(options.files, options.tune, mixes)
+  text = output(found, options.rates, mixes, options.brief)
   io.with_stdout(add => add(text)) catch e {
     fail Failure.write_failed("the output is incomplete: {e.text()}")
   }

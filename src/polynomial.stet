@@ -19,7 +19,7 @@ pub spec fn share_at(coefficients: [Integer], rate: Chance, bias: Bias) -> Int {
 }
 
 // At every rate, the polynomial's value is the chance of the errors that are weighed.
-pub spec fn is_expansion(
+spec fn is_expansion(
   coefficients: [Integer],
   failed: Odds,
   bias: Bias,

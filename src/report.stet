@@ -1,8 +1,6 @@
 // Writes what the command says about one code.
-import big { Integer }
 import unicode
-import ./bias { even }
-import ./census { even_odds }
+import ./bias { Mix }
 import ./corrections { Table }
 import ./groups { Groups }
 import ./judge { Goal }
@@ -11,6 +9,7 @@ import ./tally { Tally }
 import ./chance { Rate }
 import ./code { Code }
 import ./polynomial
+import ./risk { Risk }
 
 // All that's been worked out about a code.
 pub type Study {
@@ -19,24 +18,27 @@ pub type Study {
   pub readonly tuned_to: Rate?,
   pub readonly table: Table,
   pub readonly tally: Tally,
-  pub readonly coefficients: List<Integer>,  // of the failure polynomial
+  pub readonly risks: List<Risk>,  // one for each mix, and the table is for the first
 }
   claim identical(@table.code, @groups.code)
-  claim @table.is_best_for(
-    if @tuned_to is some(rate) { :at_rate(rate.value) } else { :low_noise },
-    even(),
-  )
+  claim @risks.size > 0
+    and @table.is_best_for(
+      if @tuned_to is some(rate) { :at_rate(rate.value) } else { :low_noise },
+      @risks[0].mix.bias,
+    )
   claim @tally.is_count_of(@table)
   claim @tally.corrected.sum() + @tally.failed.sum() == 4.power(@table.code.positions)
-  claim polynomial.is_expansion(
-    @coefficients,
-    even_odds(@tally.failed),
-    even(),
-    @table.code.positions,
-  )
+  claim every risk in @risks { risk.is_of(@table) }
 
-pub fn Study.new(name: Str, take stabilizer: Code, tuned_to: Rate?) -> Study {
-  claim result.name == name and result.tuned_to == tuned_to
+pub spec fn Study.is_for(self, tuned_to: Rate?, mixes: [Mix]) -> Bool {
+  @tuned_to == tuned_to
+    and @risks.size == mixes.size
+    and every at, mix in mixes { @risks[at].mix == mix }
+}
+
+pub fn Study.new(name: Str, take stabilizer: Code, tuned_to: Rate?, mixes: [Mix]) -> Study {
+  require mixes.size > 0
+  claim result.name == name and result.is_for(tuned_to, mixes)
   claim identical(result.table.code, old stabilizer)
 
   goal: Goal = match tuned_to {
@@ -45,10 +47,10 @@ pub fn Study.new(name: Str, take stabilizer: Code, tuned_to: Rate?) -> Study {
   }
 
   groups = Groups(stabilizer)
-  table = corrections.best(groups, goal, even())
+  table = corrections.best(groups, goal, mixes[0].bias)
   tally = Tally(table)
-  coefficients = polynomial.expand(tally.failed_kinds.weigh(even()), even(), table.code.positions)
-  Study { name, groups, tuned_to, table, tally, coefficients }
+  risks = mixes.map(mix => Risk(table, tally, mix))
+  Study { name, groups, tuned_to, table, tally, risks }
 }
 
 fn heading(study: Study) -> Text {
@@ -60,7 +62,8 @@ fn heading(study: Study) -> Text {
     if study.groups.distance() is some(distance) { "distance {distance}" } else { "no distance" },
   ]
   goal = if study.tuned_to is some(rate) { "noise rate {rate}" } else { "low noise" }
-  "Code {study.name}, with the best corrections for {goal}\n{facts.join(", ")}\n"
+  mix = study.risks[0].mix.suffix()
+  "Code {study.name}, with the best corrections for {goal}{mix}\n{facts.join(", ")}\n"
 }
 
 fn correction_table(table: Table) -> Text {
@@ -76,14 +79,29 @@ fn count_row(label: Str, corrected: Int, failed: Int) -> List<Text> {
   [label, "{corrected + failed}", "{corrected}", "{failed}"]
 }
 
-fn count_table(tally: Tally, positions: Positions) -> Text {
-  var rows: List<List<Text>> = [["size", "patterns", "corrected", "failed"]]
+fn count_table(tally: Tally, risks: [Risk], positions: Positions) -> Text {
+  shown = risks.filter(risk => risk.mix.written is not none)
+  titles: List<Text> = ["size", "patterns", "corrected", "failed"]
+  var rows: List<List<Text>> = [titles + shown.map(risk => "fails at {risk.mix}")]
   for size in 0..=positions {
-    rows.push(count_row("{size}", tally.corrected[size], tally.failed[size]))
+    counts = count_row("{size}", tally.corrected[size], tally.failed[size])
+    rows.push(counts + shown.map(risk => risk.by_size[size].scientific()))
   }
 
-  rows.push(count_row("all", tally.corrected.sum(), tally.failed.sum()))
-  unicode.format_table(rows, [:right, :right, :right, :right])
+  totals = count_row("all", tally.corrected.sum(), tally.failed.sum())
+  rows.push(totals + shown.map(_ => "-"))
+  unicode.format_table(rows, rows[0].map(_ => :right))
+}
+
+fn failure_polynomial(risk: Risk) -> Text {
+  claim any polynomial.text(coefficients, bias) returned text {
+    coefficients == risk.coefficients
+      and bias == risk.mix.bias
+      and result == "Chance of failure at noise rate p{risk.mix.suffix()}\n{text}\n"
+  }
+
+  terms = polynomial.text(risk.coefficients, risk.mix.bias)
+  "Chance of failure at noise rate p{risk.mix.suffix()}\n{terms}\n"
 }
 
 // Returns the report's paragraphs, each of which ends with a newline.
@@ -94,14 +112,15 @@ pub fn sections(study: Study, lists_corrections: Bool) -> List<Text> {
     }
   }
 
-  claim any count_table(tally, positions) returned text {
+  claim any count_table(tally, risks, positions) returned text {
     tally == study.tally
+      and risks == study.risks
       and positions == study.table.code.positions
       and result.has("Errors by size\n{text}")
   }
 
-  claim any polynomial.text(coefficients, _) returned text {
-    coefficients == study.coefficients and result.has("Chance of failure at noise rate p\n{text}\n")
+  claim every risk in study.risks {
+    any failure_polynomial(shown) returned text { shown == risk and result.has(text) }
   }
 
   var parts: List<Text> = [heading(study)]
@@ -109,7 +128,6 @@ pub fn sections(study: Study, lists_corrections: Bool) -> List<Text> {
     parts.push("Corrections by signal\n{correction_table(study.table)}")
   }
 
-  parts.push("Errors by size\n{count_table(study.tally, study.table.code.positions)}")
-  parts.push("Chance of failure at noise rate p\n{polynomial.text(study.coefficients, even())}\n")
-  parts
+  parts.push("Errors by size\n{count_table(study.tally, study.risks, study.table.code.positions)}")
+  parts + study.risks.map(risk => failure_polynomial(risk))
 }

@@ -1,0 +1,50 @@
+// How often a table fails under one mix.
+import big { Integer }
+import ./bias { Bias, Mix }
+import ./chance { Chance }
+import ./corrections { Table }
+import ./polynomial { share_at }
+import ./tally { Tally, failure_share, failures, odds_give_the_failure, successes }
+
+pub data Risk {
+  mix: Mix,
+  by_size: List<Chance>,        // given that just this many positions are hit
+  coefficients: List<Integer>,  // of the failure polynomial
+}
+
+// The failures' part of the odds of all the errors that have this size.
+spec fn is_failure_at_size(failure: Chance, table: Table, bias: Bias, size: Int) -> Bool {
+  failed = bias.odds_of_size(failures(table), size)
+  failure.numerator.value() == failed
+    and failure.denominator.value() == failed + bias.odds_of_size(successes(table), size)
+}
+
+pub spec fn Risk.is_of(self, table: Table) -> Bool {
+  @by_size.size == table.code.positions + 1
+    and (every size, failure in @by_size { is_failure_at_size(failure, table, @mix.bias, size) })
+    and @coefficients.size == table.code.positions + 1
+    and every rate: Chance {
+      share_at(@coefficients, rate, @mix.bias) == failure_share(table, rate, @mix.bias)
+    }
+}
+
+pub fn Risk.new(table: Table, tally: Tally, mix: Mix) -> Risk {
+  proved require tally.is_count_of(table)
+  claim result.mix == mix and result.is_of(table)
+
+  failed = tally.failed_kinds.weigh(mix.bias)
+  corrected = tally.corrected_kinds.weigh(mix.bias)
+  by_size = List.filled_by(table.code.positions + 1, size => Chance {
+    numerator: failed[size],
+    denominator: failed[size].add(corrected[size]),
+  })
+
+  coefficients = polynomial.expand(failed, mix.bias, table.code.positions)
+  prove every rate: Chance {
+    share_at(coefficients, rate, mix.bias) == failure_share(table, rate, mix.bias)
+  } by {
+    odds_give_the_failure(failed, table, rate, mix.bias)
+  }
+
+  Risk { mix, by_size, coefficients }
+}
