@@ -51,9 +51,9 @@ fn Entry.new(study: Study, rate: Chance, bias: Bias) -> Entry {
 
   stored = study.table.code.stored()
   channel = Noise(rate, bias, study.table.code.positions)
-  failed = study.tally.failed_kinds.weigh(bias)
+  failed = study.tally.weigh(study.table, bias).failed
   tuned = corrections.best(study.groups, :at_rate(rate), bias)
-  tuned_failed = Tally(tuned).failed_kinds.weigh(bias)
+  tuned_failed = Tally(tuned).weigh(tuned, bias).failed
 
   // Both tallies give their table's failure, and no table beats the tuned one.
   proof odds_give_the_failure(failed, study.table, rate, bias)

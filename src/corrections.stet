@@ -1,7 +1,7 @@
 // Chooses a correction for each signal.
 import ./bias { Bias }
 import ./code { Code, signal_of, signals_are_faithful, trip_alike }
-import ./groups { Groups }
+import ./groups { Groups, all_leaders }
 import ./judge { Goal, Judge }
 import ./pauli { Pauli, pattern_count }
 
@@ -29,7 +29,7 @@ pub fn best(groups: Groups, goal: Goal, bias: Bias) -> Table {
   by_signal = if bias.is_even() {
     groups.by_signal.map(candidates => judge.likeliest(candidates.values()))
   } else {
-    groups.leaders.map(leaders => judge.likeliest(leaders))
+    all_leaders(groups.code).map(leaders => judge.likeliest(leaders))
   }
 
   Table { code: groups.code, by_signal }

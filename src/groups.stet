@@ -31,39 +31,10 @@ pub spec fn is_listed(code: Code, by_signal: [Candidates], error: Pauli) -> Bool
   0 <= signal < by_signal.size and by_signal[signal].has(count_group(code.products.keys(), error))
 }
 
-// The errors that are in one group with `error`.
-pub spec fn group_of(products: [Pauli], error: Pauli) -> [Pauli] {
-  products.map(factor => product(error, factor))
-}
-
-// Each leader is filed under its own signal.
-pub spec fn are_filed_right(code: Code, leaders: [List<Pauli>]) -> Bool {
-  every signal, filed in leaders {
-    every leader in filed {
-      leader < pattern_count(code.positions) and signal_of(code.independent, leader) == signal
-    }
-  }
-}
-
-// The group of `error` has a leader among those of its signal.
-pub spec fn is_led(code: Code, leaders: [List<Pauli>], error: Pauli) -> Bool {
-  signal = signal_of(code.independent, error)
-  0 <= signal < leaders.size
-    and any leader in leaders[signal] { code.products.has(product(leader, error)) }
-}
-
-pub type Groups {
-  pub readonly code: Code,
-  pub readonly by_signal: List<Candidates>,
-
-  // For each signal, the lightest error of every group, since a bias can tell any two apart.
-  pub readonly leaders: List<List<Pauli>>,
-}
+pub type Groups { pub readonly code: Code, pub readonly by_signal: List<Candidates> }
   claim @by_signal.size == 1 << @code.independent.size
   claim is_filed_right(@code, @by_signal)
   claim every error in 0..pattern_count(@code.positions) { is_listed(@code, @by_signal, error) }
-  claim @leaders.size == @by_signal.size and are_filed_right(@code, @leaders)
-  claim every error in 0..pattern_count(@code.positions) { is_led(@code, @leaders, error) }
 
 // Lists every error, lightest first and then alphabetically, which is the order that breaks ties.
 fn lightest_first(code: Code) -> List<Pauli> {
@@ -93,7 +64,6 @@ pub fn Groups.new(take code: Code) -> Groups {
 
   products = code.products.keys()
   var by_signal = List.filled(code.signal_count(), Candidates())
-  var leaders = List.filled(code.signal_count(), List<Pauli>())
   var is_grouped = List.filled(pattern_count(code.positions), false)
   errors = lightest_first(code)
   for at, error in errors {
@@ -103,23 +73,64 @@ pub fn Groups.new(take code: Code) -> Groups {
       if marked < is_grouped.size and is_grouped[marked] { is_listed(code, by_signal, marked) }
     }
 
-    invariant leaders.size == by_signal.size and are_filed_right(code, leaders)
-    invariant every done in errors[..at] { is_led(code, leaders, done) }
-    invariant every marked: Pauli {
-      if marked < is_grouped.size and is_grouped[marked] { is_led(code, leaders, marked) }
-    }
-
     if is_grouped[error] { continue }
-    signal = code.signal(error)
-    _ = by_signal[signal].get_or_insert(count_group(products, error), error)
-    leaders[signal].push(error)
+    _ = by_signal[code.signal(error)].get_or_insert(count_group(products, error), error)
     for factor in products {
       proof members_are_alike(code, error, factor)
       is_grouped[product(error, factor)] = true
     }
   }
 
-  Groups { code, by_signal, leaders }
+  Groups { code, by_signal }
+}
+
+// The errors that are in one group with `error`.
+pub spec fn group_of(products: [Pauli], error: Pauli) -> [Pauli] {
+  products.map(factor => product(error, factor))
+}
+
+// Each leader is filed under its own signal.
+pub spec fn are_filed_right(code: Code, leaders: [List<Pauli>]) -> Bool {
+  leaders.size == 1 << code.independent.size and every signal, filed in leaders {
+    every leader in filed {
+      leader < pattern_count(code.positions) and signal_of(code.independent, leader) == signal
+    }
+  }
+}
+
+// The group of `error` has a leader among those of its signal.
+pub spec fn is_led(code: Code, leaders: [List<Pauli>], error: Pauli) -> Bool {
+  signal = signal_of(code.independent, error)
+  0 <= signal < leaders.size
+    and any leader in leaders[signal] { code.products.has(product(leader, error)) }
+}
+
+// Lists each signal's groups by their lightest errors, and leaves none out, since a bias can tell
+// apart groups with equal counts. There may be a million, so a run with no bias doesn't list them.
+pub fn all_leaders(code: Code) -> List<List<Pauli>> {
+  claim are_filed_right(code, result)
+  claim every error in 0..pattern_count(code.positions) { is_led(code, result, error) }
+
+  products = code.products.keys()
+  var leaders = List.filled(code.signal_count(), List<Pauli>())
+  var is_grouped = List.filled(pattern_count(code.positions), false)
+  errors = lightest_first(code)
+  for at, error in errors {
+    invariant are_filed_right(code, leaders)
+    invariant every done in errors[..at] { is_led(code, leaders, done) }
+    invariant every marked: Pauli {
+      if marked < is_grouped.size and is_grouped[marked] { is_led(code, leaders, marked) }
+    }
+
+    if is_grouped[error] { continue }
+    leaders[code.signal(error)].push(error)
+    for factor in products {
+      proof products_are_silent(code, error, factor)
+      is_grouped[product(error, factor)] = true
+    }
+  }
+
+  leaders
 }
 
 // Whether this error trips no check, and yet changes the stored information.

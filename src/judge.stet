@@ -1,7 +1,7 @@
 // Decides which of a signal's groups is the best guess.
 import big { Nat }
 import ./bias { Bias }
-import ./census { Kind, even_odds, kind_count, kind_odds, kind_of, kind_size }
+import ./odds { even_odds, kind_of, odds_by_kind }
 import ./chance { Chance }
 import ./code { Code }
 import ./groups { count_group, group_of }
@@ -53,23 +53,13 @@ pub type Judge {
   shares: List<Nat>,
 }
 
-fn by_kind(bias: Bias, positions: Positions, value: fn(Kind) -> Nat) -> List<Nat> {
-  if bias.is_even() { return [] }
-  List.filled_by(kind_count, kind => if kind_size(kind) <= positions {
-    value(kind)
-  } else {
-    Nat.zero()
-  })
-}
-
 pub fn Judge.new(goal: Goal, bias: Bias, code: Code) -> Judge {
   noise: Noise? = if goal is :at_rate(rate) { Noise(rate, bias, code.positions) } else { none }
-  odds = by_kind(bias, code.positions, kind => kind_odds(kind, bias))
-  shares = by_kind(bias, code.positions, kind => if noise is some(known) {
-    known.kind_share(kind)
-  } else {
-    Nat.zero()
-  })
+  var odds = List<Nat>(), shares = List<Nat>()
+  if not bias.is_even() {
+    odds = odds_by_kind(bias, code.positions)
+    if noise is some(known) { shares = known.shares_by_kind() }
+  }
 
   Judge { goal, bias, code, products: code.products.keys(), noise, odds, shares }
 }

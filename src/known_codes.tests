@@ -3,6 +3,7 @@ import arrays
 import big { Nat }
 import ./bias { Bias }
 import ./code { Code }
+import ./odds
 import ./pauli
 
 pub const bit_flip = "ZZI IZZ"
@@ -22,4 +23,16 @@ pub fn code_of(checks: Str) -> Code {
 pub fn bias_of(shares: [Int; 3]) -> Bias {
   [x, y, z] = arrays.map(shares, share => Nat.from_u64(u64(share)))
   Bias { x, y, z }
+}
+
+// Adds up the odds of these errors for each size.
+pub fn odds_of(errors: [pauli.Pauli], shares: Bias) -> odds.Odds {
+  by_kind = odds.odds_by_kind(shares, pauli.max_positions)
+  var totals = odds.even_odds(pauli.no_counts)
+  for error in errors {
+    size = pauli.weight(error)
+    totals[size] = totals[size].add(by_kind[odds.kind_of(error)])
+  }
+
+  totals
 }

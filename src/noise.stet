@@ -1,9 +1,9 @@
 // Noise: each position is hit on its own at the given rate, by X, Y or Z as the bias says.
 import big { Nat }
 import ./bias { Bias }
-import ./census { Kind, Odds, are_odds_of, kind_odds, kind_of, kind_size }
+import ./odds { Odds, are_odds_of, kind_count, kind_of, kind_size, odds_by_kind }
 import ./chance { Chance }
-import ./pauli { Pauli, Positions, weight }
+import ./pauli { Pauli, Positions, pattern_count, weight }
 
 // At the rate a/b, with shares that add up to t, a letter with the share s has the chance sa / tb,
 // and I has t(b - a) / tb. This is the product of those numerators for an error of this size, but
@@ -94,16 +94,22 @@ pub fn Noise.share(self, odds: Odds) -> Nat {
   total
 }
 
-// The share of one error of this kind.
-pub fn Noise.kind_share(self, kind: Kind) -> Nat {
-  require kind_size(kind) <= @positions
-  claim every error: Pauli {
-    if kind_of(error) == kind {
-      result.value() == error_share(@rate, @bias, @positions, error)
-    }
+pub spec fn Noise.lists_shares(self, by_kind: [Nat]) -> Bool {
+  by_kind.size == kind_count and every error in 0..pattern_count(@positions) {
+    by_kind[kind_of(error)].value() == error_share(@rate, @bias, @positions, error)
   }
+}
 
-  @shares[kind_size(kind)].mul(kind_odds(kind, @bias))
+// Returns the share of one error of each kind.
+pub fn Noise.shares_by_kind(self) -> List<Nat> {
+  claim @lists_shares(result)
+
+  odds = odds_by_kind(@bias, @positions)
+  List.filled_by(kind_count, kind => if @shares.get(kind_size(kind)) is some(share) {
+    share.mul(odds[kind])
+  } else {
+    Nat.zero()
+  })
 }
 
 // The chance that the error is one of those weighed.

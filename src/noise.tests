@@ -1,6 +1,6 @@
 import ./bias { even }
-import ./census { Census, even_odds }
-import ./known_codes { bias_of }
+import ./odds { even_odds }
+import ./known_codes { bias_of, odds_of }
 import ./model { DrawnShares }
 
 fn exactly(text: Str) -> Chance { chance.parse(text) else panic("not a chance") }
@@ -22,21 +22,18 @@ test "all errors together are certain" {
 
 test "they are under every bias" (drawn: DrawnShares) {
   shares = bias_of(model.shares_of(drawn))
-  var all = Census()
-  for error in 0..64 { all.add(error) }
+  all = odds_of(List.filled_by(64, error => error), shares)
   for rate in ["0", "1e-99", "1/3", "0.75", "1"] {
-    expect Noise(exactly(rate), shares, 3).chance_of(all.weigh(shares)).compare(exactly("1")) == 0
+    expect Noise(exactly(rate), shares, 3).chance_of(all).compare(exactly("1")) == 0
   }
 }
 
 test "an error's chance is the product of its letters' chances" {
   shares = bias_of([1, 2, 7])
-  var one = Census()
-  one.add(pauli.parse("XIZZY"))
+  one = odds_of([pauli.parse("XIZZY")], shares)
 
   // 0.01 * 0.9 * 0.07 * 0.07 * 0.02
-  expect Noise(exactly("0.1"), shares, 5).chance_of(one.weigh(shares)).compare(exactly("8.82e-7"))
-    == 0
+  expect Noise(exactly("0.1"), shares, 5).chance_of(one).compare(exactly("8.82e-7")) == 0
 }
 
 expect unprotected(exactly("0.1"), 0).scientific() == "0"

@@ -4,7 +4,7 @@ part proofs/polynomial
 
 import big { Integer, Nat }
 import ./bias { Bias }
-import ./census { Odds }
+import ./odds { Odds }
 import ./chance { Chance, divided }
 import ./noise { exact_share }
 import ./pauli { Positions }

@@ -1,5 +1,5 @@
 import ./bias { even }
-import ./census { even_odds }
+import ./odds { even_odds }
 import ./known_codes { bias_of }
 import ./model { DrawnShares }
 import ./model_output

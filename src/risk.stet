@@ -4,7 +4,7 @@ import ./bias { Bias, Mix }
 import ./chance { Chance }
 import ./corrections { Table }
 import ./polynomial { share_at }
-import ./tally { Tally, failure_share, failures, odds_give_the_failure, successes }
+import ./tally { Tally, Weighed, failure_share, failures, odds_give_the_failure, successes }
 
 pub data Risk {
   mix: Mix,
@@ -32,8 +32,7 @@ pub fn Risk.new(table: Table, tally: Tally, mix: Mix) -> Risk {
   proved require tally.is_count_of(table)
   claim result.mix == mix and result.is_of(table)
 
-  failed = tally.failed_kinds.weigh(mix.bias)
-  corrected = tally.corrected_kinds.weigh(mix.bias)
+  Weighed { corrected, failed } = tally.weigh(table, mix.bias)
   by_size = List.filled_by(table.code.positions + 1, size => Chance {
     numerator: failed[size],
     denominator: failed[size].add(corrected[size]),

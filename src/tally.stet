@@ -2,7 +2,7 @@
 part proofs/tally
 
 import ./bias { Bias }
-import ./census { Census, Odds, are_odds_of }
+import ./odds { Odds, are_odds_of, even_odds, kind_of, odds_by_kind }
 import ./chance { Chance }
 import ./code { is_product, products_are_silent, signal_of }
 import ./corrections { Table }
@@ -13,7 +13,7 @@ import ./pauli {
   Counts, Pauli, Positions, identity, max_positions, no_counts, pattern_count, product, weight,
 }
 
-pub data Tally { corrected: Counts, failed: Counts, corrected_kinds: Census, failed_kinds: Census }
+pub data Tally { corrected: Counts, failed: Counts }
 
 // Whether this error differs from its correction only by a product of checks.
 spec fn is_undone(table: Table, error: Pauli) -> Bool {
@@ -41,24 +41,20 @@ pub spec fn failures(table: Table) -> [Pauli] {
 
 pub spec fn Tally.is_count_of(self, table: Table) -> Bool {
   all = pattern_count(table.code.positions)
-  @corrected_kinds.is_of(successes(table))
-    and @failed_kinds.is_of(failures(table))
-    and every size in 0..=max_positions {
-      @corrected[size] == count_below(table, all, size, true)
-        and @failed[size] == count_below(table, all, size, false)
-    }
+  every size in 0..=max_positions {
+    @corrected[size] == count_below(table, all, size, true)
+      and @failed[size] == count_below(table, all, size, false)
+  }
 }
 
-pub fn Tally.new(table: Table) -> Tally {
+// Most of the time goes to counting bits, which `simd` lets the processor do in one instruction.
+pub simd fn Tally.new(table: Table) -> Tally {
   claim result.corrected.sum() + result.failed.sum() == 4.power(table.code.positions)
   claim result.is_count_of(table)
 
   var corrected = no_counts, failed = no_counts
-  var corrected_kinds = Census(), failed_kinds = Census()
   for error in 0..pattern_count(table.code.positions) {
     invariant corrected.sum() + failed.sum() == error
-    invariant corrected_kinds.is_of(errors_below(table, error, true))
-    invariant failed_kinds.is_of(errors_below(table, error, false))
     invariant every size in 0..=max_positions {
       corrected[size] == count_below(table, error, size, true)
         and failed[size] == count_below(table, error, size, false)
@@ -66,14 +62,41 @@ pub fn Tally.new(table: Table) -> Tally {
 
     if table.code.is_corrected(error, table.correction_for(error)) {
       corrected[weight(error)] += 1
-      corrected_kinds.add(error)
     } else {
       failed[weight(error)] += 1
-      failed_kinds.add(error)
     }
   }
 
-  Tally { corrected, failed, corrected_kinds, failed_kinds }
+  Tally { corrected, failed }
+}
+
+// A tally in which each error counts for its odds under a bias.
+pub data Weighed { corrected: Odds, failed: Odds }
+
+pub fn Tally.weigh(self, table: Table, bias: Bias) -> Weighed {
+  proved require @is_count_of(table)
+  claim are_odds_of(result.corrected, successes(table), bias)
+  claim are_odds_of(result.failed, failures(table), bias)
+
+  if bias.is_even() {
+    return Weighed { corrected: even_odds(@corrected), failed: even_odds(@failed) }
+  }
+
+  by_kind = odds_by_kind(bias, table.code.positions)
+  var corrected = even_odds(no_counts), failed = even_odds(no_counts)
+  for error in 0..pattern_count(table.code.positions) {
+    invariant are_odds_of(corrected, errors_below(table, error, true), bias)
+    invariant are_odds_of(failed, errors_below(table, error, false), bias)
+
+    size = weight(error)
+    if table.code.is_corrected(error, table.correction_for(error)) {
+      corrected[size] = corrected[size].add(by_kind[kind_of(error)])
+    } else {
+      failed[size] = failed[size].add(by_kind[kind_of(error)])
+    }
+  }
+
+  Weighed { corrected, failed }
 }
 
 // The chance that the table fails at the rate a/b, times tb for each position, where t is the

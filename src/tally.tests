@@ -78,9 +78,10 @@ test "the odds of each outcome match the model's" (
   shares = model.shares_of(drawn)
   failed = model.failures(checks, model.best_table(checks, equal_shares, none))
   corrected = model.all_errors(width).filter(error => not failed.has(error))
-  tally = tally_of(checks.join(" "))
-  for (kinds, errors) in [(tally.failed_kinds, failed), (tally.corrected_kinds, corrected)] {
-    expect kinds.weigh(bias_of(shares))[..=width].map(odds => odds.decimal())
+  table = corrections.best(Groups(code_of(checks.join(" "))), :low_noise, even())
+  weighed = Tally(table).weigh(table, bias_of(shares))
+  for (totals, errors) in [(weighed.failed, failed), (weighed.corrected, corrected)] {
+    expect totals[..=width].map(odds => odds.decimal())
       == model.weighed(errors, width, shares).map(odds => "{odds}")
   }
 }

@@ -1,9 +1,9 @@
-// Counts errors by kind. Errors are of one kind if they have as many Xs, as many Ys and as many Zs,
-// which makes them equally likely under every bias.
+// The odds of errors under a bias. Errors are of one kind if they have as many Xs, as many Ys and
+// as many Zs, which makes them equally likely, so the odds are worked out once for each kind.
 import arrays
 import big { Nat }
 import ./bias { Bias }
-import ./pauli { Counts, Pauli, letter_count, max_positions, weight }
+import ./pauli { Counts, Pauli, Positions, letter_count, max_positions, pattern_count, weight }
 
 const radix = max_positions + 1
 pub const kind_count = radix * radix * radix
@@ -26,13 +26,29 @@ pub fn kind_of(error: Pauli) -> Kind {
   (letter_count(error, 1) * radix + letter_count(error, 2)) * radix + letter_count(error, 3)
 }
 
-// The odds of one error of this kind.
-pub fn kind_odds(kind: Kind, bias: Bias) -> Nat {
+fn kind_odds(kind: Kind, bias: Bias) -> Nat {
   claim every error: Pauli {
     if kind_of(error) == kind { result.value() == bias.odds(error) }
   }
 
   bias.x.pow(xs(kind)).mul(bias.y.pow(ys(kind))).mul(bias.z.pow(zs(kind)))
+}
+
+pub spec fn lists_odds(by_kind: [Nat], bias: Bias, positions: Positions) -> Bool {
+  by_kind.size == kind_count and every error in 0..pattern_count(positions) {
+    by_kind[kind_of(error)].value() == bias.odds(error)
+  }
+}
+
+// Returns the odds of one error of each kind, or zero for a kind that doesn't fit the positions.
+pub fn odds_by_kind(bias: Bias, positions: Positions) -> List<Nat> {
+  claim lists_odds(result, bias, positions)
+
+  List.filled_by(kind_count, kind => if kind_size(kind) <= positions {
+    kind_odds(kind, bias)
+  } else {
+    Nat.zero()
+  })
 }
 
 // The total odds of some errors for each size, from 0 up.
@@ -47,31 +63,4 @@ pub fn even_odds(counts: Counts) -> Odds {
   claim every size in 0..=max_positions { result[size].value() == counts[size] }
 
   arrays.map(counts, count => Nat.from_u64(u64(count)))
-}
-
-pub type Census { by_kind: List<Size> } where by_kind.size == kind_count
-
-pub spec fn Census.is_of(self, errors: [Pauli]) -> Bool {
-  every kind in 0..kind_count {
-    @by_kind[kind] == errors.count(error => kind_of(error) == kind)
-  }
-}
-
-pub fn Census.new() -> Census { Census { by_kind: List.filled(kind_count, 0) } }
-
-pub fn Census.add(edit self, error: Pauli) { @by_kind[kind_of(error)] += 1 }
-
-pub fn Census.weigh(self, bias: Bias) -> Odds {
-  claim every errors: List<Pauli> {
-    if @is_of(errors) { are_odds_of(result, errors, bias) }
-  }
-
-  var odds: Odds = [Nat.zero(); max_positions + 1]
-  for kind, count in @by_kind {
-    if count == 0 { continue }
-    size = kind_size(kind)
-    odds[size] = odds[size].add(kind_odds(kind, bias).mul(Nat.from_u64(u64(count))))
-  }
-
-  odds
 }

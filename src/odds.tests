@@ -1,9 +1,8 @@
-import ./known_codes { bias_of }
+import ./known_codes { bias_of, odds_of }
 
 fn weighed(errors: Str, shares: [Int; 3]) -> Text {
-  var counted = Census()
-  for error in errors.words() { counted.add(pauli.parse(error)) }
-  counted.weigh(bias_of(shares)).map(odds => odds.decimal()).join(" ")
+  totals = odds_of(errors.words().map(error => pauli.parse(error)), bias_of(shares))
+  totals.map(odds => odds.decimal()).join(" ")
 }
 
 expect weighed("III XII IYI IIZ ZII XYZ ZZY", [2, 3, 5]) == "1 15 0 105 0 0 0 0 0 0 0"
