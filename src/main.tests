@@ -1,7 +1,7 @@
 // These tests run the real main on a simulated machine.
 import server/scenarios { CommandResult, run_command, start_command, write_file }
-import ./model { Letter, Width }
-import ./model_output { File, Twentieths }
+import ./model { DrawnShares, Letter, Width }
+import ./model_output { File, Run, Twentieths, mix_text }
 
 fn with_tool(scene: fn()) {
   scenarios.run(
@@ -170,21 +170,32 @@ test "a ranking follows the table that's reported, and not the tuned one" with s
   })
 }
 
-fn expect_model(files: [File], tune: Twentieths?, rates: [Twentieths], is_brief: Bool) {
-  var arguments = files.map(file => file.name) + rates.map(rate => "--rate {rate}/20")
-  if tune is some(rate) { arguments.push("--tune {rate}/20") }
-  if is_brief { arguments.push("--brief") }
+fn expect_model(files: [File], wanted: Run) {
+  var arguments = files.map(file => file.name) + wanted.rates.map(rate => "--rate {rate}/20")
+  for shares in wanted.mixes { arguments.push("--mix {mix_text(shares)}") }
+  if wanted.tune is some(rate) { arguments.push("--tune {rate}/20") }
+  if wanted.is_brief { arguments.push("--brief") }
   with_tool(() => {
     for file in files { write_file(file.name, file.checks.join("\n")) }
     outcome = run_command(arguments.join(" "))
     expect outcome.exit_code == 0 and outcome.stderr == ""
     expect (outcome.stdout + "\n").lines().map(line => line.words().list().join(" "))
-      == model_output.lines(files, tune, rates, is_brief)
+      == model_output.lines(files, wanted)
   })
 }
 
 type DrawnCodes = List<(Width, List<[Letter; 4]>)> where 1 <= it.size <= 3
 type DrawnRates = List<Twentieths> where it.size <= 2
+type DrawnMixes = List<DrawnShares> where 1 <= it.size <= 2
+
+fn drawn_files(codes: DrawnCodes) -> List<File> {
+  var files = List<File>()
+  for at, (width, rows) in codes {
+    files.push(File { name: "code{at}", checks: model.drawn_code(width, rows) })
+  }
+
+  files
+}
 
 test "all that's printed matches the model's" (
   codes: DrawnCodes,
@@ -192,12 +203,18 @@ test "all that's printed matches the model's" (
   rates: DrawnRates,
   is_brief: Bool,
 ) with scenarios {
-  var files = List<File>()
-  for at, (width, rows) in codes {
-    files.push(File { name: "code{at}", checks: model.drawn_code(width, rows) })
-  }
+  expect_model(drawn_files(codes), Run { tune, rates, mixes: [], is_brief })
+}
 
-  expect_model(files, tune, rates, is_brief)
+test "so does all that's printed under mixes" (
+  codes: DrawnCodes,
+  tune: Twentieths?,
+  rates: DrawnRates,
+  drawn: DrawnMixes,
+  is_brief: Bool,
+) with scenarios {
+  mixes = drawn.map(shares => model.shares_of(shares))
+  expect_model(drawn_files(codes), Run { tune, rates, mixes, is_brief })
 }
 
 test "so does a tuned comparison of codes that are wider than the generated ones" with scenarios {
@@ -205,7 +222,8 @@ test "so does a tuned comparison of codes that are wider than the generated ones
     File { name: "six", checks: ["XZZXII", "IXZZXI", "YYYYYY"] },
     File { name: "five", checks: ["XZZXI", "IXZZX", "XIXZZ", "ZXIXZ"] },
   ]
-  expect_model(files, 16, [each(2, 19)], is_brief: false)
+  mixes = each(List<model.Shares>(), [[1, 2, 9], [4, 0, 2]])
+  expect_model(files, Run { tune: 16, rates: [each(2, 19)], mixes, is_brief: false })
 }
 
 test "the last rate to tune to is the one that counts" with scenarios {
@@ -534,5 +552,38 @@ test "a bad mix is refused, and the message names the option" with scenarios {
     refused = run_command("bit.txt {options}")
     expect refused.exit_code == 2 and refused.stdout == ""
     expect refused.stderr.contains("--mix")
+  })
+}
+
+test "scaling a mix changes only how it's printed" with scenarios {
+  scaled = each("3:3:300", "0.01:1e-2:1", "1/7:1/7:100/7", "1e997:1e997:1e999")
+  with_tool(() => {
+    printed = run_command("five phase.txt -p 0.3 -t 0.2 -m {scaled}").stdout
+    expect printed.replace(scaled, "1:1:100").words().list()
+      == run_command("five phase.txt -p 0.3 -t 0.2 -m 1:1:100").stdout.words().list()
+  })
+}
+
+test "equal shares add only their columns and headings to a run with no mix" with scenarios {
+  options = "steane flip -p 0.01 -p 0.9 {each("", "-t 0.75", "-t 0.9")}"
+  with_tool(() => {
+    plain = run_command(options).stdout
+    mixed = run_command("{options} -m 2/3:2/3:4/6").stdout.replace(", mix 2/3:2/3:4/6", "")
+    expect mixed.lines().size == plain.lines().size
+    var has_column = false
+    for at, line in plain.lines() {
+      has_column = line.starts_with("size") or (has_column and not line.is_empty())
+      found = mixed.lines()[at]
+      expect if has_column { found.starts_with("{line}  ") } else { found == line }
+    }
+  })
+}
+
+test "a mix that's repeated is reported again" with scenarios {
+  with_tool(() => {
+    printed = run_command("flip -m 1:0:0 -m 1:0:0 -p 0.1").stdout
+    expect printed.count("fails at 1:0:0") == 2
+    expect printed.count("rate p, mix 1:0:0\n3*p^2 - 2*p^3\n") == 2
+    expect printed.count("Comparison at noise rate 0.1, mix 1:0:0\n") == 2
   })
 }

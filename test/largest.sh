@@ -40,3 +40,24 @@ done
 expect_line '10 positions, 10 independent checks, 0 stored qubits, no distance'
 expect_line 'all 1048576 1048576 0'
 test "$(grep -E '^[01]{1024}  [IX]{10}$' out | cut -d ' ' -f 1 | sort -u | wc -l)" -eq 1024
+
+# Three mixes and three rates, on each of those codes. With one letter alone, a five-qubit code is
+# a vote of five, which fails with the chance f = 10p^3 - 15p^4 + 6p^5, and at 0.1 that's 0.00856.
+mixes='--mix 0:0:1 --mix 1:1:100 --mix 100:1:1 --rate 0.001 --rate 0.01 --rate 0.1'
+"$PROGRAM" pair $mixes > out
+expect_line '20*p^3 - 30*p^4 + 12*p^5 - 100*p^6 + 300*p^7 - 345*p^8 + 180*p^9 - 36*p^10'
+expect_line 'all 1048576 65536 983040 - - -'
+expect_line 'pair 2 1.70467e-02 1.70467e-02 1.90000e-01 helps'
+
+"$PROGRAM" bare $mixes > out
+test "$(grep -c '^10\*p - 45\*p^2 .* - p^10$' out)" -eq 3
+expect_line '10 59049 0 59049 1.00000e+00 1.00000e+00 1.00000e+00'
+
+"$PROGRAM" full $mixes > out
+expect_line '10 59049 59049 0 0 0 0'
+
+# The longest exponents. At the rate 1, the best guess is that every position has a Z, and it's
+# wrong if any of the ten has a Y or an X.
+"$PROGRAM" bare --mix 1e-999:1:1e999 --tune 1 --rate 1 > out
+expect_line '0 ZZZZZZZZZZ'
+expect_line 'bare 10 1.00000e-998 1.00000e-998 1.00000e+00 helps'
