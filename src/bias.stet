@@ -1,7 +1,7 @@
 // How the noise's hits are shared among X, Y and Z.
 import big { Nat }
 import ./chance { divided, parse_fraction }
-import ./pauli { Pauli, letter_count, weight }
+import ./pauli { Pauli, letter_count, max_positions, weight }
 
 // A hit is X, Y or Z in these proportions.
 pub data Bias { x: Nat, y: Nat, z: Nat } where not (x.is_zero() and y.is_zero() and z.is_zero())
@@ -14,7 +14,7 @@ pub fn even() -> Bias {
 pub fn Bias.is_even(self) -> Bool {
   claim result == (@x.value() == 1 and @y.value() == 1 and @z.value() == 1)
 
-  self == even()
+  @x.to_u64() == 1 and @y.to_u64() == 1 and @z.to_u64() == 1
 }
 
 pub spec fn Bias.whole(self) -> Int { @x.value() + @y.value() + @z.value() }
@@ -27,6 +27,7 @@ pub fn Bias.total(self) -> Nat {
 
 // How likely an error is, beside the others of its size: the product of its letters' shares.
 pub spec fn Bias.odds(self, error: Pauli) -> Int {
+  opaque
   @x.value().power(letter_count(error, 1)) * @y.value().power(letter_count(error, 2))
     * @z.value().power(letter_count(error, 3))
 }
@@ -34,6 +35,25 @@ pub spec fn Bias.odds(self, error: Pauli) -> Int {
 // Adds up the odds of those errors that have this size. With even shares, that counts them.
 pub spec fn Bias.odds_of_size(self, errors: [Pauli], size: Int) -> Int {
   errors.sum(error => if weight(error) == size { @odds(error) } else { 0 })
+}
+
+pub proof fn Bias.one_more_error(self, errors: [Pauli], error: Pauli) {
+  claim every size in 0..=max_positions {
+    @odds_of_size(errors + [error], size)
+      == @odds_of_size(errors, size) + if weight(error) == size { @odds(error) } else { 0 }
+  }
+}
+
+pub proof fn Bias.even_odds_count(self, errors: [Pauli], size: Int) {
+  require @is_even()
+  claim @odds_of_size(errors, size) == errors.count(error => weight(error) == size)
+  decreases errors.size
+
+  if errors.last() is some(last) {
+    @even_odds_count(errors[..errors.size - 1], size)
+    prove every times in 0..=max_positions { Int(1).power(times) == 1 }
+    prove @odds(last) == 1
+  }
 }
 
 // Reads X:Y:Z into lowest terms, so that mixes with the same proportions give the same value.

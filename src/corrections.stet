@@ -1,9 +1,9 @@
 // Chooses a correction for each signal.
 import ./bias { Bias }
 import ./code { Code, signal_of, signals_are_faithful, trip_alike }
-import ./groups { Groups, all_leaders }
-import ./judge { Goal, Judge }
-import ./pauli { Pauli, pattern_count }
+import ./groups { Groups, all_leaders, are_filed_right, count_group, is_led, is_listed }
+import ./judge { Goal, Judge, alike_are_as_good }
+import ./pauli { Pauli, pattern_count, product }
 
 pub type Table { pub readonly code: Code, pub readonly by_signal: List<Pauli> }
   claim @by_signal.size == 1 << @code.independent.size
@@ -26,10 +26,33 @@ pub fn best(groups: Groups, goal: Goal, bias: Bias) -> Table {
   claim result.is_best_for(goal, bias)
 
   judge = Judge(goal, bias, groups.code)
-  by_signal = if bias.is_even() {
-    groups.by_signal.map(candidates => judge.likeliest(candidates.values()))
+  rivals = if bias.is_even() {
+    groups.by_signal.map(candidates => candidates.values())
   } else {
-    all_leaders(groups.code).map(leaders => judge.likeliest(leaders))
+    all_leaders(groups.code)
+  }
+
+  prove are_filed_right(groups.code, rivals)
+  by_signal = rivals.map(leaders => judge.likeliest(leaders))
+
+  // Each error is just as good a guess as one of the rivals.
+  prove every error in 0..pattern_count(groups.code.positions) {
+    by_signal.get(signal_of(groups.code.independent, error)) is some(correction)
+      and not goal.is_better(bias, groups.code, error, correction)
+  } by {
+    signal = signal_of(groups.code.independent, error)
+    if bias.is_even() {
+      prove is_listed(groups.code, groups.by_signal, error)
+      leader = groups.by_signal[signal][count_group(groups.code.products.keys(), error)]
+      prove rivals[signal].has(leader)
+      alike_are_as_good(goal, bias, groups.code, leader, error, by_signal[signal])
+    } else {
+      prove is_led(groups.code, rivals, error)
+      if rivals[signal].first_where(leader => groups.code.products.has(product(leader, error)))
+          is some(leader) {
+        alike_are_as_good(goal, bias, groups.code, leader, error, by_signal[signal])
+      }
+    }
   }
 
   Table { code: groups.code, by_signal }

@@ -1,5 +1,4 @@
 import ./bias { even }
-import ./groups { count_group }
 import ./known_codes { bias_of, bit_flip, code_of, five_qubit, shor, steane }
 import ./chance
 

@@ -3,6 +3,7 @@
 // correction undoes its own group, and no other.
 part proofs/groups
 
+import ./bias { Bias }
 import ./code {
   Code, is_product, products_are_closed, products_are_silent, signal_of, signals_are_faithful,
 }
@@ -89,6 +90,31 @@ pub spec fn group_of(products: [Pauli], error: Pauli) -> [Pauli] {
   products.map(factor => product(error, factor))
 }
 
+pub proof fn groups_fit(code: Code, leader: Pauli) {
+  require leader < pattern_count(code.positions)
+  claim every error in group_of(code.products.keys(), leader) {
+    error < pattern_count(code.positions) and weight(error) <= code.positions
+  }
+}
+
+// Errors that differ by a product of checks have the same group.
+pub proof fn one_group(code: Code, a: Pauli, b: Pauli, bias: Bias, size: Int) {
+  spec products = code.products.keys()
+
+  require code.products.has(product(a, b))
+
+  claim bias.odds_of_size(group_of(products, a), size)
+    == bias.odds_of_size(group_of(products, b), size)
+  claim count_group(products, a) == count_group(products, b)
+
+  members_are_alike(code, a, product(a, b))
+  prove every factor in products { products.has(product(product(a, b), factor)) } by {
+    products_are_closed(code.checks, product(a, b), factor)
+  }
+
+  shifted_odds(products, products, b, product(a, b), bias, size)
+}
+
 // Each leader is filed under its own signal.
 pub spec fn are_filed_right(code: Code, leaders: [List<Pauli>]) -> Bool {
   leaders.size == 1 << code.independent.size and every signal, filed in leaders {
@@ -123,11 +149,20 @@ pub fn all_leaders(code: Code) -> List<List<Pauli>> {
     }
 
     if is_grouped[error] { continue }
+    spec before = leaders
     leaders[code.signal(error)].push(error)
-    for factor in products {
-      proof products_are_silent(code, error, factor)
-      is_grouped[product(error, factor)] = true
+    prove every other: Pauli {
+      if is_led(code, before, other) { is_led(code, leaders, other) }
+    } by {
+      one_more_leader(code, before, leaders, other)
     }
+
+    prove every factor in products { is_led(code, leaders, product(error, factor)) } by {
+      leads_its_group(code, leaders, error, factor)
+    }
+
+    prove is_led(code, leaders, error) by { leads_its_group(code, leaders, error, identity) }
+    for factor in products { is_grouped[product(error, factor)] = true }
   }
 
   leaders

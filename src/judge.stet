@@ -1,11 +1,13 @@
 // Decides which of a signal's groups is the best guess.
+part proofs/judge
+
 import big { Nat }
 import ./bias { Bias }
-import ./odds { even_odds, kind_of, odds_by_kind }
+import ./odds { even_odds, kind_of, lists_odds, odds_by_kind }
 import ./chance { Chance }
 import ./code { Code }
-import ./groups { count_group, group_of }
-import ./noise { Noise, error_share, joint_share }
+import ./groups { count_group, group_of, groups_fit, one_group }
+import ./noise { Noise, error_share, joint_share, odds_give_the_share, share_by_size }
 import ./pauli { Counts, Pauli, Positions, max_positions, pattern_count, product, weight }
 
 // The noise rate that a table is meant for.
@@ -52,8 +54,21 @@ pub type Judge {
   odds: List<Nat>,
   shares: List<Nat>,
 }
+  claim @products == @code.products.keys()
+  claim @bias.is_even() == @odds.is_empty()
+  claim @odds.is_empty() or lists_odds(@odds, @bias, @code.positions)
+  claim match @goal {
+    :low_noise => @noise is none
+    :at_rate(rate) => @noise is some(noise)
+      and noise.rate == rate
+      and noise.bias == @bias
+      and noise.positions == @code.positions
+      and (@odds.is_empty() or noise.lists_shares(@shares))
+  }
 
 pub fn Judge.new(goal: Goal, bias: Bias, code: Code) -> Judge {
+  claim result.goal == goal and result.bias == bias and identical(result.code, code)
+
   noise: Noise? = if goal is :at_rate(rate) { Noise(rate, bias, code.positions) } else { none }
   var odds = List<Nat>(), shares = List<Nat>()
   if not bias.is_even() {
@@ -64,10 +79,24 @@ pub fn Judge.new(goal: Goal, bias: Bias, code: Code) -> Judge {
   Judge { goal, bias, code, products: code.products.keys(), noise, odds, shares }
 }
 
+spec fn value_within(values: [Nat], error: Pauli, least: Int, most: Int) -> Int {
+  if least <= weight(error) <= most and values.get(kind_of(error)) is some(value) {
+    value.value()
+  } else {
+    0
+  }
+}
+
 // Adds up the values of those errors in a group whose size is from `least` to `most`.
 fn group_total(values: [Nat], products: [Pauli], leader: Pauli, least: Int, most: Int) -> Nat {
+  claim result.value()
+    == group_of(products, leader).sum(error => value_within(values, error, least, most))
+
   var total = Nat.zero()
-  for factor in products {
+  for at, factor in products {
+    invariant total.value()
+      == group_of(products[..at], leader).sum(error => value_within(values, error, least, most))
+
     error = product(leader, factor)
     if least <= weight(error) <= most { total = total.add(values[kind_of(error)]) }
   }
@@ -75,47 +104,143 @@ fn group_total(values: [Nat], products: [Pauli], leader: Pauli, least: Int, most
   total
 }
 
-// A group that's in the running.
+// A group that's in the running, with its share at the goal's rate.
 data Rival { leader: Pauli, counts: Counts, share: Nat }
 
+spec fn Judge.has_scored(self, rival: Rival) -> Bool {
+  rival.leader < pattern_count(@code.positions)
+    and rival.counts == count_group(@products, rival.leader)
+    and rival.share.value()
+      == @goal.share(@bias, @code.positions, group_of(@products, rival.leader))
+}
+
 fn Judge.rival(self, leader: Pauli) -> Rival {
+  proved require leader < pattern_count(@code.positions)
+  claim result.leader == leader and @has_scored(result)
+
   counts = count_group(@products, leader)
   noise = @noise else return Rival { leader, counts, share: Nat.zero() }
-  share = if @shares.is_empty() {
-    noise.share(even_odds(counts))
-  } else {
-    group_total(@shares, @products, leader, 0, max_positions)
+  proof groups_fit(@code, leader)
+  if @odds.is_empty() {
+    odds = even_odds(counts)
+    proof counts_are_even_odds(@products, leader, @bias)
+    proof odds_give_the_share(noise.rate, @bias, @code.positions, odds, group_of(@products, leader))
+    return Rival { leader, counts, share: noise.share(odds) }
   }
 
-  Rival { leader, counts, share }
+  proof shares_give_the_group(noise, @shares, group_of(@products, leader))
+  Rival { leader, counts, share: group_total(@shares, @products, leader, 0, max_positions) }
+}
+
+fn Judge.odds_of_size(self, leader: Pauli, size: Int) -> Nat {
+  proved require leader < pattern_count(@code.positions), not @odds.is_empty()
+  claim result.value() == @bias.odds_of_size(group_of(@products, leader), size)
+
+  proof groups_fit(@code, leader)
+  group_total(@odds, @products, leader, size, size)
 }
 
 fn Judge.compare_at_low_noise(self, a: Pauli, b: Pauli) -> Int {
+  spec ours = group_of(@products, a)
+  spec theirs = group_of(@products, b)
+  spec lead = low_noise_lead(@bias, ours, theirs, 0)
+  proved require a < pattern_count(@code.positions),
+    b < pattern_count(@code.positions),
+    not @odds.is_empty()
+  claim (result > 0) == (lead > 0) and (result == 0) == (lead == 0)
+
   for size in 0..max_positions + 1 {
-    ours = group_total(@odds, @products, a, size, size)
-    order = ours.compare(group_total(@odds, @products, b, size, size))
+    invariant lead == low_noise_lead(@bias, ours, theirs, size)
+
+    order = @odds_of_size(a, size).compare(@odds_of_size(b, size))
     if order != 0 { return order }
   }
 
   0
 }
 
+spec fn Judge.is_better(self, a: Pauli, b: Pauli) -> Bool { @goal.is_better(@bias, @code, a, b) }
+
 fn Judge.prefers(self, a: Rival, b: Rival) -> Bool {
+  proved require @has_scored(a), @has_scored(b)
+  claim result == @is_better(a.leader, b.leader)
+
   var order = a.share.compare(b.share)
-  if order == 0 and not @odds.is_empty() { order = @compare_at_low_noise(a.leader, b.leader) }
+  if @odds.is_empty() {
+    proof even_lead_is_by_counts(@products, a.leader, b.leader, @bias)
+  } else if order == 0 {
+    order = @compare_at_low_noise(a.leader, b.leader)
+  }
+
   if order == 0 { a.counts > b.counts } else { order > 0 }
 }
 
 // Returns the first of these errors whose group is the best guess.
 pub fn Judge.likeliest(self, leaders: [Pauli]) -> Pauli {
+  proved require every leader in leaders { leader < pattern_count(@code.positions) }
   claim leaders.has(result)
   claim every leader in leaders { not @goal.is_better(@bias, @code, leader, result) }
 
   var best = @rival(leaders.first() else panic("independent checks can give every signal"))
-  for leader in leaders[1..] {
-    next = @rival(leader)
+  for at in 1..leaders.size {
+    invariant leaders.has(best.leader) and @has_scored(best)
+    invariant every seen in leaders[..at] { not @is_better(seen, best.leader) }
+
+    next = @rival(leaders[at])
+    prove every seen in leaders[..at + 1] {
+      if @is_better(next.leader, best.leader) { not @is_better(seen, next.leader) }
+    } by {
+      better_is_transitive(@goal, @bias, @code, seen, next.leader, best.leader)
+    }
+
     if @prefers(next, best) { best = next }
   }
 
   best.leader
+}
+
+// Two errors are as good as each other if they're in one group, or with even shares, if their
+// groups' counts are equal.
+pub proof fn alike_are_as_good(
+  goal: Goal,
+  bias: Bias,
+  code: Code,
+  a: Pauli,
+  b: Pauli,
+  other: Pauli,
+) {
+  spec products = code.products.keys()
+
+  require a < pattern_count(code.positions), b < pattern_count(code.positions)
+  require code.products.has(product(a, b))
+    or (bias.is_even() and count_group(products, a) == count_group(products, b))
+
+  claim goal.is_better(bias, code, a, other) == goal.is_better(bias, code, b, other)
+
+  if code.products.has(product(a, b)) {
+    one_group(code, a, b, bias, 0)
+    prove every size in 0..=max_positions {
+      bias.odds_of_size(group_of(products, a), size)
+        == bias.odds_of_size(group_of(products, b), size)
+    } by {
+      one_group(code, a, b, bias, size)
+    }
+  } else {
+    counts_are_even_odds(products, a, bias)
+    counts_are_even_odds(products, b, bias)
+  }
+
+  equal_odds_lead_alike(
+    bias,
+    group_of(products, a),
+    group_of(products, b),
+    group_of(products, other),
+    0,
+  )
+  if goal is :at_rate(rate) {
+    groups_fit(code, a)
+    groups_fit(code, b)
+    share_by_size(rate, bias, code.positions, group_of(products, a))
+    share_by_size(rate, bias, code.positions, group_of(products, b))
+  }
 }

@@ -1,7 +1,7 @@
 // Noise: each position is hit on its own at the given rate, by X, Y or Z as the bias says.
 import big { Nat }
 import ./bias { Bias }
-import ./odds { Odds, are_odds_of, kind_count, kind_of, kind_size, odds_by_kind }
+import ./odds { Odds, are_odds_of, kind_count, kind_of, kind_size, odds_by_kind, powers_agree }
 import ./chance { Chance }
 import ./pauli { Pauli, Positions, pattern_count, weight }
 
@@ -30,6 +30,24 @@ pub spec fn exact_share(rate: Chance, bias: Bias, positions: Positions, odds: Od
 }
 
 // Adding up the shares size by size is the same as adding them up error by error.
+pub proof fn share_by_size(rate: Chance, bias: Bias, positions: Positions, errors: [Pauli]) {
+  require every error in errors { weight(error) <= positions }
+  claim joint_share(rate, bias, positions, errors) == range_list(0, positions + 1)
+    .sum(size => size_share(rate, bias, positions, size) * bias.odds_of_size(errors, size))
+  decreases errors.size
+
+  if errors.last() is some(last) {
+    rest = errors[..errors.size - 1]
+    share_by_size(rate, bias, positions, rest)
+    sum_differs_at(
+      range_list(0, positions + 1),
+      weight(last),
+      size => size_share(rate, bias, positions, size) * bias.odds_of_size(errors, size),
+      size => size_share(rate, bias, positions, size) * bias.odds_of_size(rest, size),
+    )
+  }
+}
+
 pub proof fn odds_give_the_share(
   rate: Chance,
   bias: Bias,
@@ -39,6 +57,8 @@ pub proof fn odds_give_the_share(
 ) {
   require are_odds_of(odds, errors, bias), every error in errors { weight(error) <= positions }
   claim exact_share(rate, bias, positions, odds) == joint_share(rate, bias, positions, errors)
+
+  share_by_size(rate, bias, positions, errors)
 }
 
 pub type Noise {
@@ -49,11 +69,6 @@ pub type Noise {
 }
   claim @shares.size == @positions + 1
   claim every size, share in @shares { share.value() == size_share(@rate, @bias, @positions, size) }
-
-// The library states its powers with a function of its own.
-proof fn powers_agree(base: Int, exponent: Int) {
-  claim big.power(base, exponent) == base.power(exponent)
-}
 
 // The share of positions that the noise leaves alone, over the rate's own denominator.
 fn spared(rate: Chance) -> Nat {

@@ -23,15 +23,31 @@ pub fn kind_of(error: Pauli) -> Kind {
     and ys(result) == letter_count(error, 2)
     and zs(result) == letter_count(error, 3)
 
+  proof pauli.letters_add_up(error)
   (letter_count(error, 1) * radix + letter_count(error, 2)) * radix + letter_count(error, 3)
 }
 
-fn kind_odds(kind: Kind, bias: Bias) -> Nat {
-  claim every error: Pauli {
-    if kind_of(error) == kind { result.value() == bias.odds(error) }
-  }
+// The library states its powers with a function of its own.
+pub proof fn powers_agree(base: Int, exponent: Int) {
+  claim big.power(base, exponent) == base.power(exponent)
+}
 
+spec fn exact_odds(kind: Kind, bias: Bias) -> Int {
+  bias.x.value().power(xs(kind)) * bias.y.value().power(ys(kind)) * bias.z.value().power(zs(kind))
+}
+
+fn kind_odds(kind: Kind, bias: Bias) -> Nat {
+  claim result.value() == exact_odds(kind, bias)
+
+  // Each factor is one of `exact_odds`'s.
+  proof powers_agree(bias.x.value(), xs(kind))
+  proof powers_agree(bias.y.value(), ys(kind))
+  proof powers_agree(bias.z.value(), zs(kind))
   bias.x.pow(xs(kind)).mul(bias.y.pow(ys(kind))).mul(bias.z.pow(zs(kind)))
+}
+
+proof fn kind_gives_the_odds(error: Pauli, bias: Bias) {
+  claim exact_odds(kind_of(error), bias) == bias.odds(error)
 }
 
 pub spec fn lists_odds(by_kind: [Nat], bias: Bias, positions: Positions) -> Bool {
@@ -42,7 +58,14 @@ pub spec fn lists_odds(by_kind: [Nat], bias: Bias, positions: Positions) -> Bool
 
 // Returns the odds of one error of each kind, or zero for a kind that doesn't fit the positions.
 pub fn odds_by_kind(bias: Bias, positions: Positions) -> List<Nat> {
-  claim lists_odds(result, bias, positions)
+  claim lists_odds(result, bias, positions) by {
+    prove every error in 0..pattern_count(positions) {
+      result[kind_of(error)].value() == bias.odds(error)
+    } by {
+      pauli.width_laws(error, error, positions)
+      kind_gives_the_odds(error, bias)
+    }
+  }
 
   List.filled_by(kind_count, kind => if kind_size(kind) <= positions {
     kind_odds(kind, bias)

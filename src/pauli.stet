@@ -168,6 +168,11 @@ pub proof fn width_laws(a: Pauli, b: Pauli, positions: Positions) {
   claim (weight(product(a, b)) == 0) == (a == b)
 }
 
+pub proof fn letters_add_up(pattern: Pauli) {
+  claim letter_count(pattern, 1) + letter_count(pattern, 2) + letter_count(pattern, 3)
+    == weight(pattern) by bits
+}
+
 pub proof fn conflict_laws(a: Pauli, b: Pauli, c: Pauli) {
   claim not conflicts(a, a) and not conflicts(a, identity)
   claim conflicts(a, b) == conflicts(b, a)

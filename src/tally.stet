@@ -79,6 +79,13 @@ pub fn Tally.weigh(self, table: Table, bias: Bias) -> Weighed {
   claim are_odds_of(result.failed, failures(table), bias)
 
   if bias.is_even() {
+    prove every size in 0..=max_positions {
+      bias.odds_of_size(successes(table), size) == @corrected[size]
+        and bias.odds_of_size(failures(table), size) == @failed[size]
+    } by {
+      even_odds_are_counts(self, table, bias, size)
+    }
+
     return Weighed { corrected: even_odds(@corrected), failed: even_odds(@failed) }
   }
 
@@ -88,6 +95,9 @@ pub fn Tally.weigh(self, table: Table, bias: Bias) -> Weighed {
     invariant are_odds_of(corrected, errors_below(table, error, true), bias)
     invariant are_odds_of(failed, errors_below(table, error, false), bias)
 
+    proof one_more_error(table, bias, error, true)
+    proof one_more_error(table, bias, error, false)
+    prove by_kind[kind_of(error)].value() == bias.odds(error)
     size = weight(error)
     if table.code.is_corrected(error, table.correction_for(error)) {
       corrected[size] = corrected[size].add(by_kind[kind_of(error)])
@@ -109,6 +119,10 @@ pub proof fn odds_give_the_failure(failed: Odds, table: Table, rate: Chance, bia
   require are_odds_of(failed, failures(table), bias)
   claim exact_share(rate, bias, table.code.positions, failed) == failure_share(table, rate, bias)
 
+  prove every error in failures(table) { weight(error) <= table.code.positions } by {
+    pauli.width_laws(error, error, table.code.positions)
+  }
+
   odds_give_the_share(rate, bias, table.code.positions, failed, failures(table))
 }
 
@@ -118,14 +132,20 @@ pub proof fn tuned_fails_least(table: Table, other: Table, rate: Chance, bias: B
   claim failure_share(table, rate, bias) <= failure_share(other, rate, bias)
 
   positions = table.code.positions
-  failures_are_the_rest(table, error => error_share(rate, bias, positions, error))
-  failures_are_the_rest(other, error => error_share(rate, bias, positions, error))
+  share_is_the_rest(table, rate, bias)
+  share_is_the_rest(other, rate, bias)
   prove every signal in 0..table.by_signal.size {
     joint_share(rate, bias, positions, undone_by(other, signal))
       <= joint_share(rate, bias, positions, undone_by(table, signal))
   } by {
     no_group_is_better(table, other, :at_rate(rate), bias, signal)
   }
+
+  sum_le(
+    range_list(0, table.by_signal.size),
+    signal => joint_share(rate, bias, positions, undone_by(other, signal)),
+    signal => joint_share(rate, bias, positions, undone_by(table, signal)),
+  )
 }
 
 // No other table fails less often than the one for low noise, as the rate nears zero: at the
@@ -142,11 +162,17 @@ pub proof fn low_noise_fails_least(table: Table, other: Table, bias: Bias, size:
 
   ahead_after_ties(table, other, bias, size)
   leads_add_up(table, other, bias, size)
+  none_is_behind(table, other, bias, size)
 }
 
-// With even shares, that's the smallest size where their counts of failures differ.
-pub proof fn even_odds_are_counts(table: Table, bias: Bias, size: Int) {
-  require bias.is_even()
-  claim bias.odds_of_size(failures(table), size)
-    == count_below(table, pattern_count(table.code.positions), size, false)
+// With even shares, the odds in that claim are the counts that the report gives.
+pub proof fn even_odds_are_counts(tally: Tally, table: Table, bias: Bias, size: Int) {
+  require bias.is_even(), tally.is_count_of(table), 0 <= size <= max_positions
+  claim bias.odds_of_size(successes(table), size) == tally.corrected[size]
+  claim bias.odds_of_size(failures(table), size) == tally.failed[size]
+
+  bias.even_odds_count(successes(table), size)
+  bias.even_odds_count(failures(table), size)
+  listed_as_counted(table, pattern_count(table.code.positions), size, true)
+  listed_as_counted(table, pattern_count(table.code.positions), size, false)
 }

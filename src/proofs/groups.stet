@@ -42,6 +42,75 @@ proof fn shifted_count(from: [Pauli], to: [Pauli], error: Pauli, factor: Pauli, 
   }
 }
 
+// They give the same odds too.
+proof fn shifted_odds(
+  from: [Pauli],
+  to: [Pauli],
+  error: Pauli,
+  factor: Pauli,
+  bias: Bias,
+  size: Int,
+) {
+  require from.all_distinct(item => item), to.all_distinct(item => item), from.size == to.size
+  require every item in from { to.has(product(factor, item)) }
+  claim bias.odds_of_size(group_of(from, product(error, factor)), size)
+    == bias.odds_of_size(group_of(to, error), size)
+  decreases from.size
+
+  if from.last() is some(last) {
+    rest = from[..from.size - 1]
+    at = to.find(product(factor, last)) else return
+    pauli.product_laws(error, factor, last)
+    prove every item in rest { to.without(at).has(product(factor, item)) } by {
+      pauli.product_laws(item, factor, last)
+      pauli.product_laws(last, factor, item)
+    }
+
+    shifted_odds(rest, to.without(at), error, factor, bias, size)
+    odds_without(from, from.size - 1, product(error, factor), bias, size)
+    odds_without(to, at, error, bias, size)
+    prove from.without(from.size - 1) == rest
+  }
+}
+
+proof fn odds_without(factors: [Pauli], at: Int, error: Pauli, bias: Bias, size: Int) {
+  require 0 <= at < factors.size
+  claim bias.odds_of_size(group_of(factors, error), size)
+    == bias.odds_of_size(group_of(factors.without(at), error), size)
+      + if weight(product(error, factors[at])) == size {
+        bias.odds(product(error, factors[at]))
+      } else {
+        0
+      }
+
+  prove group_of(factors.without(at), error) == group_of(factors, error).without(at)
+
+  sum_without(group_of(factors, error), at, member => if weight(member) == size {
+    bias.odds(member)
+  } else {
+    0
+  })
+}
+
+proof fn one_more_leader(code: Code, before: [List<Pauli>], after: [List<Pauli>], error: Pauli) {
+  require before.size == after.size, is_led(code, before, error)
+  require every signal, filed in before { filed.is_prefix_of(after[signal]) }
+  claim is_led(code, after, error)
+
+  signal = signal_of(code.independent, error)
+  at = before[signal].find_where(leader => code.products.has(product(leader, error))) else return
+  prove after[signal][at] == before[signal][at]
+}
+
+proof fn leads_its_group(code: Code, leaders: [List<Pauli>], leader: Pauli, factor: Pauli) {
+  require code.products.has(factor)
+  require leaders.get(signal_of(code.independent, leader)) is some(filed) and filed.has(leader)
+  claim is_led(code, leaders, product(leader, factor))
+
+  products_are_silent(code, leader, factor)
+  prove product(leader, product(leader, factor)) == factor
+}
+
 proof fn identity_is_silent(checks: [Pauli]) {
   claim signal_of(checks, identity) == 0
 

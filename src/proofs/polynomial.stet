@@ -73,4 +73,16 @@ proof fn all_weights(
   whole = rate.denominator.value() * bias.whole()
   horner_is_sum(values(coefficients), hit, whole, positions, positions + 1)
   horner_is_sum(odds_values(failed), hit, whole - bias.whole() * hit, positions, positions + 1)
+  sum_same(
+    range_list(0, positions + 1),
+    k => hit.power(k) * whole.power(positions - k) * coefficients[k].value(),
+    k => hit.power(k) * whole.power(positions - k) * values(coefficients)[k],
+  )
+  missed = whole - bias.whole() * hit
+  prove missed == (rate.denominator.value() - hit) * bias.whole()
+  sum_same(
+    range_list(0, positions + 1),
+    k => size_share(rate, bias, positions, k) * failed[k].value(),
+    k => hit.power(k) * missed.power(positions - k) * odds_values(failed)[k],
+  )
 }

@@ -2,9 +2,167 @@
 // its corrections and nothing else, so two tables can be compared one signal at a time.
 part of tally
 
+proof fn one_more_listed(table: Table, error: Pauli, outcome: Bool) {
+  claim errors_below(table, error + 1, outcome)
+    == if is_undone(table, error) == outcome {
+      errors_below(table, error, outcome) + [error]
+    } else {
+      errors_below(table, error, outcome)
+    }
+}
+
+proof fn one_more_error(table: Table, bias: Bias, error: Pauli, outcome: Bool) {
+  claim every size in 0..=max_positions {
+    bias.odds_of_size(errors_below(table, error + 1, outcome), size)
+      == bias.odds_of_size(errors_below(table, error, outcome), size)
+        + if is_undone(table, error) == outcome and weight(error) == size {
+          bias.odds(error)
+        } else {
+          0
+        }
+  }
+
+  one_more_listed(table, error, outcome)
+  bias.one_more_error(errors_below(table, error, outcome), error)
+}
+
+proof fn listed_as_counted(table: Table, end: Int, size: Int, outcome: Bool) {
+  require 0 <= end <= pattern_count(table.code.positions)
+  claim errors_below(table, end, outcome).count(error => weight(error) == size)
+    == count_below(table, end, size, outcome)
+  decreases end
+
+  if end > 0 {
+    listed_as_counted(table, end - 1, size, outcome)
+    one_more_listed(table, end - 1, outcome)
+  }
+}
+
 // The group that a signal's correction undoes.
 spec fn undone_by(table: Table, signal: Int) -> [Pauli] {
   group_of(table.code.products.keys(), table.by_signal.get(signal) else identity)
+}
+
+// The worth of the errors below `end` that differ from `correction` by a factor.
+spec fn worth_near(factors: [Pauli], correction: Pauli, end: Int, worth: fn(Pauli) -> Int) -> Int {
+  range_list(0, end)
+    .sum(error => if factors.has(product(error, correction)) { worth(error) } else { 0 })
+}
+
+proof fn near_is_group(
+  factors: [Pauli],
+  correction: Pauli,
+  positions: Positions,
+  worth: fn(Pauli) -> Int,
+) {
+  require factors.all_distinct(factor => factor), correction < pattern_count(positions)
+  require every factor in factors { factor < pattern_count(positions) }
+  claim worth_near(factors, correction, pattern_count(positions), worth)
+    == group_of(factors, correction).sum(worth)
+  decreases factors.size
+
+  if factors.last() is some(last) {
+    rest = factors[..factors.size - 1]
+    near_is_group(rest, correction, positions, worth)
+    pauli.width_laws(correction, last, positions)
+    prove every error: Pauli {
+      (product(error, correction) == last) == (error == product(correction, last))
+    }
+
+    sum_differs_at(
+      range_list(0, pattern_count(positions)),
+      product(correction, last),
+      error => if factors.has(product(error, correction)) { worth(error) } else { 0 },
+      error => if rest.has(product(error, correction)) { worth(error) } else { 0 },
+    )
+  }
+}
+
+// The worth of the errors below `end` that have one of the first signals, and are undone.
+spec fn worth_early(table: Table, signals: Int, end: Int, worth: fn(Pauli) -> Int) -> Int {
+  range_list(0, end)
+    .sum(
+      error => if signal_of(table.code.independent, error) < signals and is_undone(table, error) {
+        worth(error)
+      } else {
+        0
+      }
+    )
+}
+
+proof fn one_more_early(table: Table, signals: Int, error: Pauli, worth: fn(Pauli) -> Int) {
+  claim worth_early(table, signals, error + 1, worth)
+    == worth_early(table, signals, error, worth)
+      + if signal_of(table.code.independent, error) < signals and is_undone(table, error) {
+        worth(error)
+      } else {
+        0
+      }
+}
+
+proof fn one_more_near(factors: [Pauli], correction: Pauli, error: Pauli, worth: fn(Pauli) -> Int) {
+  claim worth_near(factors, correction, error + 1, worth)
+    == worth_near(factors, correction, error, worth)
+      + if factors.has(product(error, correction)) { worth(error) } else { 0 }
+}
+
+proof fn one_more_signal(table: Table, signal: Int, end: Int, worth: fn(Pauli) -> Int) {
+  require 0 <= signal < table.by_signal.size, 0 <= end <= pattern_count(table.code.positions)
+  claim worth_early(table, signal + 1, end, worth)
+    == worth_early(table, signal, end, worth)
+      + worth_near(table.code.products.keys(), table.by_signal[signal], end, worth)
+  decreases end
+
+  if end > 0 {
+    one_more_signal(table, signal, end - 1, worth)
+    correction = table.by_signal[signal]
+    one_more_early(table, signal, end - 1, worth)
+    one_more_early(table, signal + 1, end - 1, worth)
+    one_more_near(table.code.products.keys(), correction, end - 1, worth)
+    if table.code.products.has(product(end - 1, correction)) {
+      products_are_silent(table.code, correction, product(end - 1, correction))
+      prove product(correction, product(end - 1, correction)) == end - 1
+      prove signal_of(table.code.independent, end - 1) == signal and is_undone(table, end - 1)
+    } else {
+      prove signal_of(table.code.independent, end - 1) != signal or not is_undone(table, end - 1)
+    }
+  }
+}
+
+proof fn undone_signal_by_signal(table: Table, signals: Int, worth: fn(Pauli) -> Int) {
+  spec all = pattern_count(table.code.positions)
+
+  require 0 <= signals <= table.by_signal.size
+
+  claim worth_early(table, signals, all, worth)
+    == range_list(0, signals).sum(signal => undone_by(table, signal).sum(worth))
+
+  decreases signals
+
+  if signals > 0 {
+    undone_signal_by_signal(table, signals - 1, worth)
+    one_more_signal(table, signals - 1, all, worth)
+    near_is_group(
+      table.code.products.keys(),
+      table.by_signal[signals - 1],
+      table.code.positions,
+      worth,
+    )
+  }
+}
+
+proof fn each_is_undone_or_not(table: Table, end: Int, worth: fn(Pauli) -> Int) {
+  require 0 <= end <= pattern_count(table.code.positions)
+  claim errors_below(table, end, false).sum(worth)
+      + worth_early(table, table.by_signal.size, end, worth)
+    == range_list(0, end).sum(error => worth(error))
+  decreases end
+
+  if end > 0 {
+    each_is_undone_or_not(table, end - 1, worth)
+    one_more_listed(table, end - 1, false)
+    prove signal_of(table.code.independent, end - 1) < table.by_signal.size
+  }
 }
 
 // Whatever each error is worth, a table fails on the worth of all, less that of its groups.
@@ -12,6 +170,21 @@ proof fn failures_are_the_rest(table: Table, worth: fn(Pauli) -> Int) {
   claim failures(table).sum(worth)
     == range_list(0, pattern_count(table.code.positions)).sum(error => worth(error))
       - range_list(0, table.by_signal.size).sum(signal => undone_by(table, signal).sum(worth))
+
+  undone_signal_by_signal(table, table.by_signal.size, worth)
+  each_is_undone_or_not(table, pattern_count(table.code.positions), worth)
+}
+
+proof fn share_is_the_rest(table: Table, rate: Chance, bias: Bias) {
+  spec positions = table.code.positions
+
+  claim failure_share(table, rate, bias)
+    == range_list(0, pattern_count(positions))
+        .sum(error => error_share(rate, bias, positions, error))
+      - range_list(0, table.by_signal.size)
+        .sum(signal => joint_share(rate, bias, positions, undone_by(table, signal)))
+
+  failures_are_the_rest(table, error => error_share(rate, bias, positions, error))
 }
 
 // Another table's correction is itself an error with that signal, so it's no better a guess.
@@ -36,6 +209,46 @@ proof fn leads_add_up(table: Table, other: Table, bias: Bias, size: Int) {
   failures_are_the_rest(other, error => if weight(error) == size { bias.odds(error) } else { 0 })
 }
 
+// Each signal's correction is at least as good as the other table's, from this size on.
+spec fn is_ahead(table: Table, other: Table, bias: Bias, size: Int) -> Bool {
+  every signal in 0..table.by_signal.size {
+    low_noise_lead(bias, undone_by(other, signal), undone_by(table, signal), size) <= 0
+  }
+}
+
+proof fn none_is_behind(table: Table, other: Table, bias: Bias, size: Int) {
+  spec total =
+    range_list(0, table.by_signal.size).sum(signal => lead(table, other, bias, signal, size))
+
+  require is_ahead(table, other, bias, size), size <= max_positions
+
+  claim total >= 0
+  claim if total == 0 { is_ahead(table, other, bias, size + 1) }
+
+  prove every signal in 0..table.by_signal.size { lead(table, other, bias, signal, size) >= 0 } by {
+    prove low_noise_lead(bias, undone_by(other, signal), undone_by(table, signal), size) <= 0
+  }
+
+  nothing_cancels(table.by_signal.size, signal => lead(table, other, bias, signal, size))
+  if total == 0 {
+    prove every signal in 0..table.by_signal.size {
+      low_noise_lead(bias, undone_by(other, signal), undone_by(table, signal), size + 1) <= 0
+    } by {
+      prove lead(table, other, bias, signal, size) == 0
+      prove low_noise_lead(bias, undone_by(other, signal), undone_by(table, signal), size) <= 0
+    }
+  }
+}
+
+proof fn nothing_cancels(end: Int, term: fn(Int) -> Int) {
+  require every at in 0..end { term(at) >= 0 }
+  claim range_list(0, end).sum(term) >= 0
+  claim every at in 0..end { term(at) <= range_list(0, end).sum(term) }
+  decreases end
+
+  if end > 0 { nothing_cancels(end - 1, term) }
+}
+
 // No signal is behind at the first size, so if the tables tie there, every signal does. And so on.
 proof fn ahead_after_ties(table: Table, other: Table, bias: Bias, size: Int) {
   require identical(table.code, other.code), table.is_best_for(:low_noise, bias)
@@ -44,15 +257,14 @@ proof fn ahead_after_ties(table: Table, other: Table, bias: Bias, size: Int) {
     bias.odds_of_size(failures(table), smaller) == bias.odds_of_size(failures(other), smaller)
   }
 
-  claim every signal in 0..table.by_signal.size {
-    low_noise_lead(bias, undone_by(other, signal), undone_by(table, signal), size) <= 0
-  }
+  claim is_ahead(table, other, bias, size)
 
   decreases size
 
   if size > 0 {
     ahead_after_ties(table, other, bias, size - 1)
     leads_add_up(table, other, bias, size - 1)
+    none_is_behind(table, other, bias, size - 1)
   } else {
     prove every signal in 0..table.by_signal.size {
       low_noise_lead(bias, undone_by(other, signal), undone_by(table, signal), 0) <= 0

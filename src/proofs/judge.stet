@@ -1,0 +1,71 @@
+part of judge
+
+proof fn counts_are_even_odds(products: [Pauli], error: Pauli, bias: Bias) {
+  require bias.is_even()
+  claim every size in 0..=max_positions {
+    bias.odds_of_size(group_of(products, error), size) == count_group(products, error)[size]
+  }
+
+  prove every size in 0..=max_positions {
+    bias.odds_of_size(group_of(products, error), size) == count_group(products, error)[size]
+  } by {
+    bias.even_odds_count(group_of(products, error), size)
+  }
+}
+
+proof fn even_lead_is_by_counts(products: [Pauli], a: Pauli, b: Pauli, bias: Bias) {
+  spec lead = low_noise_lead(bias, group_of(products, a), group_of(products, b), 0)
+
+  require bias.is_even()
+
+  claim (lead > 0) == (count_group(products, a) > count_group(products, b))
+
+  counts_are_even_odds(products, a, bias)
+  counts_are_even_odds(products, b, bias)
+}
+
+proof fn equal_odds_lead_alike(bias: Bias, a: [Pauli], b: [Pauli], other: [Pauli], from: Int) {
+  require 0 <= from,
+    every size in 0..=max_positions { bias.odds_of_size(a, size) == bias.odds_of_size(b, size) }
+  claim low_noise_lead(bias, a, other, from) == low_noise_lead(bias, b, other, from)
+  decreases max_positions + 1 - from
+
+  if from <= max_positions { equal_odds_lead_alike(bias, a, b, other, from + 1) }
+}
+
+proof fn leads_are_transitive(bias: Bias, a: [Pauli], b: [Pauli], c: [Pauli], from: Int) {
+  spec first = low_noise_lead(bias, a, b, from)
+  spec second = low_noise_lead(bias, b, c, from)
+  spec both = low_noise_lead(bias, a, c, from)
+
+  claim if first >= 0 and second >= 0 { both >= 0 and (both == 0) == (first == 0 and second == 0) }
+  claim low_noise_lead(bias, a, a, from) == 0
+
+  decreases max_positions + 1 - from
+
+  if from <= max_positions { leads_are_transitive(bias, a, b, c, from + 1) }
+}
+
+proof fn better_is_transitive(goal: Goal, bias: Bias, code: Code, a: Pauli, b: Pauli, c: Pauli) {
+  claim if goal.is_better(bias, code, a, b) and goal.is_better(bias, code, b, c) {
+    goal.is_better(bias, code, a, c)
+  }
+
+  claim not goal.is_better(bias, code, a, a)
+
+  products = code.products.keys()
+  leads_are_transitive(bias, group_of(products, a), group_of(products, b), group_of(products, c), 0)
+}
+
+proof fn shares_give_the_group(noise: Noise, shares: [Nat], errors: [Pauli]) {
+  require noise.lists_shares(shares),
+    every error in errors { error < pattern_count(noise.positions) }
+  claim errors.sum(error => value_within(shares, error, 0, max_positions))
+    == joint_share(noise.rate, noise.bias, noise.positions, errors)
+
+  sum_same(
+    errors,
+    error => value_within(shares, error, 0, max_positions),
+    error => error_share(noise.rate, noise.bias, noise.positions, error),
+  )
+}
