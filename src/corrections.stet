@@ -1,7 +1,7 @@
 // Chooses a correction for each signal.
 import ./bias { Bias }
 import ./code { Code, signal_of, signals_are_faithful, trip_alike }
-import ./groups { Groups, all_leaders, are_filed_right, count_group, is_led, is_listed }
+import ./groups { Groups, all_leaders, are_filed_right, count_group }
 import ./judge { Goal, Judge, alike_are_as_good }
 import ./pauli { Pauli, pattern_count, product }
 
@@ -42,12 +42,10 @@ pub fn best(groups: Groups, goal: Goal, bias: Bias) -> Table {
   } by {
     signal = signal_of(groups.code.independent, error)
     if bias.is_even() {
-      prove is_listed(groups.code, groups.by_signal, error)
       leader = groups.by_signal[signal][count_group(groups.code.products.keys(), error)]
       prove rivals[signal].has(leader)
       alike_are_as_good(goal, bias, groups.code, leader, error, by_signal[signal])
     } else {
-      prove is_led(groups.code, rivals, error)
       if rivals[signal].first_where(leader => groups.code.products.has(product(leader, error)))
           is some(leader) {
         alike_are_as_good(goal, bias, groups.code, leader, error, by_signal[signal])

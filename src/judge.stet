@@ -3,11 +3,11 @@ part proofs/judge
 
 import big { Nat }
 import ./bias { Bias }
-import ./odds { even_odds, kind_of, lists_odds, odds_by_kind }
 import ./chance { Chance }
 import ./code { Code }
 import ./groups { count_group, group_of, groups_fit, one_group }
-import ./noise { Noise, error_share, joint_share, odds_give_the_share, share_by_size }
+import ./noise { Noise, joint_share, odds_give_the_share, share_by_size }
+import ./odds { even_odds, kind_of, lists_odds, odds_by_kind }
 import ./pauli { Counts, Pauli, Positions, max_positions, pattern_count, product, weight }
 
 // The noise rate that a table is meant for.
@@ -238,6 +238,7 @@ pub proof fn alike_are_as_good(
     0,
   )
   if goal is :at_rate(rate) {
+    // Both groups' shares follow from their odds.
     groups_fit(code, a)
     groups_fit(code, b)
     share_by_size(rate, bias, code.positions, group_of(products, a))

@@ -1,8 +1,8 @@
 // Noise: each position is hit on its own at the given rate, by X, Y or Z as the bias says.
 import big { Nat }
 import ./bias { Bias }
-import ./odds { Odds, are_odds_of, kind_count, kind_of, kind_size, odds_by_kind, powers_agree }
 import ./chance { Chance }
+import ./odds { Odds, are_odds_of, kind_count, kind_of, kind_size, odds_by_kind, powers_agree }
 import ./pauli { Pauli, Positions, pattern_count, weight }
 
 // At the rate a/b, with shares that add up to t, a letter with the share s has the chance sa / tb,

@@ -1,7 +1,7 @@
 import ./bias { even }
-import ./odds { even_odds }
 import ./known_codes { bias_of, odds_of }
 import ./model { DrawnShares }
+import ./odds { even_odds }
 
 fn exactly(text: Str) -> Chance { chance.parse(text) else panic("not a chance") }
 

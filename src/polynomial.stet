@@ -4,9 +4,9 @@ part proofs/polynomial
 
 import big { Integer, Nat }
 import ./bias { Bias }
-import ./odds { Odds }
 import ./chance { Chance, divided }
 import ./noise { exact_share, size_share }
+import ./odds { Odds }
 import ./pauli { Positions }
 
 // The polynomial's value at the rate a/b, where p/t is a / tb, times tb for each degree.

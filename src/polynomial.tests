@@ -1,8 +1,8 @@
 import ./bias { even }
-import ./odds { even_odds }
 import ./known_codes { bias_of }
 import ./model { DrawnShares }
 import ./model_output
+import ./odds { even_odds }
 
 fn written(failed: pauli.Counts, shares: Bias, positions: Positions) -> Text {
   text(expand(even_odds(failed), shares, positions), shares)

@@ -129,13 +129,7 @@ pub fn sections(study: Study, lists_corrections: Bool) -> List<Text> {
   }
 
   parts.push("Errors by size\n{count_table(study.tally, study.risks, study.table.code.positions)}")
-  for at, risk in study.risks {
-    invariant every done in study.risks[..at] {
-      any failure_polynomial(shown) returned text { shown == done and parts.has(text) }
-    }
-
-    parts.push(failure_polynomial(risk))
-  }
+  for risk in study.risks { parts.push(failure_polynomial(risk)) }
 
   parts
 }

@@ -37,6 +37,7 @@ pub proof fn guesses_are_kept(
   theirs = group_of(code.products.keys(), b)
   lead_keeps_its_sign(scaled, bias, factor, ours, theirs, 0)
   if goal is :at_rate(rate) {
+    // Both groups' shares gain the same factor.
     groups_fit(code, a)
     groups_fit(code, b)
     shares_are_scaled(scaled, bias, factor, rate, code.positions, ours)
@@ -67,7 +68,6 @@ pub proof fn failure_is_kept(scaled: Bias, bias: Bias, factor: Int, table: Table
   }
 
   shares_are_scaled(scaled, bias, factor, rate, positions, failures(table))
-  prove trials * scaled.whole() == factor * (trials * bias.whole())
   power_of_product(factor, trials * bias.whole(), positions)
 }
 

@@ -2,13 +2,13 @@
 part proofs/tally
 
 import ./bias { Bias }
-import ./odds { Odds, are_odds_of, even_odds, kind_of, odds_by_kind }
 import ./chance { Chance }
 import ./code { is_product, products_are_silent, signal_of }
 import ./corrections { Table }
 import ./groups { group_of }
 import ./judge { Goal, low_noise_lead }
 import ./noise { error_share, exact_share, joint_share, odds_give_the_share }
+import ./odds { Odds, are_odds_of, even_odds, kind_of, odds_by_kind }
 import ./pauli {
   Counts, Pauli, Positions, identity, max_positions, no_counts, pattern_count, product, weight,
 }
@@ -171,6 +171,7 @@ pub proof fn even_odds_are_counts(tally: Tally, table: Table, bias: Bias, size: 
   claim bias.odds_of_size(successes(table), size) == tally.corrected[size]
   claim bias.odds_of_size(failures(table), size) == tally.failed[size]
 
+  // For each outcome, the odds count its list of errors, and so does the tally.
   bias.even_odds_count(successes(table), size)
   bias.even_odds_count(failures(table), size)
   listed_as_counted(table, pattern_count(table.code.positions), size, true)

@@ -67,39 +67,13 @@ proof fn shifted_odds(
     }
 
     shifted_odds(rest, to.without(at), error, factor, bias, size)
-    odds_without(from, from.size - 1, product(error, factor), bias, size)
-    odds_without(to, at, error, bias, size)
-    prove from.without(from.size - 1) == rest
   }
-}
-
-proof fn odds_without(factors: [Pauli], at: Int, error: Pauli, bias: Bias, size: Int) {
-  require 0 <= at < factors.size
-  claim bias.odds_of_size(group_of(factors, error), size)
-    == bias.odds_of_size(group_of(factors.without(at), error), size)
-      + if weight(product(error, factors[at])) == size {
-        bias.odds(product(error, factors[at]))
-      } else {
-        0
-      }
-
-  prove group_of(factors.without(at), error) == group_of(factors, error).without(at)
-
-  sum_without(group_of(factors, error), at, member => if weight(member) == size {
-    bias.odds(member)
-  } else {
-    0
-  })
 }
 
 proof fn one_more_leader(code: Code, before: [List<Pauli>], after: [List<Pauli>], error: Pauli) {
   require before.size == after.size, is_led(code, before, error)
   require every signal, filed in before { filed.is_prefix_of(after[signal]) }
   claim is_led(code, after, error)
-
-  signal = signal_of(code.independent, error)
-  at = before[signal].find_where(leader => code.products.has(product(leader, error))) else return
-  prove after[signal][at] == before[signal][at]
 }
 
 proof fn leads_its_group(code: Code, leaders: [List<Pauli>], leader: Pauli, factor: Pauli) {

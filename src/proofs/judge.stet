@@ -62,10 +62,4 @@ proof fn shares_give_the_group(noise: Noise, shares: [Nat], errors: [Pauli]) {
     every error in errors { error < pattern_count(noise.positions) }
   claim errors.sum(error => value_within(shares, error, 0, max_positions))
     == joint_share(noise.rate, noise.bias, noise.positions, errors)
-
-  sum_same(
-    errors,
-    error => value_within(shares, error, 0, max_positions),
-    error => error_share(noise.rate, noise.bias, noise.positions, error),
-  )
 }

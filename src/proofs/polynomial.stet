@@ -79,7 +79,6 @@ proof fn all_weights(
     k => hit.power(k) * whole.power(positions - k) * values(coefficients)[k],
   )
   missed = whole - bias.whole() * hit
-  prove missed == (rate.denominator.value() - hit) * bias.whole()
   sum_same(
     range_list(0, positions + 1),
     k => size_share(rate, bias, positions, k) * failed[k].value(),

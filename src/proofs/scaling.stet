@@ -38,10 +38,7 @@ proof fn one_share(
   size = weight(error)
   spared = rate.denominator.value() - rate.numerator.value()
   one_error(scaled, bias, factor, error)
-  prove spared * scaled.whole() == factor * (spared * bias.whole())
   power_of_product(factor, spared * bias.whole(), positions - size)
-  prove size_share(rate, scaled, positions, size)
-    == factor.power(positions - size) * size_share(rate, bias, positions, size)
   power_of_sum(factor, size, positions - size)
 }
 
@@ -78,8 +75,6 @@ proof fn order_is_kept(factor: Int, exponent: Int, a: Int, b: Int) {
   require factor > 0, exponent >= 0
 
   claim (times * a - times * b).sign() == (a - b).sign()
-
-  prove times > 0
 }
 
 proof fn lead_keeps_its_sign(
@@ -96,6 +91,8 @@ proof fn lead_keeps_its_sign(
 
   if from <= max_positions {
     lead_keeps_its_sign(scaled, bias, factor, a, b, from + 1)
+
+    // At this size, both sides gain the same factor.
     odds_are_scaled(scaled, bias, factor, a, from)
     odds_are_scaled(scaled, bias, factor, b, from)
     order_is_kept(factor, from, bias.odds_of_size(a, from), bias.odds_of_size(b, from))

@@ -22,7 +22,6 @@ proof fn one_more_error(table: Table, bias: Bias, error: Pauli, outcome: Bool) {
         }
   }
 
-  one_more_listed(table, error, outcome)
   bias.one_more_error(errors_below(table, error, outcome), error)
 }
 
@@ -64,7 +63,6 @@ proof fn near_is_group(
   if factors.last() is some(last) {
     rest = factors[..factors.size - 1]
     near_is_group(rest, correction, positions, worth)
-    pauli.width_laws(correction, last, positions)
     prove every error: Pauli {
       (product(error, correction) == last) == (error == product(correction, last))
     }
@@ -225,17 +223,10 @@ proof fn none_is_behind(table: Table, other: Table, bias: Bias, size: Int) {
   claim total >= 0
   claim if total == 0 { is_ahead(table, other, bias, size + 1) }
 
-  prove every signal in 0..table.by_signal.size { lead(table, other, bias, signal, size) >= 0 } by {
-    prove low_noise_lead(bias, undone_by(other, signal), undone_by(table, signal), size) <= 0
-  }
-
   nothing_cancels(table.by_signal.size, signal => lead(table, other, bias, signal, size))
   if total == 0 {
     prove every signal in 0..table.by_signal.size {
       low_noise_lead(bias, undone_by(other, signal), undone_by(table, signal), size + 1) <= 0
-    } by {
-      prove lead(table, other, bias, signal, size) == 0
-      prove low_noise_lead(bias, undone_by(other, signal), undone_by(table, signal), size) <= 0
     }
   }
 }
@@ -266,6 +257,7 @@ proof fn ahead_after_ties(table: Table, other: Table, bias: Bias, size: Int) {
     leads_add_up(table, other, bias, size - 1)
     none_is_behind(table, other, bias, size - 1)
   } else {
+    // From the first size on, that's what makes a table the best for low noise.
     prove every signal in 0..table.by_signal.size {
       low_noise_lead(bias, undone_by(other, signal), undone_by(table, signal), 0) <= 0
     } by {
