@@ -31,12 +31,13 @@ written in I, X, Y and Z. A # starts a comment, and codes/ has four examples.
     2*p - 2*p^2 + 8/9*p^3
 
 A signal has a digit for each check, in the file's order, which is 1 if the check is tripped. An
-error's size is the number of positions that it hits. Checks are perfect, and the noise is
-depolarizing: each position is hit on its own with chance p, by X, Y or Z alike.
+error's size is the number of positions that it hits. Checks are perfect. Each position is hit on its
+own with chance p, by X, Y or Z alike unless there's a mix.
 
 | Option | What it does |
 |-|-|
 | `-p`, `--rate RATE` | Compares the codes at this rate, such as 0.01, 1e-2 or 1/100. It can be repeated. |
+| `-m`, `--mix X:Y:Z` | Splits the hits among X, Y and Z in these proportions. It can be repeated. |
 | `-t`, `--tune RATE` | Chooses the corrections that are best at this rate, and not as the rate nears zero. |
 | `-b`, `--brief` | Leaves out the tables of corrections. |
 
@@ -59,9 +60,48 @@ stops early, as `head` may, the command ends quietly with 141.
     $ printf 'ZZI\nIZZ\nIIX\n' | tmp/main
     survive: (standard input): checks IZZ (line 2) and IIX (line 3) conflict
 
+## Biased noise
+
+With `--mix 1:1:100`, there are a hundred Zs to each X or Y. A share is written as a rate is, but may
+be above 1, and at least one of the three is above zero. Only their proportions matter.
+
+Each code has one table, which is chosen for the first mix. Further mixes show what that table loses
+if the bias drifts:
+
+    $ printf 'XXI\nIXX\n' | tmp/main --mix 1:1:100 --mix 10:1:1 --rate 0.01 --brief
+    Code (standard input), with the best corrections for low noise, mix 1:1:100
+    3 positions, 2 independent checks, 1 stored qubit, distance 1
+
+    Errors by size
+    size  patterns  corrected  failed  fails at 1:1:100  fails at 10:1:1
+       0         1          1       0                 0                0
+       1         9          3       6       1.96078e-02      9.16667e-01
+       2        27          9      18       9.99712e-01      1.66667e-01
+       3        27          3      24       9.99717e-01      8.26389e-01
+     all        64         16      48                 -                -
+
+    Chance of failure at noise rate p, mix 1:1:100
+    1/17*p + 3331/1156*p^2 - 343229/176868*p^3
+
+    Chance of failure at noise rate p, mix 10:1:1
+    11/4*p - 5*p^2 + 443/144*p^3
+
+    Comparison at noise rate 0.01, mix 1:1:100
+    code              stores  fails        if tuned     unprotected  verdict
+    (standard input)       1  8.74443e-04  8.74443e-04  1.00000e-02  helps
+
+    Comparison at noise rate 0.01, mix 10:1:1
+    code              stores  fails        if tuned     unprotected  verdict
+    (standard input)       1  2.70031e-02  2.70031e-02  1.00000e-02  hurts
+
+`fails at` is the chance that the table fails, given that exactly that many positions are hit. In a
+comparison, `fails` is for the reported table under that mix, and `if tuned` is for the best table for
+that mix and rate. The counts of patterns include those that a share of zero rules out.
+
 ## What's proved
 
-These hold for every code and rate, in each run that doesn't stop at a check (see the last section).
+These hold for every code, rate and mix, in each run that doesn't stop at a check (see the last
+section). A run with no mix counts as 1:1:1.
 
 **Reading a code**
 
@@ -76,52 +116,62 @@ These hold for every code and rate, in each run that doesn't stop at a check (se
 **The table and its counts**
 
 - Every error has a correction, which trips the same checks as it does. No signal has two.
-- No other table for the code fails less often at the `--tune` rate. Without `--tune`, it has fewer
-  failures than any other table at the smallest size where their counts differ.
+- Under the first mix, no other table for the code fails less often at the `--tune` rate. Without
+  `--tune`, it's less likely to fail than any other table at the smallest size where they differ. With
+  equal shares, that means it has fewer failures there.
+- Of groups that tie at the `--tune` rate, none is likelier at low noise than the one chosen. Of those
+  that tie there too, none is likelier at low noise with equal shares.
 - The counts by size are exact for that table, and an error counts as corrected just when it differs
   from its correction by a product of checks.
 - Corrected and failed patterns together number four to the power of the positions.
-- The polynomial's coefficients give that table's exact chance of failure, at every rate.
+- Under each mix, the polynomial's coefficients give that table's exact chance of failure, at every
+  rate, and `fails at` is the failures' exact part of the chance of all the errors of that size.
+- Scaling a mix's shares changes no table's chance of failure, in all or at one size, and doesn't
+  change which of two groups is the better guess.
 - The distance is the size of the lightest error that trips no check and isn't a product of checks,
   and there's none just when there's no such error.
 - A code with n positions and 2^r different products of checks is said to store n - r qubits.
 
 **Comparisons,** before their numbers are rounded
 
-- `fails` is the exact chance that the reported table fails. `if tuned` is the least such chance of any
-  table, and so is never above `fails`. `unprotected` is 1 - (1 - p)^k, for k stored qubits.
+- `fails` is the exact chance that the reported table fails under the comparison's mix. `if tuned` is
+  the least such chance of any table, and so is never above `fails`. `unprotected` is 1 - (1 - p)^k,
+  for k stored qubits.
 - The verdict is "helps" just when `fails` is below `unprotected`, and "hurts" just when it's above.
 - The ranking has each code once, in the order of `fails`. Codes that tie stay in the order given.
 
 **From there to the output**
 
-- Each code that's read is studied with the `--tune` rate that was given, and the command refuses no
-  file that the rules above accept.
-- Every code's table, counts and polynomial, and a ranking of all the codes at every rate given, reach
-  the functions that write them unchanged.
+- Each code that's read is studied with the `--tune` rate and the mixes that were given, and the
+  command refuses no file that the rules above accept.
+- Every code's table, counts, chances by size and polynomials, and a ranking of all the codes at every
+  mix and rate given, reach the functions that write them unchanged.
 - A correction's letters and a signal's digits are written rightly.
 - No report is printed if any file is refused or can't be read, and the exit code then isn't 0.
 
 ## What's only tested
 
-The proofs start from the options, the exact rates and the bytes that were read. They stop at the
-functions that lay out text. So these are only tested:
+The proofs start from the options, the exact rates and shares, and the bytes that were read. They stop
+at the functions that lay out text. So these are only tested:
 
-- Reading the options and the rates, opening the right files, and which exit code a failure gets.
+- Reading the options, the rates and the mixes, which includes putting a mix's shares in lowest terms,
+  opening the right files, and which exit code a failure gets.
 - Finding the comments that run past a line break other than LF or CR LF.
 - The wording of messages, what they say of a bad letter or a long check besides its line, and which
   of several faults is reported when it isn't a conflict.
 - Writing the headings, the tables' rows and columns, and the polynomial's terms, rounding chances to
-  six digits, and putting the sections together.
-- The order of the signals, and which of several equally good corrections is shown.
+  six digits, and putting the sections together in order.
+- The order of the signals, and that a tie which is left goes to the lightest error, and then to the
+  alphabetically first.
+- That the chances of all errors add up to 1.
 - That a code which stores nothing never fails, and has no distance.
 
 All that's printed, but for its spacing, is compared with a slow model (src/model.tests and
-src/model_output.tests) on generated options and codes of up to four positions, and on two codes of
+src/model_output.tests) on generated options, mixes and codes of up to four positions, and on two codes of
 five and six. Files and polynomials are generated at every width. Wider reports are tested by
 examples, and test/largest.sh runs ten positions.
 
 ## What's checked on every run
 
 The command would stop with a panic, and print no report, if a signal in a table had no error that
-gives it, if a chance exceeded 1, or if a count or a coefficient overflowed.
+gives it, if a chance exceeded 1 or had a denominator of zero, or if a count overflowed.
