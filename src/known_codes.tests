@@ -1,5 +1,4 @@
 // Codes from the literature, and a way to generate others, for the tests of every module.
-import arrays
 import big { Nat }
 import ./bias { Bias }
 import ./code { Code }
@@ -21,8 +20,8 @@ pub fn code_of(checks: Str) -> Code {
 
 // Keeps the shares as they are, and not in lowest terms.
 pub fn bias_of(shares: [Int; 3]) -> Bias {
-  [x, y, z] = arrays.map(shares, share => Nat.from_u64(u64(share)))
-  Bias { x, y, z }
+  exact = shares.map(share => Nat.from_u64(u64(share)))
+  Bias { x: exact[0], y: exact[1], z: exact[2] }
 }
 
 // Adds up the odds of these errors for each size.

@@ -1,6 +1,5 @@
 // The odds of errors under a bias. Errors are of one kind if they have as many Xs, as many Ys and
 // as many Zs, which makes them equally likely, so the odds are worked out once for each kind.
-import arrays
 import big { Nat }
 import ./bias { Bias }
 import ./pauli { Counts, Pauli, Positions, letter_count, max_positions, pattern_count, weight }
@@ -85,5 +84,8 @@ pub spec fn are_odds_of(odds: Odds, errors: [Pauli], bias: Bias) -> Bool {
 pub fn even_odds(counts: Counts) -> Odds {
   claim every size in 0..=max_positions { result[size].value() == counts[size] }
 
-  arrays.map(counts, count => Nat.from_u64(u64(count)))
+  var odds: Odds = [Nat.zero(); max_positions + 1]
+  for size, count in counts { odds[size] = Nat.from_u64(u64(count)) }
+
+  odds
 }
