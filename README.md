@@ -167,8 +167,8 @@ at the functions that lay out text. So these are only tested:
 - That a code which stores nothing never fails, and has no distance.
 
 All that's printed, but for its spacing, is compared with a slow model (src/model.tests and
-src/model_output.tests) on generated options, mixes and codes of up to four positions, and on two codes of
-five and six. Files and polynomials are generated at every width. Wider reports are tested by
+src/model_output.tests) on generated options, mixes and codes of up to four positions, and on two
+codes of five and six. Files and polynomials are generated at every width. Wider reports are tested by
 examples, and test/largest.sh runs ten positions.
 
 ## What's checked on every run
