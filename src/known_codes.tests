@@ -1,7 +1,10 @@
 // Codes from the literature, and a way to generate others, for the tests of every module.
 import big { Nat }
 import ./bias { Bias }
+import ./chance
 import ./code { Code }
+import ./judge { Goal }
+import ./model_output { Twentieths }
 import ./odds
 import ./pauli
 
@@ -22,6 +25,11 @@ pub fn code_of(checks: Str) -> Code {
 pub fn bias_of(shares: [Int; 3]) -> Bias {
   exact = shares.map(share => Nat.from_u64(u64(share)))
   Bias { x: exact[0], y: exact[1], z: exact[2] }
+}
+
+pub fn goal_of(tune: Twentieths?) -> Goal {
+  rate = tune else return :low_noise
+  :at_rate(chance.parse("{rate}/20") else panic("not a chance"))
 }
 
 // Adds up the odds of these errors for each size.

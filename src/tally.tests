@@ -1,9 +1,8 @@
 import ./bias { even }
 import ./groups { Groups }
-import ./known_codes { bias_of, bit_flip, code_of, five_qubit, shor, steane }
+import ./known_codes { bias_of, bit_flip, code_of, five_qubit, goal_of, shor, steane }
 import ./model { DrawnShares, Letter, Shares, Width, equal_shares }
 import ./model_output { Twentieths }
-import ./chance
 
 fn tally_of(checks: Str) -> Tally {
   Tally(corrections.best(Groups(code_of(checks)), :low_noise, even()))
@@ -24,11 +23,6 @@ test "a code that stores nothing never fails" { expect tally_of("XX ZZ").failed 
 test "a code that checks nothing survives no error" {
   expect tally_of("II").corrected[..3] == [1, 0, 0]
   expect tally_of("II").failed[..3] == [0, 6, 9]
-}
-
-fn goal_of(tune: Twentieths?) -> Goal {
-  rate = tune else return :low_noise
-  :at_rate(chance.parse("{rate}/20") else panic("not a chance"))
 }
 
 fn expect_model(checks: [Text], shares: Shares, tune: Twentieths?) {
