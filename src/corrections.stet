@@ -1,8 +1,9 @@
 // Chooses a correction for each signal.
-import ./bias { Bias }
+import ./bias { Bias, Mix }
 import ./code { Code, signal_of, signals_are_faithful, trip_alike }
 import ./groups { Groups, all_leaders, are_filed_right, count_group }
 import ./judge { Goal, Judge, alike_are_as_good }
+import ./likelihood { Likelihood }
 import ./pauli { Pauli, pattern_count, product }
 
 pub type Table { pub readonly code: Code, pub readonly by_signal: List<Pauli> }
@@ -54,6 +55,45 @@ pub fn best(groups: Groups, goal: Goal, bias: Bias) -> Table {
   }
 
   Table { code: groups.code, by_signal }
+}
+
+// Returns the likeliest error in these groups that can stand in for `correction`. The likeliest of
+// all may not: its group can be a worse guess, or fare differently under a further mix.
+fn likeliest_stand_in(
+  code: Code,
+  likelihood: Likelihood,
+  judges: [Judge],
+  leaders: [Pauli],
+  correction: Pauli,
+) -> Pauli {
+  products = code.products.keys()
+  var shown = correction
+  for leader in leaders {
+    error = likelihood.likeliest_in_group(products, leader)
+    if not likelihood.prefers(error, shown) { continue }
+    if code.is_corrected(error, correction)
+        or judges.all(judge => judge.weighs_alike(error, correction)) {
+      shown = error
+    }
+  }
+
+  shown
+}
+
+// Swaps each correction for the likeliest error, under the first mix, that leaves the table's
+// counts and its chances under every mix as they are.
+pub fn Table.with_likeliest(self, goal: Goal, mixes: [Mix]) -> Table {
+  require mixes.size > 0
+
+  likelihood = Likelihood(goal, mixes[0].bias, @code.positions)
+  judges = mixes.map(mix => Judge(:low_noise, mix.bias, @code))
+  leaders = all_leaders(@code)
+  by_signal = List.filled_by(
+    @by_signal.size,
+    signal => likeliest_stand_in(@code, likelihood, judges, leaders[signal], @by_signal[signal]),
+  )
+
+  Table { code: @code, by_signal }
 }
 
 pub fn Table.correction_for(self, error: Pauli) -> Pauli {

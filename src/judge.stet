@@ -159,6 +159,12 @@ fn Judge.compare_at_low_noise(self, a: Pauli, b: Pauli) -> Int {
   0
 }
 
+// Whether two groups have the same counts, and the same odds at every size.
+pub fn Judge.weighs_alike(self, a: Pauli, b: Pauli) -> Bool {
+  count_group(@products, a) == count_group(@products, b)
+    and (@odds.is_empty() or @compare_at_low_noise(a, b) == 0)
+}
+
 spec fn Judge.is_better(self, a: Pauli, b: Pauli) -> Bool { @goal.is_better(@bias, @code, a, b) }
 
 fn Judge.prefers(self, a: Rival, b: Rival) -> Bool {

@@ -132,6 +132,39 @@ pub fn best_table(checks: [Text], shares: Shares, twentieths: Int?) -> List<(Tex
   rows.sorted()
 }
 
+// Lists the errors that these shares can make, likeliest first: at the rate, if there is one, then
+// the smallest, then by the product of their letters' shares, and then alphabetically.
+fn likeliest_first(errors: [Text], shares: Shares, twentieths: Int?) -> List<Text> {
+  var ranked = List<(Int, Int, Int, Text)>()
+  for error in errors {
+    totals = weighed([error], error.size, shares)
+    at_rate = if twentieths is some(hits) { odds(totals, shares, hits, 20) } else { 0 }
+    if totals.sum() > 0 { ranked.push((-at_rate, size(error), -totals.sum(), error)) }
+  }
+
+  ranked.sorted().map(entry => entry.3)
+}
+
+// A correction's part in a report's numbers: what it undoes, counted and under each mix.
+fn figures(harmless: [Text], correction: Text, mixes: [Shares]) -> List<Int> {
+  undone = harmless.map(other => times(correction, other))
+  by_size(undone, correction.size)
+    + mixes.flat_map(shares => weighed(undone, correction.size, shares))
+}
+
+// Gives each signal the likeliest error under the first mix that changes no number, if any.
+pub fn likeliest_table(checks: [Text], mixes: [Shares], twentieths: Int?) -> List<(Text, Text)> {
+  harmless = products(checks)
+  errors = likeliest_first(all_errors(checks[0].size), mixes[0], twentieths)
+  best_table(checks, mixes[0], twentieths).map(((digits, usual)) => {
+    wanted = figures(harmless, usual, mixes)
+    found = errors.first_where(
+      error => signal(checks, error) == digits and figures(harmless, error, mixes) == wanted
+    )
+    (digits, found else usual)
+  })
+}
+
 pub fn failures(checks: [Text], rows: [(Text, Text)]) -> List<Text> {
   harmless = products(checks)
   table = Map.of_pairs(rows)
