@@ -13,11 +13,14 @@ import ./report { Study }
 // code: a check on each line, written in I, X, Y and Z over at most ten positions. Noise hits each
 // position at the given rate, by X, Y or Z alike unless there's a mix. With --mix 1:1:100 it makes
 // a hundred Zs to each X or Y. Corrections are chosen for the first mix, and tried under every mix.
+// With --likeliest, each is the likeliest single error for its signal, under the first mix and at
+// the --tune rate or low noise. An error that would change a count or a chance is passed over.
 data Options {
   files: List<cli.File>,
   rates: List<Rate>,  // compare the codes at this noise rate
   mixes: List<Mix>,   // split the hits among X, Y and Z in these proportions
   tune: Rate?,        // choose the corrections for this noise rate, and not for low noise
+  likeliest: Bool,    // show the likeliest error for each signal as its correction
   brief: Bool,        // leave out the tables of corrections
 }
 
@@ -26,13 +29,14 @@ Options is cli.Cli {
   rates as "-p --rate RATE",
   mixes as "-m --mix X:Y:Z",
   tune as "-t --tune RATE",
+  likeliest as "-l --likeliest",
   brief as "-b --brief"
 }
 
 type Failure = refused(Text) | read_failed(Text) | write_failed(Text)
 
 // Reads standard input if there's no file.
-fn read_study(file: cli.File?, tune: Rate?, mixes: [Mix]) -> Study {
+fn read_study(file: cli.File?, tune: Rate?, mixes: [Mix], is_likeliest: Bool) -> Study {
   claim if succeeds { result.is_for(tune, mixes) }
   claim if succeeds {
     any io.Reader.read_all(_, _) returned input {
@@ -52,7 +56,7 @@ fn read_study(file: cli.File?, tune: Rate?, mixes: [Mix]) -> Study {
     fail Failure.refused("{name}: {e.message()}")
   }
 
-  Study(name, stabilizer, tune, mixes)
+  Study(name, stabilizer, tune, mixes, is_likeliest)
 }
 
 fn output(studies: [Study], rates: [Rate], mixes: [Mix], is_brief: Bool) -> Text {
@@ -77,7 +81,7 @@ fn output(studies: [Study], rates: [Rate], mixes: [Mix], is_brief: Bool) -> Text
 }
 
 // Reads the files in order, or standard input if there are none.
-fn read_studies(files: [cli.File], tune: Rate?, mixes: [Mix]) -> List<Study> {
+fn read_studies(files: [cli.File], tune: Rate?, mixes: [Mix], is_likeliest: Bool) -> List<Study> {
   claim fails == read_study failed _
   claim if succeeds { result.size == max(files.size, 1) }
 
@@ -87,14 +91,14 @@ fn read_studies(files: [cli.File], tune: Rate?, mixes: [Mix]) -> List<Study> {
 
   claim if succeeds {
     every at, study in result {
-      any read_study(file, _, _) returned found {
+      any read_study(file, _, _, _) returned found {
         file == files.get(at) and identical(found, study)
       }
     }
   }
 
-  if files.is_empty() { return [read_study(none, tune, mixes)] }
-  files.map(file => read_study(file, tune, mixes))
+  if files.is_empty() { return [read_study(none, tune, mixes, is_likeliest)] }
+  files.map(file => read_study(file, tune, mixes, is_likeliest))
 }
 
 // Prints nothing unless every code is accepted.
@@ -103,7 +107,7 @@ fn run(options: Options) {
   claim before io.with_stdout(_) { read_study never failed }
   claim if fails { read_studies failed _ or io.with_stdout failed _ }
   claim if succeeds {
-    any read_studies(files, tune, studied) returned found {
+    any read_studies(files, tune, studied, _) returned found {
       any output(studies, rates, compared, is_brief) returned text {
         files == options.files
           and tune == options.tune
@@ -118,7 +122,7 @@ fn run(options: Options) {
   }
 
   mixes = or_even(options.mixes)
-  found = read_studies(options.files, options.tune, mixes)
+  found = read_studies(options.files, options.tune, mixes, options.likeliest)
   text = output(found, options.rates, mixes, options.brief)
   io.with_stdout(add => add(text)) catch e {
     fail Failure.write_failed("the output is incomplete: {e.text()}")

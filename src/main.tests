@@ -175,6 +175,7 @@ fn expect_model(files: [File], wanted: Run) {
   for shares in wanted.mixes { arguments.push("--mix {mix_text(shares)}") }
   if wanted.tune is some(rate) { arguments.push("--tune {rate}/20") }
   if wanted.is_brief { arguments.push("--brief") }
+  if wanted.is_likeliest { arguments.push("--likeliest") }
   with_tool(() => {
     for file in files { write_file(file.name, file.checks.join("\n")) }
     outcome = run_command(arguments.join(" "))
@@ -585,5 +586,306 @@ test "a mix that's repeated is reported again" with scenarios {
     expect printed.count("fails at 1:0:0") == 2
     expect printed.count("rate p, mix 1:0:0\n3*p^2 - 2*p^3\n") == 2
     expect printed.count("Comparison at noise rate 0.1, mix 1:0:0\n") == 2
+  })
+}
+
+test "--likeliest shows errors that the mix makes" with scenarios {
+  expected = """
+    Code five.txt, with the best corrections for low noise, mix 0:0:1
+    5 positions, 4 independent checks, 1 stored qubit, distance 3
+
+    Corrections by signal
+    signal  correction
+    0000    IIIII
+    0001    IZIIZ
+    0010    IIZII
+    0011    ZIIZI
+    0100    IIIIZ
+    0101    IZIII
+    0110    IIZIZ
+    0111    IZZII
+    1000    ZIZII
+    1001    IIIZI
+    1010    ZIIII
+    1011    IIZZI
+    1100    IZIZI
+    1101    IIIZZ
+    1110    ZIIIZ
+    1111    ZZIII
+
+    Errors by size
+    size  patterns  corrected  failed  fails at 0:0:1
+       0         1          1       0               0
+       1        15          5      10               0
+       2        90         20      70               0
+       3       270         60     210     1.00000e+00
+       4       405        115     290     1.00000e+00
+       5       243         55     188     1.00000e+00
+     all      1024        256     768               -
+
+    Chance of failure at noise rate p, mix 0:0:1
+    10*p^3 - 15*p^4 + 6*p^5
+
+    Comparison at noise rate 0.01, mix 0:0:1
+    code      stores  fails        if tuned     unprotected  verdict
+    five.txt       1  9.85060e-06  9.85060e-06  1.00000e-02  helps
+
+    """
+  with_tool(() => {
+    expect run_command("five.txt --mix 0:0:1 --likeliest --rate 0.01")
+      == CommandResult { stdout: expected }
+  })
+}
+
+test "the likeliest errors are for the first mix, at the rate to tune to" with scenarios {
+  expected = """
+    Code five.txt, with the best corrections for noise rate 0.05, mix 1:1:100
+    5 positions, 4 independent checks, 1 stored qubit, distance 3
+
+    Corrections by signal
+    signal  correction
+    0000    IIIII
+    0001    IZIIZ
+    0010    IIZII
+    0011    ZIIZI
+    0100    IIIIZ
+    0101    IZIII
+    0110    IIZIZ
+    0111    IZZII
+    1000    ZIZII
+    1001    IIIZI
+    1010    ZIIII
+    1011    IIZZI
+    1100    IZIZI
+    1101    IIIZZ
+    1110    ZIIIZ
+    1111    ZZIII
+
+    Errors by size
+    size  patterns  corrected  failed  fails at 1:1:100  fails at 100:1:1
+       0         1          1       0                 0                 0
+       1        15          5      10       1.96078e-02       9.90196e-01
+       2        90         20      70       3.87351e-02       5.19271e-01
+       3       270         60     210       9.99435e-01       9.90199e-01
+       4       405        115     290       9.98891e-01       5.68406e-02
+       5       243         55     188       9.97283e-01       9.99085e-01
+     all      1024        256     768                 -                 -
+
+    Chance of failure at noise rate p, mix 1:1:100
+    5/51*p - 25/5202*p^2 + 833095/88434*p^3 - 1539688255/108243216*p^4 + 31509695611/5520404016*p^5
+
+    Chance of failure at noise rate p, mix 100:1:1
+    505/102*p - 152015/10404*p^2 + 2125045/88434*p^3 - 2570295085/108243216*p^4 + 114549895577/11040808032*p^5
+
+    """
+  with_tool(() => {
+    expect run_command("five.txt -l -m 1:1:100 -m 100:1:1 --tune 0.05")
+      == CommandResult { stdout: expected }
+  })
+}
+
+test "of the smallest errors, the likeliest has the largest shares" with scenarios {
+  expected = """
+    Code (standard input), with the best corrections for low noise, mix 1:10:1
+    3 positions, 2 independent checks, 1 stored qubit, distance 1
+
+    Corrections by signal
+    signal  correction
+    00      III
+    01      IYI
+    10      YII
+    11      YYI
+
+    Errors by size
+    size  patterns  corrected  failed  fails at 1:10:1
+       0         1          1       0                0
+       1         9          6       3      3.33333e-01
+       2        27          9      18      6.66667e-01
+       3        27          0      27      1.00000e+00
+     all        64         16      48                -
+
+    Chance of failure at noise rate p, mix 1:10:1
+    p
+
+    """
+  with_tool(() => {
+    expect run_command("--likeliest --mix 1:10:1", input: "ZII\nIZI\n")
+      == CommandResult { stdout: expected }
+  })
+}
+
+test "with --likeliest, a signal that the mix never gives keeps its correction" with scenarios {
+  expected = """
+    Code bit.txt, with the best corrections for low noise, mix 0:0:1
+    3 positions, 2 independent checks, 1 stored qubit, distance 1
+
+    Corrections by signal
+    signal  correction
+    00      III
+    01      IIX
+    10      XII
+    11      IXI
+
+    Errors by size
+    size  patterns  corrected  failed  fails at 0:0:1
+       0         1          1       0               0
+       1         9          3       6     1.00000e+00
+       2        27          9      18               0
+       3        27          3      24     1.00000e+00
+     all        64         16      48               -
+
+    Chance of failure at noise rate p, mix 0:0:1
+    3*p - 6*p^2 + 4*p^3
+
+    """
+  with_tool(() => {
+    expect run_command("bit.txt --likeliest --mix 0:0:1") == CommandResult { stdout: expected }
+  })
+}
+
+test "at a high rate, the likeliest errors are large" with scenarios {
+  expected = """
+    Code bit.txt, with the best corrections for noise rate 0.9, mix 1:2:3
+    3 positions, 2 independent checks, 1 stored qubit, distance 1
+
+    Corrections by signal
+    signal  correction
+    00      ZZZ
+    01      ZZY
+    10      YZZ
+    11      ZYZ
+
+    Errors by size
+    size  patterns  corrected  failed  fails at 1:2:3
+       0         1          0       1     1.00000e+00
+       1         9          6       3     1.66667e-01
+       2        27          6      21     8.33333e-01
+       3        27          4      23     6.25000e-01
+     all        64         16      48               -
+
+    Chance of failure at noise rate p, mix 1:2:3
+    1 - 5/2*p + 9/2*p^2 - 19/8*p^3
+
+    """
+  with_tool(() => {
+    expect run_command("bit.txt --likeliest --mix 1:2:3 --tune 0.9")
+      == CommandResult { stdout: expected }
+  })
+}
+
+test "errors that tie at the rate go to the smallest, and then to the first" with scenarios {
+  expected = """
+    Code (standard input), with the best corrections for noise rate 2/3, mix 1:0:1
+    2 positions, 2 independent checks, 0 stored qubits, no distance
+
+    Corrections by signal
+    signal  correction
+    00      II
+    01      IX
+    10      IZ
+    11      XZ
+
+    Errors by size
+    size  patterns  corrected  failed  fails at 1:0:1
+       0         1          1       0               0
+       1         6          6       0               0
+       2         9          9       0               0
+     all        16         16       0               -
+
+    Chance of failure at noise rate p, mix 1:0:1
+    0
+
+    """
+  with_tool(() => {
+    expect run_command("-l --mix 1:0:1 --tune 2/3", input: "XX\nZZ\n")
+      == CommandResult { stdout: expected }
+  })
+}
+
+test "with no mix, the likeliest errors are for equal shares" with scenarios {
+  expected = """
+    Code bit.txt, with the best corrections for low noise
+    3 positions, 2 independent checks, 1 stored qubit, distance 1
+
+    Corrections by signal
+    signal  correction
+    00      III
+    01      IIX
+    10      XII
+    11      IXI
+
+    Errors by size
+    size  patterns  corrected  failed
+       0         1          1       0
+       1         9          3       6
+       2        27          9      18
+       3        27          3      24
+     all        64         16      48
+
+    Chance of failure at noise rate p
+    2*p - 2*p^2 + 8/9*p^3
+
+    Code phase.txt, with the best corrections for low noise
+    3 positions, 2 independent checks, 1 stored qubit, distance 1
+
+    Corrections by signal
+    signal  correction
+    00      III
+    01      IIY
+    10      YII
+    11      IYI
+
+    Errors by size
+    size  patterns  corrected  failed
+       0         1          1       0
+       1         9          3       6
+       2        27          9      18
+       3        27          3      24
+     all        64         16      48
+
+    Chance of failure at noise rate p
+    2*p - 2*p^2 + 8/9*p^3
+
+    Comparison at noise rate 0.01
+    code       stores  fails        if tuned     unprotected  verdict
+    bit.txt         1  1.98009e-02  1.98009e-02  1.00000e-02  hurts
+    phase.txt       1  1.98009e-02  1.98009e-02  1.00000e-02  hurts
+
+    """
+  with_tool(() => {
+    expect run_command("bit.txt phase.txt --likeliest --rate 0.01")
+      == CommandResult { stdout: expected }
+  })
+}
+
+test "with --brief, --likeliest changes nothing" with scenarios {
+  expected = """
+    Code five.txt, with the best corrections for low noise, mix 0:0:1
+    5 positions, 4 independent checks, 1 stored qubit, distance 3
+
+    Errors by size
+    size  patterns  corrected  failed  fails at 0:0:1
+       0         1          1       0               0
+       1        15          5      10               0
+       2        90         20      70               0
+       3       270         60     210     1.00000e+00
+       4       405        115     290     1.00000e+00
+       5       243         55     188     1.00000e+00
+     all      1024        256     768               -
+
+    Chance of failure at noise rate p, mix 0:0:1
+    10*p^3 - 15*p^4 + 6*p^5
+
+    """
+  with_tool(() => {
+    expect run_command("five.txt --mix 0:0:1 --likeliest --brief")
+      == CommandResult { stdout: expected }
+  })
+}
+
+test "the help explains --likeliest, which takes no value" with scenarios {
+  with_tool(() => {
+    expect run_command("--help").stdout.contains("-l, --likeliest  show the likeliest error")
+    expect run_command("flip --likeliest=1").exit_code == 2
   })
 }

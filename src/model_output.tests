@@ -1,8 +1,8 @@
 // A slow model of all that the command prints, with one space between columns. Like the model that
 // it builds on, it calls none of the program's code.
 import ./model {
-  Shares, all_errors, best_table, by_size, equal_shares, failures, odds, products, signal, size,
-  weighed,
+  Shares, all_errors, best_table, by_size, equal_shares, failures, likeliest_table, odds, products,
+  signal, size, weighed,
 }
 
 // A noise rate. These include 0 and 1, and 3/4, at which all errors are equally likely.
@@ -10,7 +10,13 @@ pub type Twentieths = Int where 0 <= it <= 20
 
 pub data File { name: Text, checks: List<Text> }
 
-pub data Run { tune: Twentieths?, rates: List<Twentieths>, mixes: List<Shares>, is_brief: Bool }
+pub data Run {
+  tune: Twentieths?,
+  rates: List<Twentieths>,
+  mixes: List<Shares>,
+  is_brief: Bool,
+  is_likeliest: Bool = false,
+}
 
 pub fn mix_text(shares: Shares) -> Text { "{shares[0]}:{shares[1]}:{shares[2]}" }
 
@@ -33,7 +39,9 @@ fn File.distance(self) -> Int? {
 }
 
 fn File.corrections(self, run: Run) -> List<(Text, Text)> {
-  best_table(@checks, run.studied()[0].0, run.tune)
+  mixes = run.studied().map(mix => mix.0)
+  if run.is_likeliest { return likeliest_table(@checks, mixes, run.tune) }
+  best_table(@checks, mixes[0], run.tune)
 }
 
 fn choose(n: Int, k: Int) -> Int {

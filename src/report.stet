@@ -36,7 +36,13 @@ pub spec fn Study.is_for(self, tuned_to: Rate?, mixes: [Mix]) -> Bool {
     and every at, mix in mixes { @risks[at].mix == mix }
 }
 
-pub fn Study.new(name: Str, take stabilizer: Code, tuned_to: Rate?, mixes: [Mix]) -> Study {
+pub fn Study.new(
+  name: Str,
+  take stabilizer: Code,
+  tuned_to: Rate?,
+  mixes: [Mix],
+  is_likeliest: Bool,
+) -> Study {
   require mixes.size > 0
   claim result.name == name and result.is_for(tuned_to, mixes)
   claim identical(result.table.code, old stabilizer)
@@ -47,7 +53,8 @@ pub fn Study.new(name: Str, take stabilizer: Code, tuned_to: Rate?, mixes: [Mix]
   }
 
   groups = Groups(stabilizer)
-  table = corrections.best(groups, goal, mixes[0].bias)
+  usual = corrections.best(groups, goal, mixes[0].bias)
+  table = if is_likeliest { usual.with_likeliest(goal, mixes) } else { usual }
   tally = Tally(table)
   risks = mixes.map(mix => Risk(table, tally, mix))
   Study { name, groups, tuned_to, table, tally, risks }
