@@ -218,6 +218,16 @@ test "so does all that's printed under mixes" (
   expect_model(drawn_files(codes), Run { tune, rates, mixes, is_brief })
 }
 
+test "so does all that's printed with --likeliest" (
+  codes: DrawnCodes,
+  tune: Twentieths?,
+  rates: DrawnRates,
+  drawn: DrawnMixes?,
+) with scenarios {
+  mixes = (drawn?.map(shares => model.shares_of(shares))) else []
+  expect_model(drawn_files(codes), Run { tune, rates, mixes, is_brief: false, is_likeliest: true })
+}
+
 test "so does a tuned comparison of codes that are wider than the generated ones" with scenarios {
   files = [
     File { name: "six", checks: ["XZZXII", "IXZZXI", "YYYYYY"] },
@@ -887,5 +897,30 @@ test "the help explains --likeliest, which takes no value" with scenarios {
   with_tool(() => {
     expect run_command("--help").stdout.contains("-l, --likeliest  show the likeliest error")
     expect run_command("flip --likeliest=1").exit_code == 2
+  })
+}
+
+// Blanks the column `correction`, which is the last word of each line that starts with a signal.
+fn without_corrections(printed: Str) -> List<Text> {
+  var is_in_table = false, kept = List<Text>()
+  for line in printed.lines() {
+    is_in_table = line.starts_with("signal") or (is_in_table and not line.is_empty())
+    kept.push(if is_in_table { line.cut_last(' ').0 } else { line })
+  }
+
+  kept
+}
+
+test "--likeliest changes only the column of corrections, even where it passes over an error"
+    with scenarios {
+  mixes = each("", "-m 0:3:2", "-m 1:0:0", "-m 2:1:2 -m 1:1:5")
+  options = "xy pairs counts five flip -p 0.1 {mixes} {each("", "-t 0.9")}"
+  with_tool(() => {
+    write_file("xy", "XY")
+    write_file("pairs", "ZZI\nXXX")
+    write_file("counts", "YXI\nZZY")
+    shown = run_command("{options} -l")
+    expect shown.exit_code == 0
+    expect without_corrections(shown.stdout) == without_corrections(run_command(options).stdout)
   })
 }

@@ -61,3 +61,15 @@ expect_line '10 59049 59049 0 0 0 0'
 "$PROGRAM" bare --mix 1e-999:1:1e999 --tune 1 --rate 1 > out
 expect_line '0 ZZZZZZZZZZ'
 expect_line 'bare 10 1.00000e-998 1.00000e-998 1.00000e+00 helps'
+
+# The likeliest errors. Under Zs alone, each of the pair's 256 signals gets Zs alone.
+"$PROGRAM" pair $mixes --likeliest > out
+expect_line '00000001 IIIIIIZIIZ'
+test "$(grep -cE '^[01]{8}  [IZ]{10}$' out)" -eq 256
+expect_line 'pair 2 1.70467e-02 1.70467e-02 1.90000e-01 helps'
+
+# A Y trips the same checks as an X here, and is likelier. With no checks, a million groups compete.
+"$PROGRAM" full --mix 1e-999:1:1e999 --tune 1e-999 --likeliest > out
+test "$(grep -cE '^[01]{1024}  [IY]{10}$' out)" -eq 1024
+"$PROGRAM" bare --mix 1:2:2 --tune 1 --likeliest > out
+expect_line '0 YYYYYYYYYY'
