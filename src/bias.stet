@@ -32,6 +32,17 @@ pub spec fn Bias.odds(self, error: Pauli) -> Int {
     * @z.value().power(letter_count(error, 3))
 }
 
+// Whether none of the error's letters has a share of zero.
+pub spec fn Bias.makes(self, error: Pauli) -> Bool {
+  (letter_count(error, 1) == 0 or @x.value() > 0)
+    and (letter_count(error, 2) == 0 or @y.value() > 0)
+    and (letter_count(error, 3) == 0 or @z.value() > 0)
+}
+
+pub proof fn Bias.makes_what_has_odds(self, error: Pauli) {
+  claim @odds(error) >= 0 and (@odds(error) > 0) == @makes(error)
+}
+
 // Adds up the odds of those errors that have this size. With even shares, that counts them.
 pub spec fn Bias.odds_of_size(self, errors: [Pauli], size: Int) -> Int {
   errors.sum(error => if weight(error) == size { @odds(error) } else { 0 })

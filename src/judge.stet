@@ -4,7 +4,7 @@ part proofs/judge
 import big { Nat }
 import ./bias { Bias }
 import ./chance { Chance }
-import ./code { Code }
+import ./code { Code, identity_is_a_product }
 import ./groups { count_group, group_of, groups_fit, one_group }
 import ./noise { Noise, joint_share, odds_give_the_share, share_by_size }
 import ./odds { even_odds, kind_of, lists_odds, odds_by_kind }
@@ -39,6 +39,14 @@ pub spec fn Goal.is_better(self, bias: Bias, code: Code, a: Pauli, b: Pauli) -> 
   rare_lead = low_noise_lead(bias, ours, theirs, 0)
   if rare_lead != 0 { return rare_lead > 0 }
   count_group(products, a) > count_group(products, b)
+}
+
+// Whether the groups of `a` and `b` have the same counts, and the same odds at every size.
+pub spec fn weigh_alike(code: Code, bias: Bias, a: Pauli, b: Pauli) -> Bool {
+  products = code.products.keys()
+  count_group(products, a) == count_group(products, b) and every size in 0..=max_positions {
+    bias.odds_of_size(group_of(products, a), size) == bias.odds_of_size(group_of(products, b), size)
+  }
 }
 
 // A goal, with its noise worked out for one code.
@@ -159,8 +167,16 @@ fn Judge.compare_at_low_noise(self, a: Pauli, b: Pauli) -> Int {
   0
 }
 
-// Whether two groups have the same counts, and the same odds at every size.
 pub fn Judge.weighs_alike(self, a: Pauli, b: Pauli) -> Bool {
+  proved require a < pattern_count(@code.positions), b < pattern_count(@code.positions)
+  claim result == weigh_alike(@code, @bias, a, b)
+
+  proof no_lead_is_a_tie(@bias, group_of(@products, a), group_of(@products, b), 0)
+  proof if @odds.is_empty() {
+    counts_are_even_odds(@products, a, @bias)
+    counts_are_even_odds(@products, b, @bias)
+  }
+
   count_group(@products, a) == count_group(@products, b)
     and (@odds.is_empty() or @compare_at_low_noise(a, b) == 0)
 }
@@ -250,4 +266,74 @@ pub proof fn alike_are_as_good(
     share_by_size(rate, bias, code.positions, group_of(products, a))
     share_by_size(rate, bias, code.positions, group_of(products, b))
   }
+}
+
+// The errors of one group weigh alike.
+pub proof fn members_weigh_alike(code: Code, bias: Bias, a: Pauli, b: Pauli) {
+  require code.products.has(product(a, b))
+  claim weigh_alike(code, bias, a, b)
+
+  one_group(code, a, b, bias, 0)
+  prove every size in 0..=max_positions {
+    bias.odds_of_size(group_of(code.products.keys(), a), size)
+      == bias.odds_of_size(group_of(code.products.keys(), b), size)
+  } by {
+    one_group(code, a, b, bias, size)
+  }
+}
+
+// No more guesses beat a group than beat one that weighs alike.
+pub proof fn alike_are_as_hard_to_beat(
+  goal: Goal,
+  bias: Bias,
+  code: Code,
+  a: Pauli,
+  b: Pauli,
+  other: Pauli,
+) {
+  spec products = code.products.keys()
+
+  require a < pattern_count(code.positions), b < pattern_count(code.positions)
+  require weigh_alike(code, bias, a, b)
+
+  claim goal.is_better(bias, code, other, a) == goal.is_better(bias, code, other, b)
+
+  equal_odds_lead_alike(
+    bias,
+    group_of(products, a),
+    group_of(products, b),
+    group_of(products, other),
+    0,
+  )
+  if goal is :at_rate(rate) {
+    groups_fit(code, a)
+    groups_fit(code, b)
+    share_by_size(rate, bias, code.positions, group_of(products, a))
+    share_by_size(rate, bias, code.positions, group_of(products, b))
+  }
+}
+
+// A group with an error that the bias makes is a better guess than a group with none.
+pub proof fn made_beats_unmade(goal: Goal, bias: Bias, code: Code, made: Pauli, unmade: Pauli) {
+  spec ours = group_of(code.products.keys(), made)
+  spec theirs = group_of(code.products.keys(), unmade)
+
+  require bias.makes(made), every error in theirs { not bias.makes(error) }
+
+  claim goal.is_better(bias, code, made, unmade)
+
+  identity_is_a_product(code.checks)
+  prove code.products.keys().has(pauli.identity)
+  prove ours.has(made)
+  prove every size in 0..=max_positions {
+    bias.odds_of_size(theirs, size) == 0 and bias.odds_of_size(ours, size) >= 0
+  } by {
+    only_made_errors_count(goal, bias, code.positions, ours, size)
+    only_made_errors_count(goal, bias, code.positions, theirs, size)
+  }
+
+  only_made_errors_count(goal, bias, code.positions, ours, weight(made))
+  only_made_errors_count(goal, bias, code.positions, theirs, 0)
+  no_lead_is_a_tie(bias, ours, theirs, 0)
+  never_behind(bias, ours, theirs, 0)
 }

@@ -6,6 +6,22 @@ import ./noise { Noise, error_share }
 import ./odds { kind_count, kind_of, lists_odds, odds_by_kind }
 import ./pauli { Pauli, Positions, pattern_count, product, weight }
 
+// Whether `a` is likelier than `b`: at the goal's rate, then as the rate nears zero, and then by
+// the alphabet. An error that the bias never makes is likelier than none.
+pub spec fn is_likelier(goal: Goal, bias: Bias, positions: Positions, a: Pauli, b: Pauli) -> Bool {
+  if not bias.makes(a) { return false }
+  if not bias.makes(b) { return true }
+  lead = share_of(goal, bias, positions, a) - share_of(goal, bias, positions, b)
+  if lead != 0 { return lead > 0 }
+  if weight(a) != weight(b) { return weight(a) < weight(b) }
+  if bias.odds(a) != bias.odds(b) { return bias.odds(a) > bias.odds(b) }
+  a < b
+}
+
+spec fn share_of(goal: Goal, bias: Bias, positions: Positions, error: Pauli) -> Int {
+  if goal is :at_rate(rate) { error_share(rate, bias, positions, error) } else { 0 }
+}
+
 // A goal, with the chances of single errors worked out for one bias and one width.
 pub type Likelihood {
   pub readonly goal: Goal,
@@ -16,8 +32,14 @@ pub type Likelihood {
   odds: List<Nat>,
   shares: List<Nat>,
 }
+  claim lists_odds(@odds, @bias, @positions)
+  claim @shares.size == kind_count and every error in 0..pattern_count(@positions) {
+    @shares[kind_of(error)].value() == share_of(@goal, @bias, @positions, error)
+  }
 
 pub fn Likelihood.new(goal: Goal, bias: Bias, positions: Positions) -> Likelihood {
+  claim result.goal == goal and result.bias == bias and result.positions == positions
+
   shares = match goal {
     :at_rate(rate) => Noise(rate, bias, positions).shares_by_kind()
     :low_noise => List.filled(kind_count, Nat.zero())
@@ -26,8 +48,17 @@ pub fn Likelihood.new(goal: Goal, bias: Bias, positions: Positions) -> Likelihoo
   Likelihood { goal, bias, positions, odds: odds_by_kind(bias, positions), shares }
 }
 
-// Whether `a` comes before `b`. An error that the bias never makes comes before none.
+pub spec fn Likelihood.ranks_above(self, a: Pauli, b: Pauli) -> Bool {
+  opaque
+  is_likelier(@goal, @bias, @positions, a, b)
+}
+
 pub fn Likelihood.prefers(self, a: Pauli, b: Pauli) -> Bool {
+  proved require a < pattern_count(@positions), b < pattern_count(@positions)
+  claim result == @ranks_above(a, b)
+
+  proof @bias.makes_what_has_odds(a)
+  proof @bias.makes_what_has_odds(b)
   ours = kind_of(a)
   theirs = kind_of(b)
   if @odds[ours].is_zero() { return false }
@@ -42,11 +73,38 @@ pub fn Likelihood.prefers(self, a: Pauli, b: Pauli) -> Bool {
 
 // Returns the likeliest error in the group of `leader`, or `leader` if the bias makes none of them.
 pub fn Likelihood.likeliest_in_group(self, products: [Pauli], leader: Pauli) -> Pauli {
+  proved require leader < pattern_count(@positions),
+    every factor in products { factor < pattern_count(@positions) }
+  claim result < pattern_count(@positions)
+  claim result == leader or products.has(product(leader, result))
+  claim every factor in products { not @ranks_above(product(leader, factor), result) }
+
   var best = leader
-  for factor in products {
+  for at, factor in products {
+    invariant best < pattern_count(@positions)
+    invariant best == leader or products.has(product(leader, best))
+    invariant every seen in products[..at] { not @ranks_above(product(leader, seen), best) }
+
     error = product(leader, factor)
+    proof pauli.width_laws(leader, factor, @positions)
+    prove product(leader, error) == factor
+    proof @order_laws(error, best)
     if @prefers(error, best) { best = error }
   }
 
   best
+}
+
+// What doesn't beat `b` doesn't beat a likelier error, and what doesn't beat `a` doesn't beat one
+// that's at least as likely.
+pub proof fn Likelihood.order_laws(self, a: Pauli, b: Pauli) {
+  claim not @ranks_above(a, a)
+  claim if @ranks_above(a, b) { @bias.makes(a) }
+  claim every other: Pauli {
+    if @ranks_above(a, b) {
+      @ranks_above(other, b) or not @ranks_above(other, a)
+    } else {
+      @ranks_above(other, a) or not @ranks_above(other, b)
+    }
+  }
 }

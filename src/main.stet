@@ -37,7 +37,7 @@ type Failure = refused(Text) | read_failed(Text) | write_failed(Text)
 
 // Reads standard input if there's no file.
 fn read_study(file: cli.File?, tune: Rate?, mixes: [Mix], is_likeliest: Bool) -> Study {
-  claim if succeeds { result.is_for(tune, mixes) }
+  claim if succeeds { result.is_for(tune, mixes, is_likeliest) }
   claim if succeeds {
     any io.Reader.read_all(_, _) returned input {
       any code_file.parse(text) returned stabilizer {
@@ -86,7 +86,7 @@ fn read_studies(files: [cli.File], tune: Rate?, mixes: [Mix], is_likeliest: Bool
   claim if succeeds { result.size == max(files.size, 1) }
 
   claim if succeeds {
-    every study in result { study.is_for(tune, mixes) }
+    every study in result { study.is_for(tune, mixes, is_likeliest) }
   }
 
   claim if succeeds {
@@ -107,10 +107,11 @@ fn run(options: Options) {
   claim before io.with_stdout(_) { read_study never failed }
   claim if fails { read_studies failed _ or io.with_stdout failed _ }
   claim if succeeds {
-    any read_studies(files, tune, studied, _) returned found {
+    any read_studies(files, tune, studied, is_likeliest) returned found {
       any output(studies, rates, compared, is_brief) returned text {
         files == options.files
           and tune == options.tune
+          and is_likeliest == options.likeliest
           and identical(studies, found)
           and rates == options.rates
           and are_mixes_for(options.mixes, studied)

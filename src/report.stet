@@ -30,10 +30,14 @@ pub type Study {
   claim @tally.corrected.sum() + @tally.failed.sum() == 4.power(@table.code.positions)
   claim every risk in @risks { risk.is_of(@table) }
 
-pub spec fn Study.is_for(self, tuned_to: Rate?, mixes: [Mix]) -> Bool {
+pub spec fn Study.is_for(self, tuned_to: Rate?, mixes: [Mix], is_likeliest: Bool) -> Bool {
+  goal: Goal = if tuned_to is some(rate) { :at_rate(rate.value) } else { :low_noise }
   @tuned_to == tuned_to
     and @risks.size == mixes.size
-    and every at, mix in mixes { @risks[at].mix == mix }
+    and (every at, mix in mixes { @risks[at].mix == mix })
+    and if is_likeliest {
+      @table.shows_likeliest(goal, mixes) and @table.shows_what_is_made(mixes[0].bias)
+    }
 }
 
 pub fn Study.new(
@@ -44,8 +48,15 @@ pub fn Study.new(
   is_likeliest: Bool,
 ) -> Study {
   require mixes.size > 0
-  claim result.name == name and result.is_for(tuned_to, mixes)
+  claim result.name == name and result.is_for(tuned_to, mixes, is_likeliest)
   claim identical(result.table.code, old stabilizer)
+  claim any corrections.best(_, _, _) returned best {
+    if is_likeliest {
+      result.table.stands_in_for(best, mixes)
+    } else {
+      identical(result.table, best)
+    }
+  }
 
   goal: Goal = match tuned_to {
     some(rate) => :at_rate(rate.value)

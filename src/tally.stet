@@ -1,13 +1,13 @@
 // Tries a table of corrections on every error.
 part proofs/tally
 
-import ./bias { Bias }
+import ./bias { Bias, Mix }
 import ./chance { Chance }
 import ./code { is_product, products_are_silent, signal_of }
 import ./corrections { Table }
 import ./groups { group_of }
-import ./judge { Goal, low_noise_lead }
-import ./noise { error_share, exact_share, joint_share, odds_give_the_share }
+import ./judge { Goal, low_noise_lead, weigh_alike }
+import ./noise { error_share, exact_share, joint_share, odds_give_the_share, share_by_size }
 import ./odds { Odds, are_odds_of, even_odds, kind_of, odds_by_kind }
 import ./pauli {
   Counts, Pauli, Positions, identity, max_positions, no_counts, pattern_count, product, weight,
@@ -176,4 +176,31 @@ pub proof fn even_odds_are_counts(tally: Tally, table: Table, bias: Bias, size: 
   bias.even_odds_count(failures(table), size)
   listed_as_counted(table, pattern_count(table.code.positions), size, true)
   listed_as_counted(table, pattern_count(table.code.positions), size, false)
+}
+
+// Putting the likeliest errors in a table changes none of its counts, and no chance under any of
+// the mixes.
+pub proof fn stand_ins_change_no_number(
+  table: Table,
+  usual: Table,
+  mixes: [Mix],
+  mix: Mix,
+  rate: Chance,
+  size: Int,
+) {
+  spec all = pattern_count(table.code.positions)
+
+  require table.stands_in_for(usual, mixes), mixes.has(mix), 0 <= size <= max_positions
+
+  claim count_below(table, all, size, true) == count_below(usual, all, size, true)
+  claim count_below(table, all, size, false) == count_below(usual, all, size, false)
+  claim mix.bias.odds_of_size(successes(table), size)
+    == mix.bias.odds_of_size(successes(usual), size)
+  claim mix.bias.odds_of_size(failures(table), size) == mix.bias.odds_of_size(failures(usual), size)
+  claim failure_share(table, rate, mix.bias) == failure_share(usual, rate, mix.bias)
+
+  prove are_alike(table, usual, mix.bias)
+  counts_are_kept(table, usual, mix.bias, size)
+  odds_are_kept(table, usual, mix.bias, size)
+  failure_is_kept(table, usual, mix.bias, rate)
 }

@@ -24,6 +24,12 @@ proof fn one_more_check(checks: [Pauli], check: Pauli) {
   }
 }
 
+pub proof fn identity_is_a_product(checks: [Pauli]) {
+  claim is_product(checks, identity)
+
+  if not checks.is_empty() { identity_is_a_product(checks[..checks.size - 1]) }
+}
+
 // Multiplying by a product of checks doesn't change whether a pattern is one.
 pub proof fn products_are_closed(checks: [Pauli], pattern: Pauli, factor: Pauli) {
   require is_product(checks, factor)

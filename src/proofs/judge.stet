@@ -28,6 +28,7 @@ proof fn equal_odds_lead_alike(bias: Bias, a: [Pauli], b: [Pauli], other: [Pauli
   require 0 <= from,
     every size in 0..=max_positions { bias.odds_of_size(a, size) == bias.odds_of_size(b, size) }
   claim low_noise_lead(bias, a, other, from) == low_noise_lead(bias, b, other, from)
+  claim low_noise_lead(bias, other, a, from) == low_noise_lead(bias, other, b, from)
   decreases max_positions + 1 - from
 
   if from <= max_positions { equal_odds_lead_alike(bias, a, b, other, from + 1) }
@@ -62,4 +63,47 @@ proof fn shares_give_the_group(noise: Noise, shares: [Nat], errors: [Pauli]) {
     every error in errors { error < pattern_count(noise.positions) }
   claim errors.sum(error => value_within(shares, error, 0, max_positions))
     == joint_share(noise.rate, noise.bias, noise.positions, errors)
+}
+
+proof fn no_lead_is_a_tie(bias: Bias, a: [Pauli], b: [Pauli], from: Int) {
+  claim (low_noise_lead(bias, a, b, from) == 0) == every size in from..=max_positions {
+    bias.odds_of_size(a, size) == bias.odds_of_size(b, size)
+  }
+
+  decreases max_positions + 1 - from
+
+  if from <= max_positions { no_lead_is_a_tie(bias, a, b, from + 1) }
+}
+
+proof fn never_behind(bias: Bias, a: [Pauli], b: [Pauli], from: Int) {
+  require every size in from..=max_positions {
+    bias.odds_of_size(a, size) >= bias.odds_of_size(b, size)
+  }
+
+  claim low_noise_lead(bias, a, b, from) >= 0
+  decreases max_positions + 1 - from
+
+  if from <= max_positions { never_behind(bias, a, b, from + 1) }
+}
+
+proof fn only_made_errors_count(
+  goal: Goal,
+  bias: Bias,
+  positions: Positions,
+  errors: [Pauli],
+  size: Int,
+) {
+  claim bias.odds_of_size(errors, size) >= 0 and goal.share(bias, positions, errors) >= 0
+  claim (bias.odds_of_size(errors, size) > 0)
+    == any error in errors { bias.makes(error) and weight(error) == size }
+  claim goal.share(bias, positions, errors) == 0 or any error in errors { bias.makes(error) }
+  decreases errors.size
+
+  if errors.last() is some(last) {
+    only_made_errors_count(goal, bias, positions, errors[..errors.size - 1], size)
+    bias.makes_what_has_odds(last)
+    if goal is :at_rate(rate) {
+      prove noise.size_share(rate, bias, positions, weight(last)) >= 0
+    }
+  }
 }
