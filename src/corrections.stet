@@ -138,9 +138,7 @@ fn likeliest_stand_in(
   products = code.products.keys()
   var shown = correction
   for at, leader in leaders {
-    invariant shown < all and signal_of(code.independent, shown) == signal
     invariant all_weigh_alike(judges, shown, correction)
-    invariant shown == correction or likelihood.bias.makes(shown)
     invariant every seen in leaders[..at] {
       is_no_rival(code, likelihood, judges, seen, correction, shown)
     }

@@ -80,14 +80,8 @@ pub fn Likelihood.likeliest_in_group(self, products: [Pauli], leader: Pauli) -> 
   claim every factor in products { not @ranks_above(product(leader, factor), result) }
 
   var best = leader
-  for at, factor in products {
-    invariant best < pattern_count(@positions)
-    invariant best == leader or products.has(product(leader, best))
-    invariant every seen in products[..at] { not @ranks_above(product(leader, seen), best) }
-
+  for factor in products {
     error = product(leader, factor)
-    proof pauli.width_laws(leader, factor, @positions)
-    prove product(leader, error) == factor
     proof @order_laws(error, best)
     if @prefers(error, best) { best = error }
   }
@@ -95,8 +89,7 @@ pub fn Likelihood.likeliest_in_group(self, products: [Pauli], leader: Pauli) -> 
   best
 }
 
-// What doesn't beat `b` doesn't beat a likelier error, and what doesn't beat `a` doesn't beat one
-// that's at least as likely.
+// What doesn't beat an error doesn't beat one that's at least as likely.
 pub proof fn Likelihood.order_laws(self, a: Pauli, b: Pauli) {
   claim not @ranks_above(a, a)
   claim if @ranks_above(a, b) { @bias.makes(a) }

@@ -199,7 +199,6 @@ pub proof fn stand_ins_change_no_number(
   claim mix.bias.odds_of_size(failures(table), size) == mix.bias.odds_of_size(failures(usual), size)
   claim failure_share(table, rate, mix.bias) == failure_share(usual, rate, mix.bias)
 
-  prove are_alike(table, usual, mix.bias)
   counts_are_kept(table, usual, mix.bias, size)
   odds_are_kept(table, usual, mix.bias, size)
   failure_is_kept(table, usual, mix.bias, rate)

@@ -18,18 +18,11 @@ proof fn is_like_its_leader(
 
   if error != leader {
     products_are_silent(code, leader, product(leader, error))
-    prove product(leader, product(leader, error)) == error
     prove every judge in judges {
       weigh_alike(judge.code, judge.bias, error, correction)
         == weigh_alike(judge.code, judge.bias, leader, correction)
     } by {
       members_weigh_alike(code, judge.bias, leader, error)
-    }
-  }
-
-  if code.products.has(product(error, correction)) {
-    prove every judge in judges { weigh_alike(judge.code, judge.bias, error, correction) } by {
-      members_weigh_alike(code, judge.bias, error, correction)
     }
   }
 }
@@ -126,6 +119,4 @@ proof fn member_is_no_likelier(table: Table, goal: Goal, mixes: [Mix], signal: I
   prove every mix in mixes { weigh_alike(table.code, mix.bias, member, correction) } by {
     members_weigh_alike(table.code, mix.bias, member, correction)
   }
-
-  prove not is_likelier(goal, mixes[0].bias, table.code.positions, member, correction)
 }

@@ -305,7 +305,6 @@ proof fn worth_is_kept(table: Table, other: Table, worth: fn(Pauli) -> Int) {
 
   failures_are_the_rest(table, worth)
   failures_are_the_rest(other, worth)
-  prove table.by_signal.size == other.by_signal.size
   sum_same(
     range_list(0, table.by_signal.size),
     signal => undone_by(table, signal).sum(worth),
@@ -320,8 +319,6 @@ proof fn odds_are_kept(table: Table, other: Table, bias: Bias, size: Int) {
   claim bias.odds_of_size(failures(table), size) == bias.odds_of_size(failures(other), size)
   claim bias.odds_of_size(successes(table), size) == bias.odds_of_size(successes(other), size)
 
-  prove every signal in 0..table.by_signal.size { lead(table, other, bias, signal, size) == 0 }
-
   worth_is_kept(table, other, error => if weight(error) == size { bias.odds(error) } else { 0 })
 }
 
@@ -334,8 +331,6 @@ proof fn ones_count_a_group(table: Table, signal: Int, size: Int) {
   require 0 <= signal < table.by_signal.size, 0 <= size <= max_positions
   claim undone_by(table, signal).sum(error => if weight(error) == size { 1 } else { 0 })
     == groups.count_group(table.code.products.keys(), table.by_signal[signal])[size]
-
-  ones_count(undone_by(table, signal), size)
 }
 
 proof fn counts_are_kept(table: Table, other: Table, bias: Bias, size: Int) {
@@ -350,12 +345,14 @@ proof fn counts_are_kept(table: Table, other: Table, bias: Bias, size: Int) {
     undone_by(table, signal).sum(error => if weight(error) == size { 1 } else { 0 })
       == undone_by(other, signal).sum(error => if weight(error) == size { 1 } else { 0 })
   } by {
-    prove weigh_alike(table.code, bias, table.by_signal[signal], other.by_signal[signal])
+    // Each side is one of its group's counts.
     ones_count_a_group(table, signal, size)
     ones_count_a_group(other, signal, size)
   }
 
   worth_is_kept(table, other, error => if weight(error) == size { 1 } else { 0 })
+
+  // For each table and outcome, that worth counts its list of errors, and so does the tally.
   ones_count(successes(table), size)
   ones_count(successes(other), size)
   ones_count(failures(table), size)
@@ -378,6 +375,8 @@ proof fn failure_is_kept(table: Table, other: Table, bias: Bias, rate: Chance) {
       == joint_share(rate, bias, positions, undone_by(other, signal))
   } by {
     prove weigh_alike(table.code, bias, table.by_signal[signal], other.by_signal[signal])
+
+    // Both groups' shares follow from their odds.
     groups.groups_fit(table.code, table.by_signal[signal])
     groups.groups_fit(table.code, other.by_signal[signal])
     share_by_size(rate, bias, positions, undone_by(table, signal))
