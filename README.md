@@ -39,6 +39,7 @@ own with chance p, by X, Y or Z alike unless there's a mix.
 | `-p`, `--rate RATE` | Compares the codes at this rate, such as 0.01, 1e-2 or 1/100. It can be repeated. |
 | `-m`, `--mix X:Y:Z` | Splits the hits among X, Y and Z in these proportions. It can be repeated. |
 | `-t`, `--tune RATE` | Chooses the corrections that are best at this rate, and not as the rate nears zero. |
+| `-l`, `--likeliest` | Shows each signal's likeliest error as its correction, unless that would change a number. |
 | `-b`, `--brief` | Leaves out the tables of corrections. |
 
     $ tmp/main codes/*.txt --rate 0.01 | tail -n 6
@@ -98,6 +99,33 @@ if the bias drifts:
 comparison, `fails` is for the reported table under that mix, and `if tuned` is for the best table for
 that mix and rate. The counts of patterns include those that a share of zero rules out.
 
+## The likeliest errors
+
+Errors that differ by a product of checks form a group, and any of them corrects the whole group. The
+table shows the lightest, which may be one that the mix never makes. With `--likeliest`, it shows the
+likeliest single error that gives the signal, so IZIIZ takes the place of IIYYI here:
+
+    $ tmp/main codes/five-qubit.txt --mix 0:0:1 --likeliest | sed -n 4,8p
+    Corrections by signal
+    signal  correction
+    0000    IIIII
+    0001    IZIIZ
+    0010    IIZII
+
+- Likeliest means under the first mix, or equal shares if there's none, at the `--tune` rate.
+- Without `--tune`, or in a tie there, it's the smallest error that the mix can make, and among those
+  the one whose letters' shares have the largest product. Any tie left goes to the alphabetically first.
+- If the mix can make no error that gives a signal, that signal keeps its usual correction.
+
+The option changes only the column `correction`, so with `--brief` it changes nothing.
+
+**An error is passed over if using it would change a count or a chance in the report,** and the
+likeliest one that wouldn't is shown. So the table that you load is still the best one, and the numbers
+below it are still its own. For the checks ZZI and XXX with `--mix 0:3:2`, the likeliest error for signal
+01 is IIY, with a share of 3. But IZI corrects both itself and ZII, with a share of 2 each, so the table
+shows IZI. An error from another group is shown only if that group ties with the usual one at every
+size, in its counts and under every mix that's given.
+
 ## What's proved
 
 These hold for every code, rate and mix, in each run that doesn't stop at a check (see the last
@@ -132,6 +160,15 @@ section). A run with no mix counts as 1:1:1.
   and there's none just when there's no such error.
 - A code with n positions and 2^r different products of checks is said to store n - r qubits.
 
+**With `--likeliest`**
+
+- All of the above holds for the table that's shown. Its counts, and its chances under each mix that's
+  given, are those of the table without the option.
+- If the first mix can make any error that gives a signal, the correction shown is one that it can
+  make. A correction is only ever replaced by such an error.
+- Of the errors that give a signal, and whose groups tie with its usual one as described above, none
+  is likelier than the one shown. That includes the tie-breaks, down to the alphabet.
+
 **Comparisons,** before their numbers are rounded
 
 - `fails` is the exact chance that the reported table fails under the comparison's mix. `if tuned` is
@@ -142,8 +179,8 @@ section). A run with no mix counts as 1:1:1.
 
 **From there to the output**
 
-- Each code that's read is studied with the `--tune` rate and the mixes that were given, and the
-  command refuses no file that the rules above accept.
+- Each code that's read is studied with the `--tune` rate, the mixes and `--likeliest` as they were
+  given, and the command refuses no file that the rules above accept.
 - Every code's table, counts, chances by size and polynomials, and a ranking of all the codes at every
   mix and rate given, reach the functions that write them unchanged.
 - A correction's letters and a signal's digits are written rightly.
@@ -161,8 +198,8 @@ at the functions that lay out text. So these are only tested:
   of several faults is reported when it isn't a conflict.
 - Writing the headings, the tables' rows and columns, and the polynomial's terms, rounding chances to
   six digits, and putting the sections together in order.
-- The order of the signals, and that a tie which is left goes to the lightest error, and then to the
-  alphabetically first.
+- The order of the signals, and that a tie which is left between groups goes to the lightest error,
+  and then to the alphabetically first.
 - That the chances of all errors add up to 1.
 - That a code which stores nothing never fails, and has no distance.
 
