@@ -128,14 +128,15 @@ size, in its counts and under every mix that's given.
 
 ## What's proved
 
-These hold for every code, rate and mix, in each run that doesn't stop at a check (see the last
-section). A run with no mix counts as 1:1:1.
+These hold for every code, rate and mix, unless the command stops with a panic (see the last section).
+A run with no mix counts as 1:1:1. They're about the answers that are worked out. Turning those into
+the printed text is only tested, except where this section says otherwise.
 
 **Reading a code**
 
-- A file is accepted exactly when it has checks, all of one length, in at most ten of the four
-  letters, no two of them conflict, and no comment is found to run past a line break. The code then
-  has just those checks, in order.
+- A file is accepted exactly when it has checks, they're written in I, X, Y and Z, they all have one
+  length of at most ten, no two conflict, and no comment is found to run past a line break. The code
+  then has just those checks, in order.
 - Two lines that are named as conflicting do conflict, letter by letter, and have the numbers given.
   They're the first check that's at fault and its earliest partner.
 - Any other refusal is for a fault that the file has, on the lines named. So a file whose only fault is
@@ -152,8 +153,9 @@ section). A run with no mix counts as 1:1:1.
 - The counts by size are exact for that table, and an error counts as corrected just when it differs
   from its correction by a product of checks.
 - Corrected and failed patterns together number four to the power of the positions.
-- Under each mix, the polynomial's coefficients give that table's exact chance of failure, at every
-  rate, and `fails at` is the failures' exact part of the chance of all the errors of that size.
+- Under each mix, the polynomial gives that table's exact chance of failure, at every rate. The last
+  step, which divides its coefficients into the fractions shown, is only tested.
+- `fails at` is the exact chance that the table fails, given that exactly that many positions are hit.
 - Scaling a mix's shares changes no table's chance of failure, in all or at one size, and doesn't
   change which of two groups is the better guess.
 - The distance is the size of the lightest error that trips no check and isn't a product of checks,
@@ -166,8 +168,9 @@ section). A run with no mix counts as 1:1:1.
   given, are those of the table without the option.
 - If the first mix can make any error that gives a signal, the correction shown is one that it can
   make. A correction is only ever replaced by such an error.
-- Of the errors that give a signal, and whose groups tie with its usual one as described above, none
-  is likelier than the one shown. That includes the tie-breaks, down to the alphabet.
+- The error shown is the likeliest, tie-breaks included, of those that aren't passed over. An error is
+  passed over if its group differs from the usual correction's at any size, in its count or in its
+  chance under any mix that's given. So a likelier error may exist, and adding a mix can change a row.
 
 **Comparisons,** before their numbers are rounded
 
@@ -183,7 +186,8 @@ section). A run with no mix counts as 1:1:1.
   given, and the command refuses no file that the rules above accept.
 - Every code's table, counts, chances by size and polynomials, and a ranking of all the codes at every
   mix and rate given, reach the functions that write them unchanged.
-- A correction's letters and a signal's digits are written rightly.
+- A correction is spelled with the right letters, and a signal with the right digits. Pairing them in
+  the table's rows is only tested.
 - No report is printed if any file is refused or can't be read, and the exit code then isn't 0.
 
 ## What's only tested
@@ -194,12 +198,13 @@ at the functions that lay out text. So these are only tested:
 - Reading the options, the rates and the mixes, which includes putting a mix's shares in lowest terms,
   opening the right files, and which exit code a failure gets.
 - Finding the comments that run past a line break other than LF or CR LF.
-- The wording of messages, what they say of a bad letter or a long check besides its line, and which
-  of several faults is reported when it isn't a conflict.
+- Writing a refusal's message, the position of a bad letter and the length of a long check that it
+  gives, and which of several faults is reported when it isn't a conflict.
 - Writing the headings, the tables' rows and columns, and the polynomial's terms, rounding chances to
   six digits, and putting the sections together in order.
-- The order of the signals, and that a tie which is left between groups goes to the lightest error,
-  and then to the alphabetically first.
+- The order of the signals.
+- That a group's usual correction is its lightest error, and then the alphabetically first, and that
+  any tie left between groups is settled in the same way.
 - That the chances of all errors add up to 1.
 - That a code which stores nothing never fails, and has no distance.
 
