@@ -56,3 +56,38 @@ surface code:
    drift would cost, gets another table's numbers: `fails` is 1.31062e-01 at rate 0.1 under 1:100:1,
    while the loaded table fails with 1.31450e-01. With `--brief`, they can't see that it changed.
    Should the table depend on the first mix alone?
+
+## 2027-01-09, at "Say more plainly what's proved, and which steps are only tested"
+
+No new bug was found. There's one small question for the owner. The code is the same as in the review
+above, so its bug and its two questions are still open.
+
+### What was tried
+
+This review looked where that one didn't.
+
+- **Wide codes.** Whole reports, but for their spacing, against a new Python model, on 2,625 random runs
+  whose widest code had eight to ten positions. They had mixes, `--tune` and `--likeliest` (as NOTES.md
+  gives it). All agreed.
+- **Long numbers.** Those runs, and 149,289 more of up to five positions, had rates and shares as a
+  script prints floats, fractions near powers of 2^32, runs of nines, and rates within 1e-25 of 3/4. The
+  narrow runs also had exponents of up to 999. All agreed.
+- **Searches through many codes.** 10,000 codes of five positions took under 2 s, and about 100 MB. 200
+  codes of ten positions at one rate took 9 s, or 33 s under a mix. A rate or a share of 20,000 digits
+  took under 5 s at ten positions.
+- **The ticket's promises.** On 2,254 random runs at ten positions, with many ties and up to eight
+  mixes, `--likeliest` added 0.6 s of processor time at most. Without it, reports on 20 such codes were
+  the same as those of the program from before the ticket, and as fast. With `--brief` it changed nothing.
+- **Files and streams.** A file cut short at every byte, two codes in one file, a file's checks twice,
+  UTF-16, look-alike letters, other notations for checks, a slow named pipe, pipes that don't block,
+  a closed input, and an output that fills up halfway. A file that's cut between two checks, or inside
+  the first, is read as a smaller code, which nothing in the format could prevent.
+- **Options** that are bundled, joined by `=`, shortened or given one dash, and `-` and `--`.
+
+### For the owner to decide
+
+**At high rates, a code that checks nothing "helps".** `echo I | tmp/main -m 0:0:1 -t 0.6 -p 0.6` gives
+`fails` 4.00000e-01, `unprotected` 6.00000e-01 and "helps", though that code is just an unprotected
+qubit. Its table always applies a Z, and `unprotected` allows for no such guess. With no mix, the same
+happens at `-t 0.8 -p 0.8`. It follows README.md's formula, and needs a rate above 1/2, so it could
+mislead only someone who studies such rates. Should `unprotected` allow the best fixed guess?
