@@ -924,3 +924,212 @@ test "--likeliest changes only the column of corrections, even where it passes o
     expect without_corrections(shown.stdout) == without_corrections(run_command(options).stdout)
   })
 }
+
+const surface9 =
+  "XXIXXIIII\nIIIIXXIXX\nIXXIIIIII\nIIIIIIXXI\nIZZIZZIII\nIIIZZIZZI\nZIIZIIIII\nIIIIIZIIZ\n"
+
+// How its report begins with --likeliest, if the first mix is 1:1:100.
+fn surface9_table() -> Text {
+  by_signal = """
+    IIIIIIIII IIIIIIIIX XIIIIIIII XIIIIIIIX IIIIIIIXI IIIIIIIXX IIIXIIIII IIIXIIIIX
+    IIXIIIIII IIIIIXIII IIIXXIIII XIIIIXIII IIIIXIIII IIIIIXIXI IIXXIIIII IIIXIXIII
+    IIIIIIZII IIIIIIIZY XIIIIIZII XIIIIIIZY IIIIIIYII IIIIIIIYY IIIXIIZII IIIXIIIZY
+    IIXIIIZII IIIIIXZII IIIXXIZII XIIIIXZII IIIIXIZII IIIIIXYII IIXXIIZII IIIXIXZII
+    IIZIIIIII IIZIIIIIX XIZIIIIII XIZIIIIIX IIZIIIIXI IIZIIIIXX IIZXIIIII IIZXIIIIX
+    IIYIIIIII IIZIIXIII XIYIIIIII XIZIIXIII IIZIXIIII IIZIIXIXI IIYXIIIII IIZXIXIII
+    IIZIIIZII IIZIIIIZY XIZIIIZII XIZIIIZIX IIZIIIYII IIZIIIIYY IIZXIIZII IIZXIIIZY
+    IIYIIIZII IIZIIXZII XIYIIIZII XIZIIYIZI IIYIIIYII IIZIIXYII IIYXIIZII IIZXIXZII
+    IIIIIIIIZ IIIIIIIIY XIIIIIIIZ XIIIIIIIY IIIIIIIXZ IIIIIIIXY IIIXIIIIZ IIIXIIIIY
+    IIXIIIIIZ IIIIIYIII IIIYYIIII XIIIIYIII IIIIXIIIZ IIIIIYIXI YIIIYIIII IIIXIYIII
+    IIIIIIIZI IIIIIIIZX XIIIIIIZI XIIIIIIZX IIIIIIIYI IIIIIIIYX IIIXIIIZI IIIXIIIZX
+    IIXIIIIZI IIIIIXIZI IIIXXIIZI XIIIIXIZI IIIIXIIZI IIIIIXIYI IIXXIIIZI IIIXIXIZI
+    IIZIIIIIZ IIZIIIIIY YIZIZIIII XIZIIIIIY IYIIYIIII IIZIIIIXY IIZXIIIIZ IIZXIIIIY
+    IIYIIIIIZ IIZIIYIII IIZYYIIII XIZIIYIII IZIIYIIII IIZIIYIXI IIYXIIIIZ IIZXIYIII
+    IIZIIIIZI IIZIIIIZX XIZIIIIZI XIZIIIIZX IIZIIIIYI IIZIIIIYX IIZXIIIZI IIZXIIIZX
+    IIYIIIIZI IIZIIXIZI XIYIIIIZI XIZIIXIZI IIYIIIIYI IIZIIXIYI IIYXIIIZI IIZXIXIZI
+    IIIZIIIII IIIZIIIIX YIIIIIIII YIIIIIIIX IIIZIIIXI IIIIYYIII IIIYIIIII IIIYIIIIX
+    IIXZIIIII IIIZIXIII IIIYXIIII YIIIIXIII IIIZXIIII IIIIYIIIY IIXYIIIII IIIYIXIII
+    IIIIZIIZI IIIIZIIZX YIIIIIZII YIIIIIIZY IIIIZIIYI IIIIYXIZI IIIYIIZII IIIYIIIZY
+    IIIIYIIYI IIIIZXIZI IIIXYIIZI YIIIIXZII IIIIYIIZI IIIIYIIZX IIXYIIZII IIIYIXZII
+    IZIIIIIII IZIIIIIIX XZIIIIIII XZIIIIIIX IZIIIIIXI IIZIYYIII IIZYIIIII IIZYIIIIX
+    IYIIIIIII IZIIIXIII XYIIIIIII XZIIIXIII IZIIXIIII IIZIYIIIY IIYYIIIII IIZYIXIII
+    IZIIIIZII IZIIIIIZY XZIIIIZII XZIIIIIZY IZIIIIYII IZIIIIIYY IIZYIIZII IIZYIIIZY
+    IYIIIIZII IZIIIXZII XYIIIIZII XZIIIXZII IYIIIIYII IZIIIXYII IIYYIIZII IIZYIXZII
+    IIIIZIIII IIIZIIIIY YIIIIIIIZ YIIIIIIIY IIIIZIIXI IIIIYXIII IIIYIIIIZ IIIYIIIIY
+    IIXIZIIII IIIZIYIII IIIXYIIII YIIIIYIII IIIIYIIII IIIIYIIIX XIIIYIIII IIIYIYIII
+    IIIIZIZII IIIIZIZIX YIIIIIIZI YIIIIIIZX IIIIZIYII IIIIYXZII IIIYIIIZI IIIYIIIZX
+    IIIIYIYII IIIIZYIZI IIIXYIZII YIIIIXIZI IIIIYIZII IIIIYIIZY IIXYIIIZI IIIYIXIZI
+    IIZIZIIII IZIIIIIIY XIZIZIIII XZIIIIIIY IIYIYIIII IIZIYXIII IIZXZIIII IIZYIIIIY
+    IIYIZIIII IZIIIYIII IIZXYIIII XZIIIYIII IIZIYIIII IIZIYIIIX IIYXZIIII IIZYIYIII
+    IZIIIIIZI IZIIIIIZX XZIIIIIZI XZIIIIZIY IZIIIIIYI IZIIIIIYX IIZYIIIZI IIZYIIIZX
+    IYIIIIIZI IZIIIXIZI XYIIIIIZI XZIIIYZII IYIIIIIYI IZIIIXIYI IIYYIIIZI IIZYIXIZI
+    """
+  var printed = "Code surface9, with the best corrections for low noise, mix 1:1:100\n"
+  printed.add("9 positions, 8 independent checks, 1 stored qubit, distance 3\n\n")
+  printed.add("Corrections by signal\nsignal    correction\n")
+  for signal, correction in by_signal.words().list() {
+    printed.add("{signal.to_radix(2, 8)}  {correction}\n")
+  }
+
+  printed
+}
+
+test "the surface code's likeliest errors under one mix" with scenarios {
+  numbers = """
+    Errors by size
+    size  patterns  corrected  failed  fails at 1:1:100
+       0         1          1       0                 0
+       1        27         27       0                 0
+       2       324        200     124       4.89326e-01
+       3      2268        664    1604       6.65128e-01
+       4     10206       2522    7684       4.64218e-01
+       5     30618       7198   23420       5.48026e-01
+       6     61236      14480   46756       3.52403e-01
+       7     78732      20656   58076       4.94162e-01
+       8     59049      15693   43356       9.67280e-01
+       9     19683       4095   15588       9.99094e-01
+     all    262144      65536  196608                 -
+
+    Chance of failure at noise rate p, mix 1:1:100
+    91637/5202*p^2 - 2104915/31212*p^3 + 10087934443/108243216*p^4 - 10457965685/5520404016*p^5 - 11441407341395/70385151204*p^6 + 1626173181604175/7179285422808*p^7 - 640062233940233/4786190281872*p^8 + 121569212398605029/4149626974383024*p^9
+
+    Comparison at noise rate 0.1, mix 1:1:100
+    code      stores  fails        if tuned     unprotected  verdict
+    surface9       1  1.17877e-01  1.17721e-01  1.00000e-01  hurts
+
+    """
+  with_tool(() => {
+    write_file("surface9", surface9)
+    expect run_command("surface9 -l -m 1:1:100 -p 0.1")
+      == CommandResult { stdout: "{surface9_table()}\n{numbers}" }
+  })
+}
+
+test "a second mix leaves them as they are" with scenarios {
+  numbers = """
+    Errors by size
+    size  patterns  corrected  failed  fails at 1:1:100  fails at 1:100:1
+       0         1          1       0                 0                 0
+       1        27         27       0                 0                 0
+       2       324        200     124       4.89326e-01       4.97784e-01
+       3      2268        664    1604       6.65128e-01       8.78027e-01
+       4     10206       2522    7684       4.64218e-01       7.37317e-01
+       5     30618       7198   23420       5.48026e-01       7.57619e-01
+       6     61236      14480   46756       3.52403e-01       6.30511e-01
+       7     78732      20656   58076       4.94162e-01       9.73501e-01
+       8     59049      15693   43356       9.67280e-01       9.98466e-01
+       9     19683       4095   15588       9.99094e-01       9.99987e-01
+     all    262144      65536  196608                 -                 -
+
+    Chance of failure at noise rate p, mix 1:1:100
+    91637/5202*p^2 - 2104915/31212*p^3 + 10087934443/108243216*p^4 - 10457965685/5520404016*p^5 - 11441407341395/70385151204*p^6 + 1626173181604175/7179285422808*p^7 - 640062233940233/4786190281872*p^8 + 121569212398605029/4149626974383024*p^9
+
+    Chance of failure at noise rate p, mix 1:100:1
+    93221/5202*p^2 - 6856370/132651*p^3 + 1445099867/54121608*p^4 + 303778435157/2760202008*p^5 - 139495124165425/563081209632*p^6 + 7176050546045933/28717141691232*p^7 - 19763661481826869/144649306296576*p^8 + 134817420681191911/4149626974383024*p^9
+
+    Comparison at noise rate 0.1, mix 1:1:100
+    code      stores  fails        if tuned     unprotected  verdict
+    surface9       1  1.17877e-01  1.17721e-01  1.00000e-01  hurts
+
+    Comparison at noise rate 0.1, mix 1:100:1
+    code      stores  fails        if tuned     unprotected  verdict
+    surface9       1  1.31062e-01  1.72086e-02  1.00000e-01  hurts
+
+    """
+  with_tool(() => {
+    write_file("surface9", surface9)
+    expect run_command("surface9 -l -m 1:1:100 -m 1:100:1 -p 0.1")
+      == CommandResult { stdout: "{surface9_table()}\n{numbers}" }
+  })
+}
+
+test "an error from a group that ties with the usual one isn't shown" with scenarios {
+  expected = """
+    Code (standard input), with the best corrections for low noise, mix 0:1:1
+    3 positions, 2 independent checks, 1 stored qubit, distance 1
+
+    Corrections by signal
+    signal  correction
+    00      III
+    01      IZZ
+    10      IIZ
+    11      IIY
+
+    Errors by size
+    size  patterns  corrected  failed  fails at 0:1:1
+       0         1          1       0               0
+       1         9          4       5     5.00000e-01
+       2        27          5      22     7.50000e-01
+       3        27          6      21     7.50000e-01
+     all        64         16      48               -
+
+    Chance of failure at noise rate p, mix 0:1:1
+    3/2*p - 3/4*p^2
+
+    """
+  with_tool(() => {
+    expect run_command("--likeliest --mix 0:1:1", input: "YXX\nYYZ\n")
+      == CommandResult { stdout: expected }
+  })
+}
+
+test "nor is a likelier error from another group" with scenarios {
+  expected = """
+    Code (standard input), with the best corrections for low noise, mix 0:3:2
+    3 positions, 2 independent checks, 1 stored qubit, distance 1
+
+    Corrections by signal
+    signal  correction
+    00      III
+    01      IZI
+    10      IYY
+    11      IYI
+
+    Errors by size
+    size  patterns  corrected  failed  fails at 0:3:2
+       0         1          1       0               0
+       1         9          3       6     5.33333e-01
+       2        27          5      22     7.46667e-01
+       3        27          7      20     1.00000e+00
+     all        64         16      48               -
+
+    Chance of failure at noise rate p, mix 0:3:2
+    8/5*p - 24/25*p^2 + 9/25*p^3
+
+    Comparison at noise rate 0.01, mix 0:3:2
+    code              stores  fails        if tuned     unprotected  verdict
+    (standard input)       1  1.59044e-02  1.59044e-02  1.00000e-02  hurts
+
+    """
+  with_tool(() => {
+    expect run_command("--likeliest --mix 0:3:2 --rate 0.01", input: "ZZI\nXXX\n")
+      == CommandResult { stdout: expected }
+  })
+}
+
+test "nor is one that's as likely, and alphabetically earlier" with scenarios {
+  expected = """
+    Code (standard input), with the best corrections for low noise, mix 0:1:1
+    2 positions, 1 independent check, 1 stored qubit, distance 1
+
+    Corrections by signal
+    signal  correction
+    0       II
+    1       YI
+
+    Errors by size
+    size  patterns  corrected  failed  fails at 0:1:1
+       0         1          1       0               0
+       1         6          1       5     7.50000e-01
+       2         9          2       7     7.50000e-01
+     all        16          4      12               -
+
+    Chance of failure at noise rate p, mix 0:1:1
+    3/2*p - 3/4*p^2
+
+    """
+  with_tool(() => {
+    expect run_command("--likeliest --mix 0:1:1", input: "XY\n")
+      == CommandResult { stdout: expected }
+  })
+}
