@@ -1133,3 +1133,51 @@ test "nor is one that's as likely, and alphabetically earlier" with scenarios {
       == CommandResult { stdout: expected }
   })
 }
+
+// Returns each signal with its correction.
+fn printed_table(checks: [Text], options: Str) -> List<(Text, Text)> {
+  outcome = run_command(options, input: checks.join("\n"))
+  expect outcome.exit_code == 0
+  lines = outcome.stdout.lines()[5..]
+  lines[..lines.find("") else panic("a table ends")].map(line => {
+    [digits, correction] = line.words().list() else panic("a row has two columns")
+    ("{digits}", "{correction}")
+  })
+}
+
+// The table is the same under any further mixes, and --likeliest doesn't change what it corrects.
+fn expect_one_table(
+  checks: [Text],
+  first: model.Shares,
+  further: [model.Shares],
+  tune: Twentieths?,
+) {
+  alone = "-m {mix_text(first)}" + if tune is some(rate) { " -t {rate}/20" } else { "" }
+  with_tool(() => {
+    usual = printed_table(checks, alone)
+    likeliest = printed_table(checks, "{alone} -l")
+    expect model.failures(checks, likeliest) == model.failures(checks, usual)
+    for mixes in [copy further, further.reversed()] {
+      options = alone + mixes.map(shares => " -m {mix_text(shares)}").join("")
+      expect printed_table(checks, options) == usual
+      expect printed_table(checks, "{options} -l") == likeliest
+    }
+  })
+}
+
+test "further mixes change no table, and --likeliest corrects the same errors" (
+  width: Width,
+  rows: List<[Letter; 4]>,
+  first: DrawnShares,
+  drawn: DrawnMixes,
+  tune: Twentieths?,
+) with scenarios {
+  further = drawn.map(shares => model.shares_of(shares))
+  expect_one_table(model.drawn_code(width, rows), model.shares_of(first), further, tune)
+}
+
+test "that holds where many groups tie" with scenarios {
+  checks = each("XY", "YXX YYZ", "XXX IZZ", "IYZI XZYZ").words().map(word => "{word}")
+  first: model.Shares = each([1, 1, 1], [0, 1, 1], [2, 1, 2])
+  expect_one_table(checks, first, [[1, 5, 1], [1, 1, 5]], each(none, 18))
+}

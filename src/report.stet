@@ -5,7 +5,7 @@ import ./corrections { Table }
 import ./groups { Groups }
 import ./judge { Goal }
 import ./pauli { Positions }
-import ./tally { Tally }
+import ./tally { Tally, correct_alike }
 import ./chance { Rate }
 import ./code { Code }
 import ./polynomial
@@ -58,6 +58,9 @@ pub fn Study.new(
     }
   }
 
+  // Whichever errors the table shows, it corrects the same ones.
+  claim any corrections.best(_, _, _) returned best { correct_alike(result.table, best) }
+
   goal: Goal = match tuned_to {
     some(rate) => :at_rate(rate.value)
     none => :low_noise
@@ -69,6 +72,20 @@ pub fn Study.new(
   tally = Tally(table)
   risks = mixes.map(mix => Risk(table, tally, mix))
   Study { name, groups, tuned_to, table, tally, risks }
+}
+
+// Adding, removing or reordering the mixes after the first never changes the table.
+pub proof fn only_the_first_mix_decides(
+  name: Str,
+  stabilizer: Code,
+  tuned_to: Rate?,
+  mixes: [Mix],
+  others: [Mix],
+  is_likeliest: Bool,
+) {
+  require mixes.size > 0, others.size > 0, mixes[0] == others[0]
+  claim Study(name, stabilizer, tuned_to, mixes, is_likeliest).table.by_signal
+    == Study(name, stabilizer, tuned_to, others, is_likeliest).table.by_signal
 }
 
 fn heading(study: Study) -> Text {

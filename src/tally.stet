@@ -21,6 +21,13 @@ spec fn is_undone(table: Table, error: Pauli) -> Bool {
     and is_product(table.code.checks, product(error, correction))
 }
 
+// The two tables correct exactly the same errors.
+pub spec fn correct_alike(table: Table, other: Table) -> Bool {
+  identical(table.code, other.code) and every error in 0..pattern_count(table.code.positions) {
+    is_undone(table, error) == is_undone(other, error)
+  }
+}
+
 // Counts the errors below `end` that have this weight and this outcome.
 spec fn count_below(table: Table, end: Int, size: Int, outcome: Bool) -> Int {
   range_list(0, end).count(error => weight(error) == size and is_undone(table, error) == outcome)
