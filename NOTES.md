@@ -2,13 +2,7 @@
 
 ## Open questions about the spec
 
-**What should `--likeliest` show where the likeliest single error is a different correction?** It can
-lie outside the group that the table undoes. For the one check XY with `--mix 0:1:1`, signal 1 gets YI,
-and half the single hits are corrected. IZ is as likely and alphabetically first, but corrects only a
-quarter. Showing it would break rule 5, and the counts and chances would be those of another table,
-against rules 2 and 6. So the rules win: such an error is passed over, for the likeliest one that
-leaves every count and chance as it is. To show it anyway, rule 5 would have to go, and the option
-would have to change the numbers too.
+None.
 
 ## Rules that must always hold
 
@@ -27,7 +21,10 @@ would have to change the numbers too.
    shares give the corrections, counts, polynomial and comparisons of a run with no mix.
 8. With `--likeliest`, if the first mix can make any error that gives a signal, the correction shown is
    one that it can make.
-9. `--likeliest` changes only the column `correction`. A run without it does none of its work.
+9. `--likeliest` changes only the column `correction`, and the table shown with it corrects exactly the
+   same errors as the table shown without it. A run without it does none of its work.
+10. Adding, removing or reordering the mixes after the first never changes the table, with or without
+    `--likeliest`.
 
 ## Other rules that a user would notice
 
@@ -47,9 +44,6 @@ would have to change the numbers too.
   the lightest error, and then to the alphabetically first.
 - Without `--likeliest`, the correction shown is its group's lightest error, and then the
   alphabetically first, even if the mix never makes that error.
-- `--likeliest` shows an error from another group only if that group has as many errors of each size,
-  which together are as likely under every mix that's given. Each signal is judged by itself. So a
-  further mix can rule out an error that the first mix alone would show.
 - A mix can make an error if none of its letters has a share of zero, even at a `--tune` rate of 0 or 1.
 - No mix changes the distance.
 - A mix is printed as it was written, and mixes come in the order given, with any repeats.

@@ -39,7 +39,7 @@ own with chance p, by X, Y or Z alike unless there's a mix.
 | `-p`, `--rate RATE` | Compares the codes at this rate, such as 0.01, 1e-2 or 1/100. It can be repeated. |
 | `-m`, `--mix X:Y:Z` | Splits the hits among X, Y and Z in these proportions. It can be repeated. |
 | `-t`, `--tune RATE` | Chooses the corrections that are best at this rate, and not as the rate nears zero. |
-| `-l`, `--likeliest` | Shows each signal's likeliest error as its correction, unless that would change a number. |
+| `-l`, `--likeliest` | Shows the likeliest error that differs from the usual correction by a product of checks. |
 | `-b`, `--brief` | Leaves out the tables of corrections. |
 
     $ tmp/main codes/*.txt --rate 0.01 | tail -n 6
@@ -102,8 +102,8 @@ that mix and rate. The counts of patterns include those that a share of zero rul
 ## The likeliest errors
 
 Errors that differ by a product of checks form a group, and any of them corrects the whole group. The
-table shows the lightest, which may be one that the mix never makes. With `--likeliest`, it shows the
-likeliest single error that gives the signal, so IZIIZ takes the place of IIYYI here:
+usual correction is the lightest, which may be one that the mix never makes. With `--likeliest`, the
+table shows the likeliest error of that same group, so IZIIZ takes the place of IIYYI here:
 
     $ tmp/main codes/five-qubit.txt --mix 0:0:1 --likeliest | sed -n 4,8p
     Corrections by signal
@@ -117,14 +117,13 @@ likeliest single error that gives the signal, so IZIIZ takes the place of IIYYI 
   the one whose letters' shares have the largest product. Any tie left goes to the alphabetically first.
 - If the mix can make no error that gives a signal, that signal keeps its usual correction.
 
-The option changes only the column `correction`, so with `--brief` it changes nothing.
+The option changes only the column `correction`, so with `--brief` it changes nothing. The table
+corrects exactly the same errors with it as without, and the mixes after the first never change it.
 
-**An error is passed over if using it would change a count or a chance in the report,** and the
-likeliest one that wouldn't is shown. So the table that you load is still the best one, and the numbers
-below it are still its own. For the checks ZZI and XXX with `--mix 0:3:2`, the likeliest error for signal
-01 is IIY, with a share of 3. But IZI corrects both itself and ZII, with a share of 2 each, so the table
-shows IZI. An error from another group is shown only if that group ties with the usual one at every
-size, in its counts and under every mix that's given.
+**An error from another group is never shown,** even if it's likelier, or if its group ties with the
+usual one. For the checks ZZI and XXX with `--mix 0:3:2`, the likeliest error for signal 01 is IIY, with
+a share of 3. But IZI corrects both itself and ZII, with a share of 2 each, so the table shows IZI. Such
+a row gets no mark, so that you can load the table as it's printed.
 
 ## What's proved
 
@@ -150,6 +149,7 @@ the printed text is only tested, except where this section says otherwise.
   equal shares, that means it has fewer failures there.
 - Of groups that tie at the `--tune` rate, none is likelier at low noise than the one chosen. Of those
   that tie there too, none is likelier at low noise with equal shares.
+- Adding, removing or reordering the mixes after the first never changes the table.
 - The counts by size are exact for that table, and an error counts as corrected just when it differs
   from its correction by a product of checks.
 - Corrected and failed patterns together number four to the power of the positions.
@@ -164,13 +164,12 @@ the printed text is only tested, except where this section says otherwise.
 
 **With `--likeliest`**
 
-- All of the above holds for the table that's shown. Its counts, and its chances under each mix that's
-  given, are those of the table without the option.
+- All of the above holds for the table that's shown. It corrects exactly the same errors as the table
+  without the option, and so has the same counts, and the same chances under any mix.
 - If the first mix can make any error that gives a signal, the correction shown is one that it can
   make. A correction is only ever replaced by such an error.
-- The error shown is the likeliest, tie-breaks included, of those that aren't passed over. An error is
-  passed over if its group differs from the usual correction's at any size, in its count or in its
-  chance under any mix that's given. So a likelier error may exist, and adding a mix can change a row.
+- The error shown differs from the usual correction by a product of checks, and is the likeliest of
+  those that do, tie-breaks included.
 
 **Comparisons,** before their numbers are rounded
 

@@ -1,13 +1,13 @@
 // Chooses a correction for each signal.
 part proofs/corrections
 
-import ./bias { Bias, Mix }
-import ./code { Code, products_are_silent, signal_of, signals_are_faithful, trip_alike }
-import ./groups { Groups, all_leaders, are_filed_right, count_group, group_of, is_led }
-import ./judge {
-  Goal, Judge, alike_are_as_good, alike_are_as_hard_to_beat, made_beats_unmade, members_weigh_alike,
-  weigh_alike,
+import ./bias { Bias }
+import ./code {
+  Code, identity_is_a_product, products_are_closed, products_are_silent, signal_of,
+  signals_are_faithful, trip_alike,
 }
+import ./groups { Groups, all_leaders, are_filed_right, count_group }
+import ./judge { Goal, Judge, alike_are_as_good, made_beats_unmade }
 import ./likelihood { Likelihood, is_likelier }
 import ./pauli { Pauli, pattern_count, product }
 
@@ -62,25 +62,21 @@ pub fn best(groups: Groups, goal: Goal, bias: Bias) -> Table {
   Table { code: groups.code, by_signal }
 }
 
-// Whether `error` would do as much as `correction` does for every count, and under every mix.
-spec fn can_stand_in(code: Code, mixes: [Mix], error: Pauli, correction: Pauli) -> Bool {
-  every mix in mixes { weigh_alike(code, mix.bias, error, correction) }
-}
-
-// Each correction is `usual`'s, or an error that the first mix makes and that can stand in for it.
-pub spec fn Table.stands_in_for(self, usual: Table, mixes: [Mix]) -> Bool {
-  identical(@code, usual.code) and mixes.size > 0 and every signal, correction in @by_signal {
-    can_stand_in(@code, mixes, correction, usual.by_signal[signal])
-      and (correction == usual.by_signal[signal] or mixes[0].bias.makes(correction))
+// Each correction is `usual`'s, or an error that the bias makes and that differs from it by a
+// product of checks.
+pub spec fn Table.stands_in_for(self, usual: Table, bias: Bias) -> Bool {
+  identical(@code, usual.code) and every signal, correction in @by_signal {
+    @code.products.has(product(usual.by_signal[signal], correction))
+      and (correction == usual.by_signal[signal] or bias.makes(correction))
   }
 }
 
-// No error that could stand in for its correction is likelier under the first mix.
-pub spec fn Table.shows_likeliest(self, goal: Goal, mixes: [Mix]) -> Bool {
-  mixes.size > 0 and every error in 0..pattern_count(@code.positions) {
-    @by_signal.get(signal_of(@code.independent, error)) is some(correction)
-      and not (can_stand_in(@code, mixes, error, correction)
-        and is_likelier(goal, mixes[0].bias, @code.positions, error, correction))
+// No error that differs from a correction by a product of checks is likelier than it.
+pub spec fn Table.shows_likeliest(self, goal: Goal, bias: Bias) -> Bool {
+  every correction in @by_signal {
+    every factor in @code.products.keys() {
+      not is_likelier(goal, bias, @code.positions, product(correction, factor), correction)
+    }
   }
 }
 
@@ -92,117 +88,34 @@ pub spec fn Table.shows_what_is_made(self, bias: Bias) -> Bool {
   }
 }
 
-spec fn all_weigh_alike(judges: [Judge], a: Pauli, b: Pauli) -> Bool {
-  every judge in judges { weigh_alike(judge.code, judge.bias, a, b) }
-}
+// Swaps each correction for the likeliest error of its own group, which corrects the same errors.
+pub fn Table.with_likeliest(self, goal: Goal, bias: Bias) -> Table {
+  proved require @is_best_for(goal, bias)
+  claim result.stands_in_for(self, bias) and result.is_best_for(goal, bias)
+  claim result.shows_likeliest(goal, bias)
+  claim result.shows_what_is_made(bias)
 
-// The group of `leader` can't stand in for `correction`, or has no error that's likelier than
-// `shown`.
-spec fn is_no_rival(
-  code: Code,
-  likelihood: Likelihood,
-  judges: [Judge],
-  leader: Pauli,
-  correction: Pauli,
-  shown: Pauli,
-) -> Bool {
-  not all_weigh_alike(judges, leader, correction) or every factor in code.products.keys() {
-    not likelihood.ranks_above(product(leader, factor), shown)
-  }
-}
-
-// Returns the likeliest error in these groups that can stand in for `correction`. The likeliest of
-// all may not: its group can be a worse guess, or fare differently under a further mix.
-fn likeliest_stand_in(
-  code: Code,
-  likelihood: Likelihood,
-  judges: [Judge],
-  leaders: [Pauli],
-  correction: Pauli,
-) -> Pauli {
-  spec all = pattern_count(code.positions)
-  spec signal = signal_of(code.independent, correction)
-  proved require likelihood.positions == code.positions, correction < all
-  proved require every judge in judges { identical(judge.code, code) }
-  proved require every leader in leaders {
-    leader < all and signal_of(code.independent, leader) == signal
+  likelihood = Likelihood(goal, bias, @code.positions)
+  products = @code.products.keys()
+  by_signal = @by_signal.map(usual => likelihood.likeliest_in_group(products, usual))
+  prove every signal, shown in by_signal {
+    @code.products.has(product(@by_signal[signal], shown))
+      and signal_of(@code.independent, shown) == signal
+  } by {
+    is_a_member(@code, @by_signal[signal], shown)
   }
 
-  claim result < all and signal_of(code.independent, result) == signal
-  claim all_weigh_alike(judges, result, correction)
-  claim result == correction or likelihood.bias.makes(result)
-  claim every leader in leaders {
-    is_no_rival(code, likelihood, judges, leader, correction, result)
-  }
-
-  products = code.products.keys()
-  var shown = correction
-  for at, leader in leaders {
-    invariant all_weigh_alike(judges, shown, correction)
-    invariant every seen in leaders[..at] {
-      is_no_rival(code, likelihood, judges, seen, correction, shown)
+  prove every signal, shown in by_signal {
+    every factor in products {
+      not is_likelier(goal, bias, @code.positions, product(shown, factor), shown)
     }
-
-    error = likelihood.likeliest_in_group(products, leader)
-    proof likelihood.order_laws(error, shown)
-    proof is_like_its_leader(code, judges, leader, error, correction)
-    if not likelihood.prefers(error, shown) { continue }
-    if code.is_corrected(error, correction)
-        or judges.all(judge => judge.weighs_alike(error, correction)) {
-      shown = error
-    }
+  } by {
+    none_is_likelier(@code, likelihood, @by_signal[signal], shown)
   }
-
-  shown
-}
-
-// Swaps each correction for the likeliest error, under the first mix, that leaves the table's
-// counts and its chances under every mix as they are.
-pub fn Table.with_likeliest(self, goal: Goal, mixes: [Mix]) -> Table {
-  require mixes.size > 0
-  proved require @is_best_for(goal, mixes[0].bias)
-  claim result.stands_in_for(self, mixes) and result.is_best_for(goal, mixes[0].bias)
-  claim result.shows_likeliest(goal, mixes)
-  claim result.shows_what_is_made(mixes[0].bias)
-
-  likelihood = Likelihood(goal, mixes[0].bias, @code.positions)
-  judges = mixes.map(mix => Judge(:low_noise, mix.bias, @code))
-  leaders = all_leaders(@code)
-  by_signal = List.filled_by(
-    @by_signal.size,
-    signal => likeliest_stand_in(@code, likelihood, judges, leaders[signal], @by_signal[signal]),
-  )
 
   table = Table { code: @code, by_signal }
-  prove every a: Pauli {
-    every b: Pauli {
-      all_weigh_alike(judges, a, b) == can_stand_in(@code, mixes, a, b)
-    }
-  } by {
-    judges_are_the_mixes(@code, judges, mixes, a, b)
-  }
-
-  prove table.stands_in_for(self, mixes)
-  prove every error in 0..pattern_count(@code.positions) {
-    table.by_signal.get(signal_of(@code.independent, error)) is some(correction)
-      and not (can_stand_in(@code, mixes, error, correction)
-        and is_likelier(goal, mixes[0].bias, @code.positions, error, correction))
-  } by {
-    signal = signal_of(@code.independent, error)
-    prove is_led(@code, leaders, error)
-    none_is_likelier(
-      @code,
-      likelihood,
-      judges,
-      leaders[signal],
-      @by_signal[signal],
-      table.by_signal[signal],
-      error,
-    )
-  }
-
-  proof stand_ins_are_as_good(table, self, goal, mixes)
-  proof likeliest_are_made(table, goal, mixes)
+  proof stand_ins_are_as_good(table, self, goal, bias)
+  proof likeliest_are_made(table, goal, bias)
   table
 }
 

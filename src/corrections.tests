@@ -50,58 +50,50 @@ test "if a signal never occurs, it's corrected as with no options" {
   expect written(best(flip, goal, bias_of([0, 0, 1])))[1..] == ["IIX", "XII", "IXI"]
 }
 
-fn likeliest(checks: Str, shares: [Shares], tune: Twentieths?) -> List<Text> {
-  mixes = shares.map(given => Mix { written: none, bias: bias_of(given) })
-  table = best(Groups(code_of(checks)), goal_of(tune), mixes[0].bias)
-  written(table.with_likeliest(goal_of(tune), mixes))
+fn likeliest(checks: Str, shares: Shares, tune: Twentieths?) -> List<Text> {
+  table = best(Groups(code_of(checks)), goal_of(tune), bias_of(shares))
+  written(table.with_likeliest(goal_of(tune), bias_of(shares)))
 }
 
-expect likeliest("ZII IZI", [[1, 10, 1]], none) == ["III", "IYI", "YII", "YYI"]
+expect likeliest("ZII IZI", [1, 10, 1], none) == ["III", "IYI", "YII", "YYI"]
 
 test "a signal that the mix never gives keeps its correction" {
-  expect likeliest(bit_flip, [[0, 0, 1]], none) == ["III", "IIX", "XII", "IXI"]
+  expect likeliest(bit_flip, [0, 0, 1], none) == ["III", "IIX", "XII", "IXI"]
 }
 
 test "the likeliest error is passed over if its group is a worse guess" {
   // IZ is as likely as ZI and YI, and comes first, but those two are in one group.
-  expect likeliest("XY", [[0, 1, 1]], none) == ["II", "YI"]
+  expect likeliest("XY", [0, 1, 1], none) == ["II", "YI"]
 
   // IIY is the likeliest, but IZI and ZII are together likelier.
-  expect likeliest("ZZI XXX", [[0, 3, 2]], none)[1] == "IZI"
+  expect likeliest("ZZI XXX", [0, 3, 2], none)[1] == "IZI"
 }
 
 test "the likeliest error is passed over if it would change the counts" {
   // IIX is as likely as IXI, but its group has fewer errors of size 1.
-  expect likeliest("YXI ZZY", [[1, 0, 0]], none)[1] == "IXI"
+  expect likeliest("YXI ZZY", [1, 0, 0], none)[1] == "IXI"
 }
 
-test "the likeliest error may come from a group that ties, unless a further mix tells them apart" {
-  // The table undoes IX and XZ, and the group of XX and IZ is as likely only if X and Z are.
-  expect likeliest("XY", [[2, 1, 2]], 18)[1] == "XX"
-  expect likeliest("XY", [[2, 1, 2], [1, 5, 1]], 18)[1] == "XX"
-  expect likeliest("XY", [[2, 1, 2], [1, 1, 5]], 18)[1] == "XZ"
+test "the likeliest error is passed over even if its group ties" {
+  // The table undoes IX and XZ. The group of XX and IZ is as likely, and XX comes first.
+  expect likeliest("XY", [2, 1, 2], 18)[1] == "XZ"
 }
 
-fn expect_model(checks: [Text], mixes: [Shares], tune: Twentieths?) {
-  expect likeliest(checks.join(" "), mixes, tune)
-    == model.likeliest_table(checks, mixes, tune).map(row => row.1)
+fn expect_model(checks: [Text], shares: Shares, tune: Twentieths?) {
+  expect likeliest(checks.join(" "), shares, tune)
+    == model.likeliest_table(checks, shares, tune).map(row => row.1)
 }
-
-type DrawnMixes = List<DrawnShares> where 1 <= it.size <= 3
 
 test "the likeliest errors match the model's" (
   width: Width,
   rows: List<[Letter; 4]>,
-  drawn: DrawnMixes,
+  drawn: DrawnShares,
   tune: Twentieths?,
 ) {
-  expect_model(model.drawn_code(width, rows), drawn.map(shares => model.shares_of(shares)), tune)
+  expect_model(model.drawn_code(width, rows), model.shares_of(drawn), tune)
 }
 
 test "so do those where many errors and groups tie" {
   checks = each("XXX XYY", "XXX IZZ", "ZZY", "IYZI XZYZ", bit_flip).words().map(word => "{word}")
-  first: Shares = each([1, 1, 1], [0, 1, 0], [0, 1, 1], [1, 0, 2])
-  tune: Twentieths? = each(none, 0, 15, 20)
-  expect_model(checks, [first], tune)
-  expect_model(checks, [first, [3, 1, 1]], tune)
+  expect_model(checks, each([1, 1, 1], [0, 1, 0], [0, 1, 1], [1, 0, 2]), each(none, 0, 15, 20))
 }

@@ -41,14 +41,6 @@ pub spec fn Goal.is_better(self, bias: Bias, code: Code, a: Pauli, b: Pauli) -> 
   count_group(products, a) > count_group(products, b)
 }
 
-// Whether the groups of `a` and `b` have the same counts, and the same odds at every size.
-pub spec fn weigh_alike(code: Code, bias: Bias, a: Pauli, b: Pauli) -> Bool {
-  products = code.products.keys()
-  count_group(products, a) == count_group(products, b) and every size in 0..=max_positions {
-    bias.odds_of_size(group_of(products, a), size) == bias.odds_of_size(group_of(products, b), size)
-  }
-}
-
 // A goal, with its noise worked out for one code.
 pub type Judge {
   pub readonly goal: Goal,
@@ -167,20 +159,6 @@ fn Judge.compare_at_low_noise(self, a: Pauli, b: Pauli) -> Int {
   0
 }
 
-pub fn Judge.weighs_alike(self, a: Pauli, b: Pauli) -> Bool {
-  proved require a < pattern_count(@code.positions), b < pattern_count(@code.positions)
-  claim result == weigh_alike(@code, @bias, a, b)
-
-  proof no_lead_is_a_tie(@bias, group_of(@products, a), group_of(@products, b), 0)
-  proof if @odds.is_empty() {
-    counts_are_even_odds(@products, a, @bias)
-    counts_are_even_odds(@products, b, @bias)
-  }
-
-  count_group(@products, a) == count_group(@products, b)
-    and (@odds.is_empty() or @compare_at_low_noise(a, b) == 0)
-}
-
 spec fn Judge.is_better(self, a: Pauli, b: Pauli) -> Bool { @goal.is_better(@bias, @code, a, b) }
 
 fn Judge.prefers(self, a: Rival, b: Rival) -> Bool {
@@ -238,6 +216,7 @@ pub proof fn alike_are_as_good(
     or (bias.is_even() and count_group(products, a) == count_group(products, b))
 
   claim goal.is_better(bias, code, a, other) == goal.is_better(bias, code, b, other)
+  claim goal.is_better(bias, code, other, a) == goal.is_better(bias, code, other, b)
 
   if code.products.has(product(a, b)) {
     one_group(code, a, b, bias, 0)
@@ -261,51 +240,6 @@ pub proof fn alike_are_as_good(
   )
   if goal is :at_rate(rate) {
     // Both groups' shares follow from their odds.
-    groups_fit(code, a)
-    groups_fit(code, b)
-    share_by_size(rate, bias, code.positions, group_of(products, a))
-    share_by_size(rate, bias, code.positions, group_of(products, b))
-  }
-}
-
-// The errors of one group weigh alike.
-pub proof fn members_weigh_alike(code: Code, bias: Bias, a: Pauli, b: Pauli) {
-  require code.products.has(product(a, b))
-  claim weigh_alike(code, bias, a, b)
-
-  one_group(code, a, b, bias, 0)
-  prove every size in 0..=max_positions {
-    bias.odds_of_size(group_of(code.products.keys(), a), size)
-      == bias.odds_of_size(group_of(code.products.keys(), b), size)
-  } by {
-    one_group(code, a, b, bias, size)
-  }
-}
-
-// No more guesses beat a group than beat one that weighs alike.
-pub proof fn alike_are_as_hard_to_beat(
-  goal: Goal,
-  bias: Bias,
-  code: Code,
-  a: Pauli,
-  b: Pauli,
-  other: Pauli,
-) {
-  spec products = code.products.keys()
-
-  require a < pattern_count(code.positions), b < pattern_count(code.positions)
-  require weigh_alike(code, bias, a, b)
-
-  claim goal.is_better(bias, code, other, a) == goal.is_better(bias, code, other, b)
-
-  equal_odds_lead_alike(
-    bias,
-    group_of(products, a),
-    group_of(products, b),
-    group_of(products, other),
-    0,
-  )
-  if goal is :at_rate(rate) {
     groups_fit(code, a)
     groups_fit(code, b)
     share_by_size(rate, bias, code.positions, group_of(products, a))

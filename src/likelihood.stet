@@ -77,6 +77,7 @@ pub fn Likelihood.likeliest_in_group(self, products: [Pauli], leader: Pauli) -> 
     every factor in products { factor < pattern_count(@positions) }
   claim result < pattern_count(@positions)
   claim result == leader or products.has(product(leader, result))
+  claim result == leader or @bias.makes(result)
   claim every factor in products { not @ranks_above(product(leader, factor), result) }
 
   var best = leader

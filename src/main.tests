@@ -895,7 +895,9 @@ test "with --brief, --likeliest changes nothing" with scenarios {
 
 test "the help explains --likeliest, which takes no value" with scenarios {
   with_tool(() => {
-    expect run_command("--help").stdout.contains("-l, --likeliest  show the likeliest error")
+    help = run_command("--help").stdout
+    expect help.contains("-l, --likeliest  show the likeliest error")
+    expect help.words().list().join(" ").contains("differs from the usual correction by a product")
     expect run_command("flip --likeliest=1").exit_code == 2
   })
 }

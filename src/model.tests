@@ -145,23 +145,13 @@ fn likeliest_first(errors: [Text], shares: Shares, twentieths: Int?) -> List<Tex
   ranked.sorted().map(entry => entry.3)
 }
 
-// A correction's part in a report's numbers: what it undoes, counted and under each mix.
-fn figures(harmless: [Text], correction: Text, mixes: [Shares]) -> List<Int> {
-  undone = harmless.map(other => times(correction, other))
-  by_size(undone, correction.size)
-    + mixes.flat_map(shares => weighed(undone, correction.size, shares))
-}
-
-// Gives each signal the likeliest error under the first mix that changes no number, if any.
-pub fn likeliest_table(checks: [Text], mixes: [Shares], twentieths: Int?) -> List<(Text, Text)> {
+// Gives each signal the likeliest of the errors that differ from its usual correction by a product
+// of checks, if the shares can make any of them.
+pub fn likeliest_table(checks: [Text], shares: Shares, twentieths: Int?) -> List<(Text, Text)> {
   harmless = products(checks)
-  errors = likeliest_first(all_errors(checks[0].size), mixes[0], twentieths)
-  best_table(checks, mixes[0], twentieths).map(((digits, usual)) => {
-    wanted = figures(harmless, usual, mixes)
-    found = errors.first_where(
-      error => signal(checks, error) == digits and figures(harmless, error, mixes) == wanted
-    )
-    (digits, found else usual)
+  errors = likeliest_first(all_errors(checks[0].size), shares, twentieths)
+  best_table(checks, shares, twentieths).map(((digits, usual)) => {
+    (digits, errors.first_where(error => harmless.has(times(error, usual))) else usual)
   })
 }
 

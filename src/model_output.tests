@@ -39,9 +39,9 @@ fn File.distance(self) -> Int? {
 }
 
 fn File.corrections(self, run: Run) -> List<(Text, Text)> {
-  mixes = run.studied().map(mix => mix.0)
-  if run.is_likeliest { return likeliest_table(@checks, mixes, run.tune) }
-  best_table(@checks, mixes[0], run.tune)
+  first = run.studied()[0].0
+  if run.is_likeliest { return likeliest_table(@checks, first, run.tune) }
+  best_table(@checks, first, run.tune)
 }
 
 fn choose(n: Int, k: Int) -> Int {

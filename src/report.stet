@@ -5,7 +5,7 @@ import ./corrections { Table }
 import ./groups { Groups }
 import ./judge { Goal }
 import ./pauli { Positions }
-import ./tally { Tally, correct_alike }
+import ./tally { Tally, correct_alike, stand_ins_correct_alike }
 import ./chance { Rate }
 import ./code { Code }
 import ./polynomial
@@ -36,7 +36,7 @@ pub spec fn Study.is_for(self, tuned_to: Rate?, mixes: [Mix], is_likeliest: Bool
     and @risks.size == mixes.size
     and (every at, mix in mixes { @risks[at].mix == mix })
     and if is_likeliest {
-      @table.shows_likeliest(goal, mixes) and @table.shows_what_is_made(mixes[0].bias)
+      @table.shows_likeliest(goal, mixes[0].bias) and @table.shows_what_is_made(mixes[0].bias)
     }
 }
 
@@ -52,7 +52,7 @@ pub fn Study.new(
   claim identical(result.table.code, old stabilizer)
   claim any corrections.best(_, _, _) returned best {
     if is_likeliest {
-      result.table.stands_in_for(best, mixes)
+      result.table.stands_in_for(best, mixes[0].bias)
     } else {
       identical(result.table, best)
     }
@@ -68,7 +68,9 @@ pub fn Study.new(
 
   groups = Groups(stabilizer)
   usual = corrections.best(groups, goal, mixes[0].bias)
-  table = if is_likeliest { usual.with_likeliest(goal, mixes) } else { usual }
+  spec before = usual
+  table = if is_likeliest { usual.with_likeliest(goal, mixes[0].bias) } else { usual }
+  proof if is_likeliest { stand_ins_correct_alike(table, before, mixes[0].bias) }
   tally = Tally(table)
   risks = mixes.map(mix => Risk(table, tally, mix))
   Study { name, groups, tuned_to, table, tally, risks }
@@ -84,8 +86,11 @@ pub proof fn only_the_first_mix_decides(
   is_likeliest: Bool,
 ) {
   require mixes.size > 0, others.size > 0, mixes[0] == others[0]
-  claim Study(name, stabilizer, tuned_to, mixes, is_likeliest).table.by_signal
-    == Study(name, stabilizer, tuned_to, others, is_likeliest).table.by_signal
+  claim if Study(name, stabilizer, tuned_to, mixes, is_likeliest) returns one {
+    if Study(name, stabilizer, tuned_to, others, is_likeliest) returns other {
+      one.table.by_signal == other.table.by_signal
+    }
+  }
 }
 
 fn heading(study: Study) -> Text {

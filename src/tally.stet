@@ -1,13 +1,13 @@
 // Tries a table of corrections on every error.
 part proofs/tally
 
-import ./bias { Bias, Mix }
+import ./bias { Bias }
 import ./chance { Chance }
-import ./code { is_product, products_are_silent, signal_of }
+import ./code { is_product, products_are_closed, products_are_silent, signal_of }
 import ./corrections { Table }
 import ./groups { group_of }
-import ./judge { Goal, low_noise_lead, weigh_alike }
-import ./noise { error_share, exact_share, joint_share, odds_give_the_share, share_by_size }
+import ./judge { Goal, low_noise_lead }
+import ./noise { error_share, exact_share, joint_share, odds_give_the_share }
 import ./odds { Odds, are_odds_of, even_odds, kind_of, odds_by_kind }
 import ./pauli {
   Counts, Pauli, Positions, identity, max_positions, no_counts, pattern_count, product, weight,
@@ -185,28 +185,23 @@ pub proof fn even_odds_are_counts(tally: Tally, table: Table, bias: Bias, size: 
   listed_as_counted(table, pattern_count(table.code.positions), size, false)
 }
 
-// Putting the likeliest errors in a table changes none of its counts, and no chance under any of
-// the mixes.
-pub proof fn stand_ins_change_no_number(
-  table: Table,
-  usual: Table,
-  mixes: [Mix],
-  mix: Mix,
-  rate: Chance,
-  size: Int,
-) {
-  spec all = pattern_count(table.code.positions)
+// Putting the likeliest errors in a table changes the outcome of no error. So it changes none of
+// the counts, and no chance under any mix, since those follow from the lists of outcomes.
+pub proof fn stand_ins_correct_alike(table: Table, usual: Table, bias: Bias) {
+  require table.stands_in_for(usual, bias)
+  claim correct_alike(table, usual)
+  claim successes(table) == successes(usual) and failures(table) == failures(usual)
 
-  require table.stands_in_for(usual, mixes), mixes.has(mix), 0 <= size <= max_positions
+  prove every error in 0..pattern_count(table.code.positions) {
+    is_undone(table, error) == is_undone(usual, error)
+  } by {
+    signal = signal_of(table.code.independent, error)
+    shift = product(usual.by_signal[signal], table.by_signal[signal])
+    prove product(product(error, usual.by_signal[signal]), shift)
+      == product(error, table.by_signal[signal])
+    products_are_closed(table.code.checks, product(error, usual.by_signal[signal]), shift)
+  }
 
-  claim count_below(table, all, size, true) == count_below(usual, all, size, true)
-  claim count_below(table, all, size, false) == count_below(usual, all, size, false)
-  claim mix.bias.odds_of_size(successes(table), size)
-    == mix.bias.odds_of_size(successes(usual), size)
-  claim mix.bias.odds_of_size(failures(table), size) == mix.bias.odds_of_size(failures(usual), size)
-  claim failure_share(table, rate, mix.bias) == failure_share(usual, rate, mix.bias)
-
-  counts_are_kept(table, usual, mix.bias, size)
-  odds_are_kept(table, usual, mix.bias, size)
-  failure_is_kept(table, usual, mix.bias, rate)
+  listed_alike(table, usual, pattern_count(table.code.positions), true)
+  listed_alike(table, usual, pattern_count(table.code.positions), false)
 }

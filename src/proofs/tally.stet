@@ -266,122 +266,14 @@ proof fn ahead_after_ties(table: Table, other: Table, bias: Bias, size: Int) {
   }
 }
 
-spec fn are_alike(table: Table, other: Table, bias: Bias) -> Bool {
-  identical(table.code, other.code) and every signal, correction in table.by_signal {
-    weigh_alike(table.code, bias, correction, other.by_signal[signal])
-  }
-}
-
-proof fn one_more_worth(table: Table, error: Pauli, outcome: Bool, worth: fn(Pauli) -> Int) {
-  claim errors_below(table, error + 1, outcome).sum(worth)
-    == errors_below(table, error, outcome).sum(worth)
-      + if is_undone(table, error) == outcome { worth(error) } else { 0 }
-
-  one_more_listed(table, error, outcome)
-}
-
-proof fn outcomes_add_up(table: Table, end: Int, worth: fn(Pauli) -> Int) {
-  require 0 <= end <= pattern_count(table.code.positions)
-  claim errors_below(table, end, true).sum(worth) + errors_below(table, end, false).sum(worth)
-    == range_list(0, end).sum(error => worth(error))
+proof fn listed_alike(table: Table, other: Table, end: Int, outcome: Bool) {
+  require correct_alike(table, other), 0 <= end <= pattern_count(table.code.positions)
+  claim errors_below(table, end, outcome) == errors_below(other, end, outcome)
   decreases end
 
   if end > 0 {
-    outcomes_add_up(table, end - 1, worth)
-    one_more_worth(table, end - 1, true, worth)
-    one_more_worth(table, end - 1, false, worth)
+    listed_alike(table, other, end - 1, outcome)
+    one_more_listed(table, end - 1, outcome)
+    one_more_listed(other, end - 1, outcome)
   }
-}
-
-// If two tables' groups are worth the same, signal by signal, so are their outcomes.
-proof fn worth_is_kept(table: Table, other: Table, worth: fn(Pauli) -> Int) {
-  require identical(table.code, other.code)
-  require every signal in 0..table.by_signal.size {
-    undone_by(table, signal).sum(worth) == undone_by(other, signal).sum(worth)
-  }
-
-  claim failures(table).sum(worth) == failures(other).sum(worth)
-  claim successes(table).sum(worth) == successes(other).sum(worth)
-
-  failures_are_the_rest(table, worth)
-  failures_are_the_rest(other, worth)
-  sum_same(
-    range_list(0, table.by_signal.size),
-    signal => undone_by(table, signal).sum(worth),
-    signal => undone_by(other, signal).sum(worth),
-  )
-  outcomes_add_up(table, pattern_count(table.code.positions), worth)
-  outcomes_add_up(other, pattern_count(table.code.positions), worth)
-}
-
-proof fn odds_are_kept(table: Table, other: Table, bias: Bias, size: Int) {
-  require are_alike(table, other, bias), 0 <= size <= max_positions
-  claim bias.odds_of_size(failures(table), size) == bias.odds_of_size(failures(other), size)
-  claim bias.odds_of_size(successes(table), size) == bias.odds_of_size(successes(other), size)
-
-  worth_is_kept(table, other, error => if weight(error) == size { bias.odds(error) } else { 0 })
-}
-
-proof fn ones_count(errors: [Pauli], size: Int) {
-  claim errors.sum(error => if weight(error) == size { 1 } else { 0 })
-    == errors.count(error => weight(error) == size)
-}
-
-proof fn ones_count_a_group(table: Table, signal: Int, size: Int) {
-  require 0 <= signal < table.by_signal.size, 0 <= size <= max_positions
-  claim undone_by(table, signal).sum(error => if weight(error) == size { 1 } else { 0 })
-    == groups.count_group(table.code.products.keys(), table.by_signal[signal])[size]
-}
-
-proof fn counts_are_kept(table: Table, other: Table, bias: Bias, size: Int) {
-  spec all = pattern_count(table.code.positions)
-
-  require are_alike(table, other, bias), 0 <= size <= max_positions
-
-  claim count_below(table, all, size, true) == count_below(other, all, size, true)
-  claim count_below(table, all, size, false) == count_below(other, all, size, false)
-
-  prove every signal in 0..table.by_signal.size {
-    undone_by(table, signal).sum(error => if weight(error) == size { 1 } else { 0 })
-      == undone_by(other, signal).sum(error => if weight(error) == size { 1 } else { 0 })
-  } by {
-    // Each side is one of its group's counts.
-    ones_count_a_group(table, signal, size)
-    ones_count_a_group(other, signal, size)
-  }
-
-  worth_is_kept(table, other, error => if weight(error) == size { 1 } else { 0 })
-
-  // For each table and outcome, that worth counts its list of errors, and so does the tally.
-  ones_count(successes(table), size)
-  ones_count(successes(other), size)
-  ones_count(failures(table), size)
-  ones_count(failures(other), size)
-  listed_as_counted(table, all, size, true)
-  listed_as_counted(table, all, size, false)
-  listed_as_counted(other, all, size, true)
-  listed_as_counted(other, all, size, false)
-}
-
-proof fn failure_is_kept(table: Table, other: Table, bias: Bias, rate: Chance) {
-  spec positions = table.code.positions
-
-  require are_alike(table, other, bias)
-
-  claim failure_share(table, rate, bias) == failure_share(other, rate, bias)
-
-  prove every signal in 0..table.by_signal.size {
-    joint_share(rate, bias, positions, undone_by(table, signal))
-      == joint_share(rate, bias, positions, undone_by(other, signal))
-  } by {
-    prove weigh_alike(table.code, bias, table.by_signal[signal], other.by_signal[signal])
-
-    // Both groups' shares follow from their odds.
-    groups.groups_fit(table.code, table.by_signal[signal])
-    groups.groups_fit(table.code, other.by_signal[signal])
-    share_by_size(rate, bias, positions, undone_by(table, signal))
-    share_by_size(rate, bias, positions, undone_by(other, signal))
-  }
-
-  worth_is_kept(table, other, error => error_share(rate, bias, positions, error))
 }
