@@ -21,6 +21,37 @@ expect_quick() {
   fi
 }
 
+# Draws a code with each number of checks, from none to ten, and the same ones on every run.
+awk 'function draw() { seed = seed * 16807 % 2147483647; return substr("IXYZ", seed % 4 + 1, 1) }
+  function conflict(a, b,   at, letters, clashes) {
+    for (at = 1; at <= 10; at++) {
+      letters = substr(a, at, 1) substr(b, at, 1)
+      if (letters !~ /I|XX|YY|ZZ/) clashes++
+    }
+    return clashes % 2
+  }
+  BEGIN {
+    seed = 2027
+    for (wanted = 0; wanted <= 10; wanted++) {
+      print "IIIIIIIIII" > ("drawn" wanted)
+      for (kept = 0; kept < wanted;) {
+        check = ""
+        while (length(check) < 10) check = check draw()
+        for (at = 0; at < kept && !conflict(check, checks[at]);) at++
+        if (at == kept) print (checks[kept++] = check) > ("drawn" wanted)
+      }
+    }
+  }'
+
+expect_quick "$(seq -f '-p %g/99' 0 99)" drawn* -m 1:2:3
+expect_quick "$(seq -f '-p %g/100' 100 -1 1)" drawn* -m 0:1:1
+expect_quick "$(seq -f '-p 1e-%g' 100)" drawn* -m 1000:1:1
+expect_quick "$(seq -f '-p %g/101' 100)" drawn* -m 1e-20:1:1e20
+expect_quick "$(seq -f '-p %g/100' 100)" drawn* -m 1:1:1
+
+# With nearly equal shares, all groups are nearly as likely at rates near 3/4.
+expect_quick "$(seq -f '-p %g/1000' 701 800)" drawn* -m 100:101:102
+
 for check in XZZXI IXZZX XIXZZ ZXIXZ; do printf '%s\n' "${check}IIIII" "IIIII${check}"; done > pair
 printf '%s\n' ZZIIIIIIII IZZIIIIIII IIZZIIIIII IIIZZIIIII IIIIZZIIII IIIIIZZIII IIIIIIZZII \
   IIIIIIIZZI IIIIIIIIZZ > rep
