@@ -31,7 +31,7 @@ pub proof fn powers_agree(base: Int, exponent: Int) {
   claim big.power(base, exponent) == base.power(exponent)
 }
 
-spec fn exact_odds(kind: Kind, bias: Bias) -> Int {
+pub spec fn exact_odds(kind: Kind, bias: Bias) -> Int {
   bias.x.value().power(xs(kind)) * bias.y.value().power(ys(kind)) * bias.z.value().power(zs(kind))
 }
 
@@ -45,7 +45,7 @@ fn kind_odds(kind: Kind, bias: Bias) -> Nat {
   bias.x.pow(xs(kind)).mul(bias.y.pow(ys(kind))).mul(bias.z.pow(zs(kind)))
 }
 
-proof fn kind_gives_the_odds(error: Pauli, bias: Bias) {
+pub proof fn kind_gives_the_odds(error: Pauli, bias: Bias) {
   claim exact_odds(kind_of(error), bias) == bias.odds(error)
 }
 

@@ -1,6 +1,6 @@
 part of judge
 
-proof fn counts_are_even_odds(products: [Pauli], error: Pauli, bias: Bias) {
+pub proof fn counts_are_even_odds(products: [Pauli], error: Pauli, bias: Bias) {
   require bias.is_even()
   claim every size in 0..=max_positions {
     bias.odds_of_size(group_of(products, error), size) == count_group(products, error)[size]
