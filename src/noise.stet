@@ -65,7 +65,7 @@ pub type Noise {
   pub readonly rate: Chance,
   pub readonly bias: Bias,
   pub readonly positions: Positions,
-  shares: List<Nat>,
+  pub readonly shares: List<Nat>,
 }
   claim @shares.size == @positions + 1
   claim every size, share in @shares { share.value() == size_share(@rate, @bias, @positions, size) }

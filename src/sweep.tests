@@ -1,0 +1,40 @@
+import ./known_codes { bias_of, code_of }
+import ./model { DrawnShares, Letter, Width }
+
+fn exactly(text: Str) -> Chance { chance.parse(text) else panic("not a chance") }
+
+// Of the errors on one position, returns the likeliest at each rate.
+fn likeliest_letters(mix: Str, rates: [Str]) -> Text {
+  shares = bias.parse(mix) else panic("not a mix")
+  sweep = Sweep(code_of("I"), shares, rates.map(rate => exactly(rate)))
+  sweep.leads([0, 1, 2, 3]).map(lead => pauli.text(lead.leader, 1)).join("")
+}
+
+expect likeliest_letters("1:2:1", ["0", "1", "0.6", "0.7", "1e-999"]) == "IYIYI"
+expect likeliest_letters("1:1:1", []) == ""
+
+test "a lead that's too slight for the leading bits still counts" {
+  expect likeliest_letters("1:1:1", ["0.74{"9".repeat(40)}", "0.75{"0".repeat(40)}1"]) == "IX"
+  expect likeliest_letters("1:1:1.{"0".repeat(40)}1", ["0.9"]) == "Z"
+}
+
+test "the lead at each rate has the model's greatest share" (
+  width: Width,
+  rows: List<[Letter; 4]>,
+  drawn: DrawnShares?,
+  picked: List<[Letter; 4]>,
+) {
+  checks = model.drawn_code(width, rows)
+  shares = if drawn is some(given) { model.shares_of(given) } else { model.equal_shares }
+  leaders = model.drawn_checks(width, picked)
+  harmless = model.products(checks)
+  groups = leaders.map(leader => harmless.map(other => model.times(leader, other)))
+  weighed = groups.map(group => model.weighed(group, width, shares))
+
+  rates = List.filled_by(21, hits => exactly("{hits}/20"))
+  sweep = Sweep(code_of(checks.join(" ")), bias_of(shares), rates)
+  for hits, lead in sweep.leads(leaders.map(leader => pauli.parse(leader))) {
+    most = weighed.map(totals => model.odds(totals, shares, hits, 20)).max() else panic("no group")
+    expect lead.share.decimal() == "{most}"
+  }
+}
