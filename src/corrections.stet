@@ -18,6 +18,19 @@ pub type Table { pub readonly code: Code, pub readonly by_signal: List<Pauli> }
       and signal_of(@code.independent, correction) == signal
   }
 
+// Any list that has an error for each signal makes a table.
+pub proof fn is_a_table(code: Code, by_signal: List<Pauli>) {
+  require by_signal.size == 1 << code.independent.size
+  require every signal, correction in by_signal {
+    correction < pattern_count(code.positions) and signal_of(code.independent, correction) == signal
+  }
+
+  claim any table: Table { identical(table.code, code) and table.by_signal == by_signal }
+
+  table = Table { code, by_signal }
+  prove identical(table.code, code) and table.by_signal == by_signal
+}
+
 // Every error has a correction, and is never itself a better one.
 pub spec fn Table.is_best_for(self, goal: Goal, bias: Bias) -> Bool {
   every error in 0..pattern_count(@code.positions) {

@@ -122,6 +122,29 @@ pub spec fn failure_share(table: Table, rate: Chance, bias: Bias) -> Int {
   joint_share(rate, bias, table.code.positions, failures(table))
 }
 
+// The same for the chance that it doesn't.
+pub spec fn success_share(table: Table, rate: Chance, bias: Bias) -> Int {
+  joint_share(rate, bias, table.code.positions, successes(table))
+}
+
+// A table corrects the groups of its corrections, and nothing else.
+pub proof fn groups_give_the_success(table: Table, rate: Chance, bias: Bias) {
+  spec positions = table.code.positions
+  spec products = table.code.products.keys()
+
+  claim success_share(table, rate, bias) == table.by_signal.sum(
+    correction => joint_share(rate, bias, positions, group_of(products, correction))
+  )
+
+  share_is_the_rest(table, rate, bias)
+  outcomes_add_up(
+    table,
+    pattern_count(positions),
+    error => error_share(rate, bias, positions, error),
+  )
+  listed_by_signal(table, table.by_signal.size, rate, bias)
+}
+
 pub proof fn odds_give_the_failure(failed: Odds, table: Table, rate: Chance, bias: Bias) {
   require are_odds_of(failed, failures(table), bias)
   claim exact_share(rate, bias, table.code.positions, failed) == failure_share(table, rate, bias)

@@ -277,3 +277,41 @@ proof fn listed_alike(table: Table, other: Table, end: Int, outcome: Bool) {
     one_more_listed(other, end - 1, outcome)
   }
 }
+
+proof fn one_more_worth(table: Table, error: Pauli, outcome: Bool, worth: fn(Pauli) -> Int) {
+  claim errors_below(table, error + 1, outcome).sum(worth)
+    == errors_below(table, error, outcome).sum(worth)
+      + if is_undone(table, error) == outcome { worth(error) } else { 0 }
+
+  one_more_listed(table, error, outcome)
+}
+
+proof fn outcomes_add_up(table: Table, end: Int, worth: fn(Pauli) -> Int) {
+  require 0 <= end <= pattern_count(table.code.positions)
+  claim errors_below(table, end, true).sum(worth) + errors_below(table, end, false).sum(worth)
+    == range_list(0, end).sum(error => worth(error))
+  decreases end
+
+  if end > 0 {
+    outcomes_add_up(table, end - 1, worth)
+    one_more_worth(table, end - 1, true, worth)
+    one_more_worth(table, end - 1, false, worth)
+  }
+}
+
+proof fn listed_by_signal(table: Table, signals: Int, rate: Chance, bias: Bias) {
+  spec positions = table.code.positions
+  spec products = table.code.products.keys()
+
+  require 0 <= signals <= table.by_signal.size
+
+  claim range_list(0, signals)
+      .sum(signal => joint_share(rate, bias, positions, undone_by(table, signal)))
+    == table.by_signal[..signals].sum(
+      correction => joint_share(rate, bias, positions, group_of(products, correction))
+    )
+
+  decreases signals
+
+  if signals > 0 { listed_by_signal(table, signals - 1, rate, bias) }
+}

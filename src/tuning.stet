@@ -1,0 +1,87 @@
+// How much the best table for each of many rates corrects.
+part proofs/tuning
+
+import big { Nat }
+import ./bias { Bias }
+import ./chance { Chance }
+import ./code { Code, signal_of }
+import ./contenders { always_tie, has_contender }
+import ./corrections { Table, is_a_table }
+import ./groups { Groups, are_filed_right, group_of, groups_fit }
+import ./noise { share_by_size, size_share }
+import ./pauli { Pauli, pattern_count }
+import ./sweep { Lead, Sweep, group_share }
+import ./tally { groups_give_the_success, success_share }
+
+// Some table for the code corrects this share of the errors, and none corrects more.
+pub spec fn is_most_corrected(share: Int, code: Code, rate: Chance, bias: Bias) -> Bool {
+  (any table: Table {
+    identical(table.code, code) and success_share(table, rate, bias) == share
+  })
+    and every table: Table {
+      if identical(table.code, code) { success_share(table, rate, bias) <= share }
+    }
+}
+
+// The best corrections at one rate for the first signals, and the share that they correct.
+data Tuned { by_signal: List<Pauli>, corrected: Nat }
+
+spec fn Tuned.is_best_of(
+  self,
+  listed: [List<Pauli>],
+  code: Code,
+  rate: Chance,
+  bias: Bias,
+) -> Bool {
+  @by_signal.size == listed.size
+    and @corrected.value()
+      == @by_signal.sum(correction => group_share(code, rate, bias, correction))
+    and every signal, correction in @by_signal {
+      listed[signal].has(correction) and every leader in listed[signal] {
+        group_share(code, rate, bias, leader) <= group_share(code, rate, bias, correction)
+      }
+    }
+}
+
+// However many rates there are, this goes through the errors only once.
+pub fn most_corrected(groups: Groups, bias: Bias, rates: [Chance]) -> List<Nat> {
+  claim result.size == rates.size
+  claim every at, rate in rates {
+    is_most_corrected(result[at].value(), groups.code, rate, bias)
+  }
+
+  sweep = Sweep(groups.code, bias, rates)
+  listed = contenders.by_signal(groups, bias)
+  var tuned = List.filled(rates.size, Tuned { by_signal: [], corrected: Nat.zero() })
+  for signal, leaders in listed {
+    invariant tuned.size == rates.size
+    invariant every at, rate in rates {
+      tuned[at].is_best_of(listed[..signal], groups.code, rate, bias)
+    }
+
+    leads = sweep.leads(leaders)
+    for at, lead in leads {
+      invariant tuned.size == rates.size
+      invariant every other, rate in rates {
+        if other < at {
+          tuned[other].is_best_of(listed[..signal + 1], groups.code, rate, bias)
+        } else {
+          tuned[other].is_best_of(listed[..signal], groups.code, rate, bias)
+        }
+      }
+
+      spec before = tuned[at]
+      tuned[at].by_signal.push(lead.leader)
+      tuned[at].corrected = tuned[at].corrected.add(lead.share)
+      proof one_more_lead(before, tuned[at], listed, signal, sweep, rates[at], lead)
+    }
+  }
+
+  prove every at, rate in rates {
+    is_most_corrected(tuned[at].corrected.value(), groups.code, rate, bias)
+  } by {
+    best_groups_correct_most(tuned[at], listed, groups.code, rate, bias)
+  }
+
+  tuned.map(best => best.corrected)
+}
