@@ -1,4 +1,5 @@
-// Ranks codes by their chance of failure at one noise rate, under one mix.
+// Ranks codes by their chance of failure at each noise rate, under one mix.
+import big { Nat }
 import unicode
 import ./bias { Bias, Mix }
 import ./chance { Chance, Rate }
@@ -7,7 +8,11 @@ import ./corrections { Table }
 import ./noise { Noise, is_any_hit, unprotected }
 import ./ranking { is_ranking, least_first }
 import ./report { Study }
-import ./tally { Tally, failure_share, odds_give_the_failure, tuned_fails_least }
+import ./risk { Risk }
+import ./tally {
+  failure_share, odds_give_the_failure, odds_give_the_success, outcomes_trade_off, success_share,
+}
+import ./tuning { is_most_corrected }
 
 data Entry {
   name: Text,
@@ -43,36 +48,45 @@ spec fn Entry.describes(self, study: Study, rate: Chance, bias: Bias) -> Bool {
     and is_any_hit(@unprotected, rate, @stored)
 }
 
-fn Entry.new(study: Study, rate: Chance, bias: Bias) -> Entry {
+fn Entry.new(study: Study, risk: Risk, rate: Chance, most_corrected: Nat) -> Entry {
+  spec bias = risk.mix.bias
+  proved require risk.is_of(study.table)
+  proved require is_most_corrected(most_corrected.value(), study.table.code, rate, bias)
   claim result.describes(study, rate, bias)
 
   // Tuning never does harm.
   claim not result.failure.is_below(result.least_failure)
 
   stored = study.table.code.stored()
-  channel = Noise(rate, bias, study.table.code.positions)
-  failed = study.tally.weigh(study.table, bias).failed
-  tuned = corrections.best(study.groups, :at_rate(rate), bias)
-  tuned_failed = Tally(tuned).weigh(tuned, bias).failed
+  channel = Noise(rate, risk.mix.bias, study.table.code.positions)
+  failure = channel.chance_of(risk.odds.failed)
+  all = failure.numerator.add(channel.share(risk.odds.corrected))
 
-  // Both tallies give their table's failure, and no table beats the tuned one.
-  proof odds_give_the_failure(failed, study.table, rate, bias)
-  proof odds_give_the_failure(tuned_failed, tuned, rate, bias)
+  // Every table's two outcomes add up to that, so the one that corrects most fails least.
+  proof odds_give_the_failure(risk.odds.failed, study.table, rate, bias)
+  proof odds_give_the_success(risk.odds.corrected, study.table, rate, bias)
   prove every other: Table {
-    if identical(other.code, tuned.code) {
-      failure_share(tuned, rate, bias) <= failure_share(other, rate, bias)
+    if identical(other.code, study.table.code) {
+      failure_share(other, rate, bias) == all.value() - success_share(other, rate, bias)
     }
   } by {
-    tuned_fails_least(tuned, other, rate, bias)
+    outcomes_trade_off(study.table, other, rate, bias)
   }
 
-  Entry {
-    name: study.name,
-    stored,
-    failure: channel.chance_of(failed),
-    least_failure: channel.chance_of(tuned_failed),
-    unprotected: unprotected(rate, stored),
-  }
+  least = all.checked_sub(most_corrected) else panic("a chance is at most 1")
+  least_failure = Chance { numerator: least, denominator: failure.denominator }
+  Entry { name: study.name, stored, failure, least_failure, unprotected: unprotected(rate, stored) }
+}
+
+// Returns one code's entry at each rate.
+fn entries_by_rate(study: Study, rates: [Rate], mix: Mix) -> List<Entry> {
+  proved require study.has_risk_for(mix)
+  claim result.size == rates.size
+  claim every at, rate in rates { result[at].describes(study, rate.value, mix.bias) }
+
+  risk = study.risks.first_where(risk => risk.mix == mix) else panic("each mix was studied")
+  most_corrected = tuning.most_corrected(study.groups, mix.bias, rates.map(rate => rate.value))
+  List.filled_by(rates.size, at => Entry(study, risk, rates[at].value, most_corrected[at]))
 }
 
 fn Entry.verdict(self) -> Str {
@@ -102,16 +116,37 @@ fn layout(entries: [Entry], order: [Int], rate: Rate, mix: Mix) -> Text {
 }
 
 // Lists the code that fails least first. Codes that tie stay in the order given.
-pub fn section(studies: [Study], rate: Rate, mix: Mix) -> Text {
-  claim any layout(entries, order, shown_rate, shown_mix) returned text {
+fn section(entries: [Entry], rate: Rate, mix: Mix) -> Text {
+  claim any layout(shown, order, shown_rate, shown_mix) returned text {
     result == text
+      and shown == entries
       and shown_rate == rate
       and shown_mix == mix
-      and entries.size == studies.size
-      and (every at, study in studies { entries[at].describes(study, rate.value, mix.bias) })
       and is_ranking(order, entries.map(entry => entry.failure))
   }
 
-  entries = studies.map(study => Entry(study, rate.value, mix.bias))
   layout(entries, least_first(entries.map(entry => entry.failure)), rate, mix)
+}
+
+// Returns a section for each rate. A code is weighed at all the rates at once, since most of that
+// work is the same for each.
+pub fn sections(studies: [Study], rates: [Rate], mix: Mix) -> List<Text> {
+  proved require every study in studies { study.has_risk_for(mix) }
+  claim result.size == rates.size
+  claim every place, rate in rates {
+    any section(entries, shown_rate, shown_mix) returned text {
+      result[place] == text
+        and shown_rate == rate
+        and shown_mix == mix
+        and entries.size == studies.size
+        and every at, study in studies { entries[at].describes(study, rate.value, mix.bias) }
+    }
+  }
+
+  if rates.is_empty() { return [] }
+  by_study = studies.map(study => entries_by_rate(study, rates, mix))
+  List.filled_by(
+    rates.size,
+    place => section(by_study.map(entries => entries[place]), rates[place], mix),
+  )
 }

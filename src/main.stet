@@ -60,6 +60,10 @@ fn read_study(file: cli.File?, tune: Rate?, mixes: [Mix], is_likeliest: Bool) ->
 }
 
 fn output(studies: [Study], rates: [Rate], mixes: [Mix], is_brief: Bool) -> Text {
+  proved require every mix in mixes {
+    every study in studies { study.has_risk_for(mix) }
+  }
+
   // No code, rate or mix is left out, or has another put in its place.
   claim every study in studies {
     any report.sections(shown, lists_corrections) returned _ {
@@ -68,15 +72,13 @@ fn output(studies: [Study], rates: [Rate], mixes: [Mix], is_brief: Bool) -> Text
   }
 
   claim every mix in mixes {
-    every rate in rates {
-      any comparison.section(compared, shown_rate, shown_mix) returned _ {
-        identical(compared, studies) and shown_rate == rate and shown_mix == mix
-      }
+    any comparison.sections(compared, shown_rates, shown_mix) returned _ {
+      identical(compared, studies) and shown_rates == rates and shown_mix == mix
     }
   }
 
   reports = studies.flat_map(study => report.sections(study, not is_brief))
-  comparisons = mixes.flat_map(mix => rates.map(rate => comparison.section(studies, rate, mix)))
+  comparisons = mixes.flat_map(mix => comparison.sections(studies, rates, mix))
   (reports + comparisons).join("\n")
 }
 

@@ -40,6 +40,10 @@ pub spec fn Study.is_for(self, tuned_to: Rate?, mixes: [Mix], is_likeliest: Bool
     }
 }
 
+pub spec fn Study.has_risk_for(self, mix: Mix) -> Bool {
+  any risk in @risks { risk.mix == mix }
+}
+
 pub fn Study.new(
   name: Str,
   take stabilizer: Code,

@@ -3,11 +3,13 @@ import big { Integer }
 import ./bias { Bias, Mix }
 import ./chance { Chance }
 import ./corrections { Table }
+import ./odds { are_odds_of }
 import ./polynomial { share_at }
 import ./tally { Tally, Weighed, failure_share, failures, odds_give_the_failure, successes }
 
 pub data Risk {
   mix: Mix,
+  odds: Weighed,
   by_size: List<Chance>,        // given that just this many positions are hit
   coefficients: List<Integer>,  // of the failure polynomial
 }
@@ -20,7 +22,9 @@ spec fn is_failure_at_size(failure: Chance, table: Table, bias: Bias, size: Int)
 }
 
 pub spec fn Risk.is_of(self, table: Table) -> Bool {
-  @by_size.size == table.code.positions + 1
+  are_odds_of(@odds.corrected, successes(table), @mix.bias)
+    and are_odds_of(@odds.failed, failures(table), @mix.bias)
+    and @by_size.size == table.code.positions + 1
     and (every size, failure in @by_size { is_failure_at_size(failure, table, @mix.bias, size) })
     and @coefficients.size == table.code.positions + 1
     and every rate: Chance {
@@ -45,5 +49,5 @@ pub fn Risk.new(table: Table, tally: Tally, mix: Mix) -> Risk {
     odds_give_the_failure(failed, table, rate, mix.bias)
   }
 
-  Risk { mix, by_size, coefficients }
+  Risk { mix, odds: Weighed { corrected, failed }, by_size, coefficients }
 }

@@ -156,6 +156,38 @@ pub proof fn odds_give_the_failure(failed: Odds, table: Table, rate: Chance, bia
   odds_give_the_share(rate, bias, table.code.positions, failed, failures(table))
 }
 
+pub proof fn odds_give_the_success(corrected: Odds, table: Table, rate: Chance, bias: Bias) {
+  require are_odds_of(corrected, successes(table), bias)
+  claim exact_share(rate, bias, table.code.positions, corrected) == success_share(table, rate, bias)
+
+  prove every error in successes(table) { weight(error) <= table.code.positions } by {
+    pauli.width_laws(error, error, table.code.positions)
+  }
+
+  odds_give_the_share(rate, bias, table.code.positions, corrected, successes(table))
+}
+
+// Whatever one table corrects more than another, it fails on less.
+pub proof fn outcomes_trade_off(table: Table, other: Table, rate: Chance, bias: Bias) {
+  spec positions = table.code.positions
+
+  require identical(table.code, other.code)
+
+  claim success_share(table, rate, bias) + failure_share(table, rate, bias)
+    == success_share(other, rate, bias) + failure_share(other, rate, bias)
+
+  outcomes_add_up(
+    table,
+    pattern_count(positions),
+    error => error_share(rate, bias, positions, error),
+  )
+  outcomes_add_up(
+    other,
+    pattern_count(positions),
+    error => error_share(rate, bias, positions, error),
+  )
+}
+
 // No other table for the code fails less often than one that's tuned to the rate and the bias.
 pub proof fn tuned_fails_least(table: Table, other: Table, rate: Chance, bias: Bias) {
   require identical(table.code, other.code), table.is_best_for(:at_rate(rate), bias)
