@@ -25,6 +25,7 @@ None.
    same errors as the table shown without it. A run without it does none of its work.
 10. Adding, removing or reordering the mixes after the first never changes the table, with or without
     `--likeliest`.
+11. A further rate never goes through a code's errors again, so that a sweep stays quick.
 
 ## Other rules that a user would notice
 

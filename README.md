@@ -52,7 +52,13 @@ own with chance p, by X, Y or Z alike unless there's a mix.
 
 `fails` is the chance that any stored qubit is spoiled with the reported table, and `if tuned` is that
 chance with the best table for this rate. `unprotected` is for as many qubits with no code, and the
-verdict sets `fails` against it.
+verdict sets `fails` against it. Those qubits get no correction at all, not even a fixed guess. So at
+rates above 1/2, a code that checks nothing can get "helps", just by guessing that they were hit.
+
+For a plot, give all the rates in one run. A code's errors are added up once for each mix, so at ten
+positions a hundred rates take only two or three times as long as none. A sweep is slower where both
+the shares and the rates run to hundreds of digits, or where the shares agree to many digits and the
+rates crowd as closely around 3/4.
 
 With no file, the code is read from standard input. The exit code is 1 if a code is refused, 2 for a
 bad option or a file that can't be read, and 3 if the report can't be written. If a pipe's reader
@@ -206,6 +212,7 @@ at the functions that lay out text. So these are only tested:
   any tie left between groups is settled in the same way.
 - That the chances of all errors add up to 1.
 - That a code which stores nothing never fails, and has no distance.
+- That a sweep of rates is quick, which test/sweep.sh times.
 
 All that's printed, but for its spacing, is compared with a slow model (src/model.tests and
 src/model_output.tests) on generated options, mixes and codes of up to four positions, and on two
@@ -215,4 +222,5 @@ examples, and test/largest.sh runs ten positions.
 ## What's checked on every run
 
 The command would stop with a panic, and print no report, if a signal in a table had no error that
-gives it, if a chance exceeded 1 or had a denominator of zero, or if a count overflowed.
+gives it, if a chance exceeded 1 or had a denominator of zero, or if a count, or a quick bound on a
+long number, overflowed.

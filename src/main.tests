@@ -237,6 +237,13 @@ test "so does a tuned comparison of codes that are wider than the generated ones
   expect_model(files, Run { tune: 16, rates: [each(2, 19)], mixes, is_brief: false })
 }
 
+test "so does a sweep of every twentieth, in which the best tables change" with scenarios {
+  files = [File { name: "pairs", checks: ["ZZI", "XXX"] }, File { name: "one", checks: ["XY"] }]
+  rates: List<Twentieths> = List.filled_by(21, step => step * 8 % 21)
+  mixes = each(List<model.Shares>(), [[1, 2, 9], [0, 3, 2]])
+  expect_model(files, Run { tune: none, rates, mixes, is_brief: true })
+}
+
 test "the last rate to tune to is the one that counts" with scenarios {
   with_tool(() => {
     expect run_command("five -t 0.1 -t 0.9")
