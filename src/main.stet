@@ -14,13 +14,14 @@ import ./report { Study }
 // position at the given rate, by X, Y or Z alike unless there's a mix. With --mix 1:1:100 it makes
 // a hundred Zs to each X or Y. Corrections are chosen for the first mix, and tried under every mix.
 // With --likeliest, each is the likeliest error that differs from the usual correction by a product
-// of checks, under the first mix and at the --tune rate or low noise. It corrects the same errors.
+// of checks, under the first mix and at the --tune rate or low noise. No other error is shown, even
+// if it's likelier, so the table corrects the same errors as the usual one, without the option.
 data Options {
   files: List<cli.File>,
   rates: List<Rate>,  // compare the codes at this noise rate
   mixes: List<Mix>,   // split the hits among X, Y and Z in these proportions
   tune: Rate?,        // choose the corrections for this noise rate, and not for low noise
-  likeliest: Bool,    // show the likeliest error in each usual correction's group
+  likeliest: Bool,    // show the likeliest error that does what each usual correction does
   brief: Bool,        // leave out the tables of corrections
 }
 
