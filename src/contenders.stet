@@ -77,7 +77,6 @@ pub fn by_signal(groups: Groups, bias: Bias) -> List<List<Pauli>> {
     has_contender(code, bias, listed, error)
   } by {
     signal = signal_of(code.independent, error)
-    prove is_led(code, all, error)
     leader_stands_for(code, bias, all[signal], listed[signal], error)
   }
 

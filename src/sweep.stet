@@ -99,6 +99,7 @@ fn Sweep.curve(self, leader: Pauli) -> Odds {
 
   var curve = even_odds(no_counts)
   for at, factor in @products {
+    // The curve has the errors so far.
     invariant are_shares_of(curve, @halfway, group_of(@products[..at], leader))
 
     error = product(leader, factor)
@@ -162,7 +163,6 @@ pub fn Sweep.leads(self, leaders: [Pauli]) -> List<Lead> {
     curve = @curve(leaders[next])
     rough_curve = curve.map(share => Rough(share))
     for at, gauge in @gauges {
-      invariant leads.size == @rates.size
       invariant every other, rate in @rates {
         if other < at {
           @is_lead(leads[other], rate, leaders[..next + 1])

@@ -257,6 +257,7 @@ pub proof fn stand_ins_correct_alike(table: Table, usual: Table, bias: Bias) {
     products_are_closed(table.code.checks, product(error, usual.by_signal[signal]), shift)
   }
 
+  // So each outcome has the same list.
   listed_alike(table, usual, pattern_count(table.code.positions), true)
   listed_alike(table, usual, pattern_count(table.code.positions), false)
 }

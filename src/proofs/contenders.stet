@@ -28,6 +28,7 @@ proof fn made_alike_always_tie(products: [Pauli], bias: Bias, a: Pauli, b: Pauli
   prove every size in 0..=max_positions {
     bias.odds_of_size(group_of(products, a), size) == bias.odds_of_size(group_of(products, b), size)
   } by {
+    // Both groups' odds follow from their kinds.
     kinds_give_the_odds(products, a, bias, size)
     kinds_give_the_odds(products, b, bias, size)
     permutation_sum(
@@ -58,8 +59,6 @@ proof fn leader_stands_for(code: Code, bias: Bias, leaders: [Pauli], kept: [Paul
   } by {
     one_group(code, leader, error, bias, size)
   }
-
-  prove always_tie(products, bias, alike, error)
 }
 
 // With even shares, so does the candidate that has its group's counts.
@@ -71,7 +70,6 @@ proof fn candidate_stands_for(groups: Groups, bias: Bias, error: Pauli) {
   claim groups.by_signal.get(signal_of(groups.code.independent, error)) is some(candidates)
     and any leader in candidates.values() { always_tie(products, bias, leader, error) }
 
-  prove is_listed(groups.code, groups.by_signal, error)
   candidates = groups.by_signal[signal_of(groups.code.independent, error)]
   leader = candidates[count_group(products, error)]
   counts_are_even_odds(products, leader, bias)

@@ -29,7 +29,6 @@ proof fn none_is_likelier(code: Code, likelihood: Likelihood, usual: Pauli, show
     products_are_closed(code.checks, product(usual, shown), factor)
     prove products.has(product(product(usual, shown), factor))
     prove product(usual, product(product(usual, shown), factor)) == product(shown, factor)
-    prove not likelihood.ranks_above(product(shown, factor), shown)
   }
 }
 
@@ -65,10 +64,6 @@ proof fn likeliest_are_made(table: Table, goal: Goal, bias: Bias) {
   } by {
     correction = table.by_signal[signal_of(table.code.independent, error)]
     if bias.makes(error) and not bias.makes(correction) {
-      prove every factor in table.code.products.keys() {
-        not bias.makes(product(correction, factor))
-      }
-
       made_beats_unmade(goal, bias, table.code, error, correction)
     }
   }

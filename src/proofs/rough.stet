@@ -16,7 +16,5 @@ proof fn lining_up(a: Rough, b: Rough, shift: Size) {
     big.power_of_two_is_shift(taken)
     big.power_of_two_is_monotonic(taken, drop)
     big.exponents_add(2, drop, a.shift + b.shift)
-    prove digits <= ((digits >> taken) + 1) * power(2, taken)
-    prove digits <= ((digits >> taken) + 1) * power(2, drop)
   }
 }

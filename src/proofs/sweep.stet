@@ -48,7 +48,6 @@ proof fn one_more_share(
   claim are_shares_of(after, noise, group_of(factors + [factor], leader))
 
   prove group_of(factors + [factor], leader) == group_of(factors, leader) + [error]
-  noise.bias.one_more_error(group_of(factors, leader), error)
 }
 
 // A size's share is the rate's factors times the bias's.
@@ -64,8 +63,6 @@ proof fn share_splits(rate: Chance, unit: Bias, halfway: Noise, size: Int, odds:
 
   missed = rate.denominator.value() - rate.numerator.value()
   prove Int(1).power(size) == 1
-  prove size_share(halfway.rate, halfway.bias, positions, size)
-    == halfway.bias.whole().power(positions - size)
   power_of_product(missed, halfway.bias.whole(), positions - size)
 }
 
@@ -92,12 +89,6 @@ proof fn halfway_gives_the_share(
   } by {
     share_splits(rate, unit, halfway, size, bias.odds_of_size(errors, size))
   }
-
-  sum_same(
-    range_list(0, positions + 1),
-    size => size_share(rate, unit, positions, size) * curve[size].value(),
-    size => size_share(rate, bias, positions, size) * bias.odds_of_size(errors, size),
-  )
 }
 
 proof fn halfway_is_a_curve(sweep: Sweep, curve: Odds, leader: Pauli) {
@@ -116,11 +107,6 @@ proof fn halfway_is_a_curve(sweep: Sweep, curve: Odds, leader: Pauli) {
   }
 }
 
-proof fn products_grow(a: Int, b: Int, most_a: Int, most_b: Int) {
-  require 0 <= a <= most_a, 0 <= b <= most_b
-  claim a * b <= most_a * most_b
-}
-
 proof fn bounds_cover_the_share(gauge: Gauge, curve: Odds, rough_curve: [Rough]) {
   spec noise = gauge.noise
   spec factors = gauge.rough_shares
@@ -130,18 +116,6 @@ proof fn bounds_cover_the_share(gauge: Gauge, curve: Odds, rough_curve: [Rough])
 
   claim exact_share(noise.rate, noise.bias, noise.positions, curve)
     <= range_list(0, factors.size).sum(at => factors[at].most() * rough_curve[at].most())
-
-  prove every size in 0..factors.size {
-    size_share(noise.rate, noise.bias, noise.positions, size) * curve[size].value()
-      <= factors[size].most() * rough_curve[size].most()
-  } by {
-    products_grow(
-      noise.shares[size].value(),
-      curve[size].value(),
-      factors[size].most(),
-      rough_curve[size].most(),
-    )
-  }
 
   sum_le(
     range_list(0, factors.size),

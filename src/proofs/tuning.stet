@@ -36,6 +36,8 @@ proof fn no_group_is_likelier(
 
   leader =
     listed[signal].first_where(leader => always_tie(products, bias, leader, error)) else return
+
+  // Both groups' shares follow from their odds.
   groups_fit(code, leader)
   groups_fit(code, error)
   share_by_size(rate, bias, code.positions, group_of(products, leader))
