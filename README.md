@@ -36,7 +36,7 @@ own with chance p, by X, Y or Z alike unless there's a mix.
 
 | Option | What it does |
 |-|-|
-| `-p`, `--rate RATE` | Compares the codes at this rate, such as 0.01, 1e-2 or 1/100. It can be repeated. |
+| `-p`, `--rate RATE` | Compares the codes at this rate from 0 to 1, such as 0.01, 1e-2 or 1/100. It can be repeated. |
 | `-m`, `--mix X:Y:Z` | Splits the hits among X, Y and Z in these proportions. It can be repeated. |
 | `-t`, `--tune RATE` | Chooses the corrections that are best at this rate, and not as the rate nears zero. |
 | `-l`, `--likeliest` | Shows the likeliest error that differs from the usual correction by a product of checks. |
@@ -107,8 +107,12 @@ that mix and rate. The counts of patterns include those that a share of zero rul
 
 ## The likeliest errors
 
-Errors that differ by a product of checks form a group, and any of them corrects the whole group. The
-usual correction is the lightest, which may be one that the mix never makes. With `--likeliest`, the
+Errors that differ by a product of checks form a group, and any of them corrects the whole group. So a
+signal gets its likeliest group, which needn't hold its likeliest single error. A tie at the `--tune`
+rate goes to the group that's likelier at low noise under the first mix, and then with equal shares.
+Any tie that's left goes to the group with the lightest error, and then the alphabetically first.
+
+The usual correction is that lightest error, even if the mix never makes it. With `--likeliest`, the
 table shows the likeliest error of that same group, so IZIIZ takes the place of IIYYI here:
 
     $ tmp/main codes/five-qubit.txt --mix 0:0:1 --likeliest | sed -n 4,8p
