@@ -1,5 +1,7 @@
+import ./helpers { read_bias }
+
 fn shares(text: Str) -> Text {
-  found = parse(text) else panic("not a mix")
+  found = read_bias(text)
   "{found.x} {found.y} {found.z}"
 }
 

@@ -1,8 +1,8 @@
-fn chance(text: Str) -> Chance { parse(text) else panic("not a chance") }
+import ./helpers { exactly }
 
 test "each way to write a number gives its exact value" {
   text = each("0.025", ".025", "0.0250", "25e-3", "2.5E-02", "0.00025e+2", "5/200")
-  expect chance(text).compare(chance("1/40")) == 0
+  expect exactly(text).compare(exactly("1/40")) == 0
 }
 
 test "what isn't a number from 0 to 1 is refused" {
@@ -17,8 +17,8 @@ test "a number outside the range is refused" {
 expect parse("1e-1000") is none
 expect parse("1e-9223372036854775808") is none
 
-expect chance("0.33333333333333333333").compare(chance("1/3")) == -1
-expect chance("1e-998").compare(chance("1e-999")) == 1
+expect exactly("0.33333333333333333333").compare(exactly("1/3")) == -1
+expect exactly("1e-998").compare(exactly("1e-999")) == 1
 
 table Printed  | text: Str    | expected: Str {
   zero         | "0"          | "0"
@@ -33,13 +33,13 @@ table Printed  | text: Str    | expected: Str {
 
 test "six digits are printed" {
   row = each(Printed.all)
-  expect chance(row.text).scientific() == row.expected
+  expect exactly(row.text).scientific() == row.expected
 }
 
 test "what's printed is within half of the last digit" (a: u32, b: u32) {
   numerator = Int(min(a, b)) + 1
   denominator = Int(max(a, b)) + 1
-  shown = chance("{numerator}/{denominator}").scientific()
+  shown = exactly("{numerator}/{denominator}").scientific()
   (mantissa, some(exponent)) = shown.cut('e') else panic("no exponent")
   digits = i128(mantissa.replace(".", "").to_int() else panic("no digits"))
   scale = i128(10.pow(5 - (exponent.to_int() else panic("no exponent"))))
@@ -52,15 +52,15 @@ type Exponent = Int where 0 <= it <= 999
 
 test "no digit of a long or a tiny rate is lost" (digits: List<Digit>, exponent: Exponent) {
   written = digits.map(digit => "{digit}").join("") + "7"
-  exact = chance("{written}/1{"0".repeat(written.size + exponent)}")
-  expect chance("0.{written}e-{exponent}").compare(exact) == 0
-  expect chance("0.{"0".repeat(exponent)}{written}").compare(exact) == 0
+  exact = exactly("{written}/1{"0".repeat(written.size + exponent)}")
+  expect exactly("0.{written}e-{exponent}").compare(exact) == 0
+  expect exactly("0.{"0".repeat(exponent)}{written}").compare(exact) == 0
 }
 
 test "a tie is broken by a digit far past those that are printed" (zeros: Exponent) {
   shown = "e-{(zeros + 1).zero_pad(2)}"
   start = "0.{"0".repeat(zeros)}"
-  expect chance("{start}1234565").scientific() == "1.23456{shown}"
-  expect chance("{start}1234565{"0".repeat(40)}1").scientific() == "1.23457{shown}"
-  expect chance("{start}1234574{"9".repeat(40)}").scientific() == "1.23457{shown}"
+  expect exactly("{start}1234565").scientific() == "1.23456{shown}"
+  expect exactly("{start}1234565{"0".repeat(40)}1").scientific() == "1.23457{shown}"
+  expect exactly("{start}1234574{"9".repeat(40)}").scientific() == "1.23457{shown}"
 }

@@ -1,5 +1,6 @@
 import ./bias { even }
-import ./known_codes { bias_of, code_of }
+import ./helpers { bias_of }
+import ./known_codes { code_of }
 import ./model { DrawnShares, Letter, Width }
 
 test "a code that checks nothing has one contender of each kind, or each size with even shares" {
@@ -14,7 +15,7 @@ test "each signal's contenders have all the odds that its groups have" (
   drawn: DrawnShares?,
 ) {
   checks = model.drawn_code(width, rows)
-  shares = if drawn is some(given) { model.shares_of(given) } else { model.equal_shares }
+  shares = model.shares_or_equal(drawn)
   listed = by_signal(Groups(code_of(checks.join(" "))), bias_of(shares))
   leaders = listed.flatten().map(leader => pauli.text(leader, width))
   expect weighed_groups(checks, shares, leaders)

@@ -1,8 +1,8 @@
 import ./bias { even }
-import ./known_codes { bias_of, bit_flip, code_of, five_qubit, goal_of, shor, steane }
+import ./helpers { bias_of, exactly, goal_of }
+import ./known_codes { bit_flip, checks_of, code_of, five_qubit, shor, steane }
 import ./model { DrawnShares, Letter, Shares, Width }
 import ./model_output { Twentieths }
-import ./chance
 
 fn written(table: Table) -> List<Text> {
   table.by_signal.map(correction => pauli.text(correction, table.code.positions))
@@ -23,7 +23,7 @@ test "a group with two light errors beats a group with one" {
 
 test "no error that's as good a correction is lighter, or as light and alphabetically earlier" {
   stabilizer = code_of(each(steane, shor, "XZZXIIII IXZZXIII XIXZZIII ZXIXZIII IIIIIZZI IIIIIIZZ"))
-  goal = each(Goal.low_noise, Goal.at_rate(chance.parse("0.9") else panic("not a chance")))
+  goal = each(Goal.low_noise, Goal.at_rate(exactly("0.9")))
   table = best(Groups(stabilizer), goal, even())
   products = stabilizer.products.keys()
   for error in 0..pattern_count(stabilizer.positions) {
@@ -46,7 +46,7 @@ test "a group is shown by its lightest error, even if the bias never makes that 
 
 test "if a signal never occurs, it's corrected as with no options" {
   flip = Groups(code_of(bit_flip))
-  goal = each(Goal.low_noise, Goal.at_rate(chance.parse("0.9") else panic("not a chance")))
+  goal = each(Goal.low_noise, Goal.at_rate(exactly("0.9")))
   expect written(best(flip, goal, bias_of([0, 0, 1])))[1..] == ["IIX", "XII", "IXI"]
 }
 
@@ -94,6 +94,6 @@ test "the likeliest errors match the model's" (
 }
 
 test "so do those where many errors and groups tie" {
-  checks = each("XXX XYY", "XXX IZZ", "ZZY", "IYZI XZYZ", bit_flip).words().map(word => "{word}")
+  checks = checks_of(each("XXX XYY", "XXX IZZ", "ZZY", "IYZI XZYZ", bit_flip))
   expect_model(checks, each([1, 1, 1], [0, 1, 0], [0, 1, 1], [1, 0, 2]), each(none, 0, 15, 20))
 }

@@ -1,4 +1,5 @@
-import ./known_codes { bias_of, bit_flip, code_of, five_qubit, goal_of }
+import ./helpers { bias_of, goal_of }
+import ./known_codes { bit_flip, code_of, five_qubit }
 import ./model { Shares }
 import ./model_output { Twentieths }
 

@@ -1,5 +1,6 @@
 // These tests run the real main on a simulated machine.
 import server/scenarios { CommandResult, run_command, start_command, write_file }
+import ./known_codes { checks_of }
 import ./model { DrawnShares, Letter, Width }
 import ./model_output { File, Run, Twentieths, mix_text }
 
@@ -1186,7 +1187,7 @@ test "further mixes change no table, and --likeliest corrects the same errors" (
 }
 
 test "that holds where many groups tie" with scenarios {
-  checks = each("XY", "YXX YYZ", "XXX IZZ", "IYZI XZYZ").words().map(word => "{word}")
+  checks = checks_of(each("XY", "YXX YYZ", "XXX IZZ", "IYZI XZYZ"))
   first: model.Shares = each([1, 1, 1], [0, 1, 1], [2, 1, 2])
   expect_one_table(checks, first, [[1, 5, 1], [1, 1, 5]], each(none, 18))
 }

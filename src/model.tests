@@ -99,6 +99,10 @@ pub fn shares_of(drawn: DrawnShares) -> Shares { [drawn[0], drawn[1], drawn[2]] 
 
 pub const equal_shares: Shares = [1, 1, 1]
 
+pub fn shares_or_equal(drawn: DrawnShares?) -> Shares {
+  if drawn is some(given) { shares_of(given) } else { equal_shares }
+}
+
 // The chance of these errors at the rate hits/trials, times (total * trials) for each position.
 pub fn odds(totals: [Int], shares: Shares, hits: Int, trials: Int) -> Int {
   var sum = 0

@@ -1,9 +1,7 @@
 import ./bias { even }
-import ./known_codes { bias_of, odds_of }
+import ./helpers { bias_of, exactly, odds_of }
 import ./model { DrawnShares }
 import ./odds { even_odds }
-
-fn exactly(text: Str) -> Chance { chance.parse(text) else panic("not a chance") }
 
 test "the five-qubit code's counts give the value of its polynomial" {
   // 10/10^2 - 200/9/10^3 + 160/9/10^4 - 128/27/10^5

@@ -1,4 +1,4 @@
-import ./known_codes { bias_of, odds_of }
+import ./helpers { bias_of, odds_of }
 
 fn weighed(errors: Str, shares: [Int; 3]) -> Text {
   totals = odds_of(errors.words().map(error => pauli.parse(error)), bias_of(shares))

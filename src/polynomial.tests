@@ -1,5 +1,5 @@
 import ./bias { even }
-import ./known_codes { bias_of }
+import ./helpers { bias_of }
 import ./model { DrawnShares }
 import ./model_output
 import ./odds { even_odds }

@@ -1,8 +1,6 @@
-import ./chance
+import ./helpers { exactly }
 
-fn order_of(written: Str) -> List<Int> {
-  least_first(written.words().map(word => chance.parse(word) else panic("not a chance")))
-}
+fn order_of(written: Str) -> List<Int> { least_first(written.words().map(word => exactly(word))) }
 
 expect order_of("").is_empty()
 expect order_of("1 1/3 0.33333333333333333333 0 1e-999") == [3, 4, 2, 1, 0]

@@ -1,12 +1,10 @@
-import ./known_codes { bias_of, code_of }
+import ./helpers { bias_of, every_twentieth, exactly, read_bias }
+import ./known_codes { code_of }
 import ./model { DrawnShares, Letter, Width }
-
-fn exactly(text: Str) -> Chance { chance.parse(text) else panic("not a chance") }
 
 // Of the errors on one position, returns the likeliest at each rate.
 fn likeliest_letters(mix: Str, rates: [Str]) -> Text {
-  shares = bias.parse(mix) else panic("not a mix")
-  sweep = Sweep(code_of("I"), shares, rates.map(rate => exactly(rate)))
+  sweep = Sweep(code_of("I"), read_bias(mix), rates.map(rate => exactly(rate)))
   sweep.leads([0, 1, 2, 3]).map(lead => pauli.text(lead.leader, 1)).join("")
 }
 
@@ -25,14 +23,13 @@ test "the lead at each rate has the model's greatest share" (
   picked: List<[Letter; 4]>,
 ) {
   checks = model.drawn_code(width, rows)
-  shares = if drawn is some(given) { model.shares_of(given) } else { model.equal_shares }
+  shares = model.shares_or_equal(drawn)
   leaders = model.drawn_checks(width, picked)
   harmless = model.products(checks)
   groups = leaders.map(leader => harmless.map(other => model.times(leader, other)))
   weighed = groups.map(group => model.weighed(group, width, shares))
 
-  rates = List.filled_by(21, hits => exactly("{hits}/20"))
-  sweep = Sweep(code_of(checks.join(" ")), bias_of(shares), rates)
+  sweep = Sweep(code_of(checks.join(" ")), bias_of(shares), every_twentieth())
   for hits, lead in sweep.leads(leaders.map(leader => pauli.parse(leader))) {
     most = weighed.map(totals => model.odds(totals, shares, hits, 20)).max() else panic("no group")
     expect lead.share.decimal() == "{most}"

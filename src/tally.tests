@@ -1,6 +1,7 @@
 import ./bias { even }
 import ./groups { Groups }
-import ./known_codes { bias_of, bit_flip, code_of, five_qubit, goal_of, shor, steane }
+import ./helpers { bias_of, goal_of }
+import ./known_codes { bit_flip, checks_of, code_of, five_qubit, shor, steane }
 import ./model { DrawnShares, Letter, Shares, Width, equal_shares }
 import ./model_output { Twentieths }
 
@@ -39,9 +40,7 @@ test "the table and its failures match the model's" (width: Width, rows: List<[L
 }
 
 test "so do those of codes that are wider than the generated ones" {
-  checks = each(five_qubit, "XZZXII IXZZXI YYYYYY", "XXXXXX ZZIIII IIZZII IIIIYY")
-    .words()
-    .map(word => "{word}")
+  checks = checks_of(each(five_qubit, "XZZXII IXZZXI YYYYYY", "XXXXXX ZZIIII IIZZII IIIIYY"))
   expect_model(checks, each(equal_shares, [0, 0, 1], [3, 0, 1], [1, 2, 9]), none)
 }
 
@@ -59,7 +58,7 @@ test "a table for a bias matches the model's" (
 }
 
 test "so does one where most groups tie, since they never occur" {
-  checks = each(five_qubit, "XXXX ZZZZ", "ZZI XXX", "XYZI").words().map(word => "{word}")
+  checks = checks_of(each(five_qubit, "XXXX ZZZZ", "ZZI XXX", "XYZI"))
   expect_model(checks, each([0, 0, 1], [0, 1, 0], [1, 1, 0]), each(0, 10, 20))
 }
 

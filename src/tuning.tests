@@ -1,10 +1,9 @@
 import ./judge { Goal }
-import ./known_codes { bias_of, code_of, steane }
+import ./helpers { bias_of, every_twentieth, exactly, read_bias }
+import ./known_codes { code_of, steane }
 import ./model { DrawnShares, Letter, Width }
 import ./noise { Noise }
 import ./tally { Tally }
-
-fn exactly(text: Str) -> Chance { chance.parse(text) else panic("not a chance") }
 
 // The plain way builds the best table for each rate, and tries it on every error.
 fn expect_plain(checks: Str, shares: Bias, rates: [Chance]) {
@@ -22,15 +21,13 @@ test "a sweep finds exactly what each rate's own table corrects" (
   rows: List<[Letter; 4]>,
   drawn: DrawnShares?,
 ) {
-  shares = if drawn is some(given) { model.shares_of(given) } else { model.equal_shares }
-  rates = List.filled_by(21, hits => exactly("{hits}/20"))
-  expect_plain(model.drawn_code(width, rows).join(" "), bias_of(shares), rates)
+  shares = model.shares_or_equal(drawn)
+  expect_plain(model.drawn_code(width, rows).join(" "), bias_of(shares), every_twentieth())
 }
 
 test "so it does for wider codes, long numbers and groups that nearly tie" {
   checks = each(steane, "XZZXII IXZZXI YYYYYY", "XYZZYX", "IIIII")
   mix = each("1:1:1", "0:1:1", "1:1:100", "1e-40:1:1e40", "1:1.000000000001:1.000000000002")
   rates = ["0.9", "0", "1", "3/4", "0.7500000000001", "0.7499999999999", "1/2", "1e-40", "0.9"]
-  shares = bias.parse(mix) else panic("not a mix")
-  expect_plain(checks, shares, rates.map(rate => exactly(rate)))
+  expect_plain(checks, read_bias(mix), rates.map(rate => exactly(rate)))
 }
