@@ -24,9 +24,11 @@ test "a share is written as a rate is" {
   expect parse(each("{share}:1:1", "1:{share}:1", "1:1:{share}")) is none
 }
 
-test "some share is above zero" { expect parse(each("0:0:0", "0.0:0/5:0e9")) is none }
+test "a mix is refused unless some share is above zero" {
+  expect parse(each("0:0:0", "0.0:0/5:0e9")) is none
+}
 
-test "scaling the shares changes nothing" (x: u16, y: u16, z: u16, times: u16, over: u16) {
+test "scaling a mix's shares gives the same bias" (x: u16, y: u16, z: u16, times: u16, over: u16) {
   scaled = [x, y, z].map(share => "{Int(share) * (Int(times) + 1)}/{Int(over) + 1}")
   expect parse(scaled.join(":")) == parse("{x}:{y}:{z}")
 }

@@ -9,7 +9,7 @@ test "what isn't a number from 0 to 1 is refused" {
   expect parse(each("", ".", "e-3", "1e", "1e-", "0.1.2", "0,1", " 0.1", "nan", "1%")) is none
 }
 
-test "a number outside the range is refused" {
+test "a rate below 0 or above 1, or a bad fraction, is refused" {
   expect parse(each("-0.1", ".-1", "1.0000000000000000000001", "1e1", "3/2", "0/0", "1/2/3"))
     is none
 }
@@ -31,12 +31,12 @@ table Printed  | text: Str    | expected: Str {
   tiny         | "1e-999"     | "1.00000e-999"
 }
 
-test "six digits are printed" {
+test "a chance is printed to six digits" {
   row = each(Printed.all)
   expect exactly(row.text).scientific() == row.expected
 }
 
-test "what's printed is within half of the last digit" (a: u32, b: u32) {
+test "a printed chance is within half of its last digit" (a: u32, b: u32) {
   numerator = Int(min(a, b)) + 1
   denominator = Int(max(a, b)) + 1
   shown = exactly("{numerator}/{denominator}").scientific()

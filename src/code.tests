@@ -12,7 +12,9 @@ test "a check that follows from others adds a digit to the signal, and nothing e
   expect redundant.signal_text(parse("XII")) == "1010"
 }
 
-test "signs are ignored" { expect code_of("XX ZZ YY").stored() == 0 }
+test "checks have no signs, so XX, ZZ and YY make a code" {
+  expect code_of("XX ZZ YY").stored() == 0
+}
 
 test "the five-qubit code gives each single error its own signal" {
   five = code_of(five_qubit)

@@ -93,7 +93,7 @@ test "the likeliest errors match the model's" (
   expect_model(model.drawn_code(width, rows), model.shares_of(drawn), tune)
 }
 
-test "so do those where many errors and groups tie" {
+test "the likeliest errors match the model's where many errors and groups tie" {
   checks = checks_of(each("XXX XYY", "XXX IZZ", "ZZY", "IYZI XZYZ", bit_flip))
   expect_model(checks, each([1, 1, 1], [0, 1, 0], [0, 1, 1], [1, 0, 2]), each(none, 0, 15, 20))
 }

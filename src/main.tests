@@ -21,7 +21,7 @@ fn with_tool(scene: fn()) {
   )
 }
 
-test "a code's whole report" with scenarios {
+test "a report gives a code's facts, corrections, counts and polynomial" with scenarios {
   expected = """
     Code flip, with the best corrections for low noise
     3 positions, 2 independent checks, 1 stored qubit, distance 1
@@ -50,7 +50,8 @@ test "a code's whole report" with scenarios {
   })
 }
 
-test "a brief report on a code from standard input, which stores nothing" with scenarios {
+test "a brief report on standard input shows that a code which stores nothing never fails"
+    with scenarios {
   expected = """
     Code (standard input), with the best corrections for low noise
     1 position, 1 independent check, 0 stored qubits, no distance
@@ -70,7 +71,7 @@ test "a brief report on a code from standard input, which stores nothing" with s
   })
 }
 
-test "a table is tuned to a rate at which an error is likelier than none" with scenarios {
+test "a table that's tuned to a high rate guesses a hit where no check is tripped" with scenarios {
   with_tool(() => {
     printed = run_command("--tune 0.9", input: "I").stdout
     expect printed.starts_with(
@@ -208,7 +209,7 @@ test "all that's printed matches the model's" (
   expect_model(drawn_files(codes), Run { tune, rates, mixes: [], is_brief })
 }
 
-test "so does all that's printed under mixes" (
+test "all that's printed under mixes matches the model's" (
   codes: DrawnCodes,
   tune: Twentieths?,
   rates: DrawnRates,
@@ -219,7 +220,7 @@ test "so does all that's printed under mixes" (
   expect_model(drawn_files(codes), Run { tune, rates, mixes, is_brief })
 }
 
-test "so does all that's printed with --likeliest" (
+test "all that's printed with --likeliest matches the model's" (
   codes: DrawnCodes,
   tune: Twentieths?,
   rates: DrawnRates,
@@ -229,7 +230,7 @@ test "so does all that's printed with --likeliest" (
   expect_model(drawn_files(codes), Run { tune, rates, mixes, is_brief: false, is_likeliest: true })
 }
 
-test "so does a tuned comparison of codes that are wider than the generated ones" with scenarios {
+test "a tuned comparison of codes on five and six positions matches the model's" with scenarios {
   files = [
     File { name: "six", checks: ["XZZXII", "IXZZXI", "YYYYYY"] },
     File { name: "five", checks: ["XZZXI", "IXZZX", "XIXZZ", "ZXIXZ"] },
@@ -238,7 +239,8 @@ test "so does a tuned comparison of codes that are wider than the generated ones
   expect_model(files, Run { tune: 16, rates: [each(2, 19)], mixes, is_brief: false })
 }
 
-test "so does a sweep of every twentieth, in which the best tables change" with scenarios {
+test "a sweep of every twentieth, in which the best tables change, matches the model's"
+    with scenarios {
   files = [File { name: "pairs", checks: ["ZZI", "XXX"] }, File { name: "one", checks: ["XY"] }]
   rates: List<Twentieths> = List.filled_by(21, step => step * 8 % 21)
   mixes = each(List<model.Shares>(), [[1, 2, 9], [0, 3, 2]])
@@ -289,7 +291,7 @@ test "a reader that goes away ends the tool with 141" with scenarios {
   })
 }
 
-test "a table for a mix, and what it gains" with scenarios {
+test "a mix is shown in the headings, and decides the table and its chances" with scenarios {
   expected = """
     Code phase.txt, with the best corrections for low noise, mix 1:1:100
     3 positions, 2 independent checks, 1 stored qubit, distance 1
@@ -791,7 +793,8 @@ test "at a high rate, the likeliest errors are large" with scenarios {
   })
 }
 
-test "errors that tie at the rate go to the smallest, and then to the first" with scenarios {
+test "of errors that tie at the rate, --likeliest shows the smallest, and then the first"
+    with scenarios {
   expected = """
     Code (standard input), with the best corrections for noise rate 2/3, mix 1:0:1
     2 positions, 2 independent checks, 0 stored qubits, no distance
@@ -984,7 +987,7 @@ fn surface9_table() -> Text {
   printed
 }
 
-test "the surface code's likeliest errors under one mix" with scenarios {
+test "--likeliest shows the surface code's likeliest errors under one mix" with scenarios {
   numbers = """
     Errors by size
     size  patterns  corrected  failed  fails at 1:1:100
@@ -1015,7 +1018,7 @@ test "the surface code's likeliest errors under one mix" with scenarios {
   })
 }
 
-test "a second mix leaves them as they are" with scenarios {
+test "a second mix leaves the surface code's likeliest errors as they are" with scenarios {
   numbers = """
     Errors by size
     size  patterns  corrected  failed  fails at 1:1:100  fails at 1:100:1
@@ -1053,7 +1056,7 @@ test "a second mix leaves them as they are" with scenarios {
   })
 }
 
-test "an error from a group that ties with the usual one isn't shown" with scenarios {
+test "--likeliest shows no error from a group that ties with the usual one" with scenarios {
   expected = """
     Code (standard input), with the best corrections for low noise, mix 0:1:1
     3 positions, 2 independent checks, 1 stored qubit, distance 1
@@ -1083,7 +1086,7 @@ test "an error from a group that ties with the usual one isn't shown" with scena
   })
 }
 
-test "nor is a likelier error from another group" with scenarios {
+test "--likeliest shows no error from another group, even if it's likelier" with scenarios {
   expected = """
     Code (standard input), with the best corrections for low noise, mix 0:3:2
     3 positions, 2 independent checks, 1 stored qubit, distance 1
@@ -1117,7 +1120,8 @@ test "nor is a likelier error from another group" with scenarios {
   })
 }
 
-test "nor is one that's as likely, and alphabetically earlier" with scenarios {
+test "--likeliest shows no error from another group that's as likely and alphabetically earlier"
+    with scenarios {
   expected = """
     Code (standard input), with the best corrections for low noise, mix 0:1:1
     2 positions, 1 independent check, 1 stored qubit, distance 1
@@ -1186,7 +1190,8 @@ test "further mixes change no table, and --likeliest corrects the same errors" (
   expect_one_table(model.drawn_code(width, rows), model.shares_of(first), further, tune)
 }
 
-test "that holds where many groups tie" with scenarios {
+test "where many groups tie, further mixes change no table, and --likeliest corrects the same errors"
+    with scenarios {
   checks = checks_of(each("XY", "YXX YYZ", "XXX IZZ", "IYZI XZYZ"))
   first: model.Shares = each([1, 1, 1], [0, 1, 1], [2, 1, 2])
   expect_one_table(checks, first, [[1, 5, 1], [1, 1, 5]], each(none, 18))

@@ -10,7 +10,7 @@ test "the five-qubit code's counts give the value of its polynomial" {
   expect failure.compare(exactly("214672/2700000")) == 0
 }
 
-test "all errors together are certain" {
+test "all errors together are certain under equal shares" {
   rate = exactly(each("0", "1e-999", "1/3", "0.75", "1"))
   expect Noise(rate, even(), 2)
       .chance_of(even_odds([1, 6, 9, 0, 0, 0, 0, 0, 0, 0, 0]))
@@ -18,7 +18,7 @@ test "all errors together are certain" {
     == 0
 }
 
-test "they are under every bias" (drawn: DrawnShares) {
+test "all errors together are certain under every bias" (drawn: DrawnShares) {
   shares = bias_of(model.shares_of(drawn))
   all = odds_of(List.filled_by(64, error => error), shares)
   for rate in ["0", "1e-99", "1/3", "0.75", "1"] {

@@ -24,7 +24,11 @@ test "a coefficient may be too large for a machine's word" {
 }
 
 // Eleven points fix a polynomial of degree ten.
-test "expanding keeps the value" (counts: [u16; 11], positions: Positions, drawn: DrawnShares) {
+test "expanding a polynomial keeps its value" (
+  counts: [u16; 11],
+  positions: Positions,
+  drawn: DrawnShares,
+) {
   var failed = pauli.no_counts
   for weight, count in counts { failed[weight] = count }
   shares = model.shares_of(drawn)
@@ -41,7 +45,11 @@ test "expanding keeps the value" (counts: [u16; 11], positions: Positions, drawn
   }
 }
 
-test "the text matches the model's" (counts: [u16; 11], positions: Positions, drawn: DrawnShares) {
+test "a polynomial's text matches the model's" (
+  counts: [u16; 11],
+  positions: Positions,
+  drawn: DrawnShares,
+) {
   var failed = pauli.no_counts
   for weight in 0..=positions { failed[weight] = counts[weight] }
   for shares in [[1, 1, 1], model.shares_of(drawn)] {

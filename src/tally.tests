@@ -39,7 +39,7 @@ test "the table and its failures match the model's" (width: Width, rows: List<[L
   expect_model(model.drawn_code(width, rows), equal_shares, none)
 }
 
-test "so do those of codes that are wider than the generated ones" {
+test "the table and its failures match the model's on five and six positions" {
   checks = checks_of(each(five_qubit, "XZZXII IXZZXI YYYYYY", "XXXXXX ZZIIII IIZZII IIIIYY"))
   expect_model(checks, each(equal_shares, [0, 0, 1], [3, 0, 1], [1, 2, 9]), none)
 }
@@ -57,7 +57,7 @@ test "a table for a bias matches the model's" (
   expect_model(model.drawn_code(width, rows), model.shares_of(drawn), tune)
 }
 
-test "so does one where most groups tie, since they never occur" {
+test "a table for a bias matches the model's where most groups tie, since they never occur" {
   checks = checks_of(each(five_qubit, "XXXX ZZZZ", "ZZI XXX", "XYZI"))
   expect_model(checks, each([0, 0, 1], [0, 1, 0], [1, 1, 0]), each(0, 10, 20))
 }

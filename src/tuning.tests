@@ -25,7 +25,7 @@ test "a sweep finds exactly what each rate's own table corrects" (
   expect_plain(model.drawn_code(width, rows).join(" "), bias_of(shares), every_twentieth())
 }
 
-test "so it does for wider codes, long numbers and groups that nearly tie" {
+test "a sweep agrees with each rate's own table on wider codes, long numbers and near ties" {
   checks = each(steane, "XZZXII IXZZXI YYYYYY", "XYZZYX", "IIIII")
   mix = each("1:1:1", "0:1:1", "1:1:100", "1e-40:1:1e40", "1:1.000000000001:1.000000000002")
   rates = ["0.9", "0", "1", "3/4", "0.7500000000001", "0.7499999999999", "1/2", "1e-40", "0.9"]
