@@ -9,12 +9,10 @@ fn with_tool(scene: fn()) {
     main,
     autostart: false,
     files: [
-      ("flip", "ZZI\nIZZ\n"),
+      ("bit", "ZZI\nIZZ\n"),
+      ("phase", "XXI\nIXX\n"),
       ("five", "XZZXI\nIXZZX\nXIXZZ\nZXIXZ\n"),
       ("steane", "IIIXXXX\nIXXIIXX\nXIXIXIX\nIIIZZZZ\nIZZIIZZ\nZIZIZIZ\n"),
-      ("bit.txt", "ZZI\nIZZ\n"),
-      ("phase.txt", "XXI\nIXX\n"),
-      ("five.txt", "XZZXI\nIXZZX\nXIXZZ\nZXIXZ\n"),
       ("clash", "ZZI\nIZZ\nIIX\n"),
     ],
     scene,
@@ -23,7 +21,7 @@ fn with_tool(scene: fn()) {
 
 test "a report gives a code's facts, corrections, counts and polynomial" with scenarios {
   expected = """
-    Code flip, with the best corrections for low noise
+    Code bit, with the best corrections for low noise
     3 positions, 2 independent checks, 1 stored qubit, distance 1
 
     Corrections by signal
@@ -46,7 +44,7 @@ test "a report gives a code's facts, corrections, counts and polynomial" with sc
 
     """
   with_tool(() => {
-    expect run_command("flip") == CommandResult { stdout: expected }
+    expect run_command("bit") == CommandResult { stdout: expected }
   })
 }
 
@@ -105,8 +103,8 @@ test "a tuned table weighs the errors on every position" with scenarios {
 
 test "several codes are reported in the order given" with scenarios {
   with_tool(() => {
-    expect run_command("five flip").stdout
-      == run_command("five").stdout + "\n" + run_command("flip").stdout
+    expect run_command("five bit").stdout
+      == run_command("five").stdout + "\n" + run_command("bit").stdout
   })
 }
 
@@ -116,17 +114,17 @@ test "codes are ranked at each rate" with scenarios {
     Comparison at noise rate 1e-2
     code  stores  fails        if tuned     unprotected  verdict
     five       1  9.77955e-04  9.77955e-04  1.00000e-02  helps
-    flip       1  1.98009e-02  1.98009e-02  1.00000e-02  hurts
+    bit        1  1.98009e-02  1.98009e-02  1.00000e-02  hurts
 
     Comparison at noise rate 3/4
     code  stores  fails        if tuned     unprotected  verdict
-    flip       1  7.50000e-01  7.50000e-01  7.50000e-01  no change
+    bit        1  7.50000e-01  7.50000e-01  7.50000e-01  no change
     five       1  7.50000e-01  7.50000e-01  7.50000e-01  no change
 
     """
   with_tool(() => {
-    expect run_command("flip five -p 1e-2 --rate 3/4")
-      == CommandResult { stdout: run_command("flip five").stdout + "\n" + expected }
+    expect run_command("bit five -p 1e-2 --rate 3/4")
+      == CommandResult { stdout: run_command("bit five").stdout + "\n" + expected }
   })
 }
 
@@ -164,11 +162,11 @@ test "a ranking follows the table that's reported, and not the tuned one" with s
   expected = """
     steane       1  7.88752e-01  7.14678e-01  1.00000e+00  helps
     five         1  8.14815e-01  7.28395e-01  1.00000e+00  helps
-    flip         1  8.88889e-01  6.29630e-01  1.00000e+00  helps
+    bit          1  8.88889e-01  6.29630e-01  1.00000e+00  helps
 
     """
   with_tool(() => {
-    expect run_command("five flip steane --rate 1").stdout.ends_with(expected)
+    expect run_command("five bit steane --rate 1").stdout.ends_with(expected)
   })
 }
 
@@ -265,7 +263,7 @@ test "a code is named in full, with its control characters replaced" with scenar
 
 test "a rate above 1 is refused" with scenarios {
   with_tool(() => {
-    refused = run_command("flip -p 1.5")
+    refused = run_command("bit -p 1.5")
     expect refused.exit_code == 2 and refused.stdout == ""
     expect refused.stderr.contains("must be a number from 0 to 1")
   })
@@ -273,19 +271,19 @@ test "a rate above 1 is refused" with scenarios {
 
 test "one bad file stops the whole run" with scenarios {
   with_tool(() => {
-    expect run_command("flip clash") == CommandResult {
+    expect run_command("bit clash") == CommandResult {
       exit_code: 1,
       stderr: "survive: clash: checks IZZ (line 2) and IIX (line 3) conflict\n",
     }
 
-    expect run_command("flip x")
+    expect run_command("bit x")
       == CommandResult { exit_code: 2, stderr: "survive: \"x\": no such file or folder\n" }
   })
 }
 
 test "a reader that goes away ends the tool with 141" with scenarios {
   with_tool(() => {
-    process = start_command("flip")
+    process = start_command("bit")
     process.close_output()
     expect process.wait_for_exit(1m) == 141
   })
@@ -293,7 +291,7 @@ test "a reader that goes away ends the tool with 141" with scenarios {
 
 test "a mix is shown in the headings, and decides the table and its chances" with scenarios {
   expected = """
-    Code phase.txt, with the best corrections for low noise, mix 1:1:100
+    Code phase, with the best corrections for low noise, mix 1:1:100
     3 positions, 2 independent checks, 1 stored qubit, distance 1
 
     Corrections by signal
@@ -315,18 +313,18 @@ test "a mix is shown in the headings, and decides the table and its chances" wit
     1/17*p + 3331/1156*p^2 - 343229/176868*p^3
 
     Comparison at noise rate 0.01, mix 1:1:100
-    code       stores  fails        if tuned     unprotected  verdict
-    phase.txt       1  8.74443e-04  8.74443e-04  1.00000e-02  helps
+    code   stores  fails        if tuned     unprotected  verdict
+    phase       1  8.74443e-04  8.74443e-04  1.00000e-02  helps
 
     """
   with_tool(() => {
-    expect run_command("phase.txt --mix 1:1:100 --rate 0.01") == CommandResult { stdout: expected }
+    expect run_command("phase --mix 1:1:100 --rate 0.01") == CommandResult { stdout: expected }
   })
 }
 
 test "a share of zero removes no signal and no pattern" with scenarios {
   expected = """
-    Code five.txt, with the best corrections for low noise, mix 0:0:1
+    Code five, with the best corrections for low noise, mix 0:0:1
     5 positions, 4 independent checks, 1 stored qubit, distance 3
 
     Corrections by signal
@@ -362,18 +360,18 @@ test "a share of zero removes no signal and no pattern" with scenarios {
     10*p^3 - 15*p^4 + 6*p^5
 
     Comparison at noise rate 0.01, mix 0:0:1
-    code      stores  fails        if tuned     unprotected  verdict
-    five.txt       1  9.85060e-06  9.85060e-06  1.00000e-02  helps
+    code  stores  fails        if tuned     unprotected  verdict
+    five       1  9.85060e-06  9.85060e-06  1.00000e-02  helps
 
     """
   with_tool(() => {
-    expect run_command("five.txt -m 0:0:1 --rate 0.01") == CommandResult { stdout: expected }
+    expect run_command("five -m 0:0:1 --rate 0.01") == CommandResult { stdout: expected }
   })
 }
 
 test "each mix gets a column, a polynomial and its comparisons" with scenarios {
   expected = """
-    Code bit.txt, with the best corrections for low noise, mix 1:1:10
+    Code bit, with the best corrections for low noise, mix 1:1:10
     3 positions, 2 independent checks, 1 stored qubit, distance 1
 
     Errors by size
@@ -390,7 +388,7 @@ test "each mix gets a column, a polynomial and its comparisons" with scenarios {
     Chance of failure at noise rate p, mix 10:1:1
     1/2*p + 31/16*p^2 - 419/288*p^3
 
-    Code phase.txt, with the best corrections for low noise, mix 1:1:10
+    Code phase, with the best corrections for low noise, mix 1:1:10
     3 positions, 2 independent checks, 1 stored qubit, distance 1
 
     Errors by size
@@ -408,36 +406,35 @@ test "each mix gets a column, a polynomial and its comparisons" with scenarios {
     11/4*p - 5*p^2 + 443/144*p^3
 
     Comparison at noise rate 0.01, mix 1:1:10
-    code       stores  fails        if tuned     unprotected  verdict
-    phase.txt       1  5.19230e-03  5.19230e-03  1.00000e-02  helps
-    bit.txt         1  2.70031e-02  2.70031e-02  1.00000e-02  hurts
+    code   stores  fails        if tuned     unprotected  verdict
+    phase       1  5.19230e-03  5.19230e-03  1.00000e-02  helps
+    bit         1  2.70031e-02  2.70031e-02  1.00000e-02  hurts
 
     Comparison at noise rate 1/10, mix 1:1:10
-    code       stores  fails        if tuned     unprotected  verdict
-    phase.txt       1  6.79201e-02  6.79201e-02  1.00000e-01  helps
-    bit.txt         1  2.28076e-01  2.28076e-01  1.00000e-01  hurts
+    code   stores  fails        if tuned     unprotected  verdict
+    phase       1  6.79201e-02  6.79201e-02  1.00000e-01  helps
+    bit         1  2.28076e-01  2.28076e-01  1.00000e-01  hurts
 
     Comparison at noise rate 0.01, mix 10:1:1
-    code       stores  fails        if tuned     unprotected  verdict
-    bit.txt         1  5.19230e-03  5.19230e-03  1.00000e-02  helps
-    phase.txt       1  2.70031e-02  2.70031e-02  1.00000e-02  hurts
+    code   stores  fails        if tuned     unprotected  verdict
+    bit         1  5.19230e-03  5.19230e-03  1.00000e-02  helps
+    phase       1  2.70031e-02  2.70031e-02  1.00000e-02  hurts
 
     Comparison at noise rate 1/10, mix 10:1:1
-    code       stores  fails        if tuned     unprotected  verdict
-    bit.txt         1  6.79201e-02  6.79201e-02  1.00000e-01  helps
-    phase.txt       1  2.28076e-01  2.28076e-01  1.00000e-01  hurts
+    code   stores  fails        if tuned     unprotected  verdict
+    bit         1  6.79201e-02  6.79201e-02  1.00000e-01  helps
+    phase       1  2.28076e-01  2.28076e-01  1.00000e-01  hurts
 
     """
   with_tool(() => {
-    expect run_command(
-      "bit.txt phase.txt --mix 1:1:10 --mix 10:1:1 --rate 0.01 --rate 1/10 --brief"
-    ) == CommandResult { stdout: expected }
+    expect run_command("bit phase --mix 1:1:10 --mix 10:1:1 --rate 0.01 --rate 1/10 --brief")
+      == CommandResult { stdout: expected }
   })
 }
 
 test "a table is tuned to a rate under its mix" with scenarios {
   expected = """
-    Code five.txt, with the best corrections for noise rate 0.05, mix 1e-3:1e-3:1
+    Code five, with the best corrections for noise rate 0.05, mix 1e-3:1e-3:1
     5 positions, 4 independent checks, 1 stored qubit, distance 3
 
     Corrections by signal
@@ -473,12 +470,12 @@ test "a table is tuned to a rate under its mix" with scenarios {
     5/501*p - 25/502002*p^2 + 833330845/83834334*p^3 - 15039969880255/1008024032016*p^4 + 3015009969955111/505020040040016*p^5
 
     Comparison at noise rate 0.05, mix 1e-3:1e-3:1
-    code      stores  fails        if tuned     unprotected  verdict
-    five.txt       1  1.65002e-03  1.65002e-03  5.00000e-02  helps
+    code  stores  fails        if tuned     unprotected  verdict
+    five       1  1.65002e-03  1.65002e-03  5.00000e-02  helps
 
     """
   with_tool(() => {
-    expect run_command("five.txt --mix 1e-3:1e-3:1 --rate 0.05 --tune 0.05")
+    expect run_command("five --mix 1e-3:1e-3:1 --rate 0.05 --tune 0.05")
       == CommandResult { stdout: expected }
   })
 }
@@ -527,7 +524,7 @@ test "a table that's tuned to one letter can always fail on another" with scenar
 test "equal shares give the numbers of a run with no mix, and are printed as written"
     with scenarios {
   expected = """
-    Code bit.txt, with the best corrections for low noise, mix 0.5:1/2:5e-1
+    Code bit, with the best corrections for low noise, mix 0.5:1/2:5e-1
     3 positions, 2 independent checks, 1 stored qubit, distance 1
 
     Corrections by signal
@@ -549,13 +546,12 @@ test "equal shares give the numbers of a run with no mix, and are printed as wri
     2*p - 2*p^2 + 8/9*p^3
 
     Comparison at noise rate 0.01, mix 0.5:1/2:5e-1
-    code     stores  fails        if tuned     unprotected  verdict
-    bit.txt       1  1.98009e-02  1.98009e-02  1.00000e-02  hurts
+    code  stores  fails        if tuned     unprotected  verdict
+    bit        1  1.98009e-02  1.98009e-02  1.00000e-02  hurts
 
     """
   with_tool(() => {
-    expect run_command("bit.txt --mix 0.5:1/2:5e-1 --rate 0.01")
-      == CommandResult { stdout: expected }
+    expect run_command("bit --mix 0.5:1/2:5e-1 --rate 0.01") == CommandResult { stdout: expected }
   })
 }
 
@@ -570,7 +566,7 @@ test "a bad mix is refused, and the message names the option" with scenarios {
     "-m",
   )
   with_tool(() => {
-    refused = run_command("bit.txt {options}")
+    refused = run_command("bit {options}")
     expect refused.exit_code == 2 and refused.stdout == ""
     expect refused.stderr.contains("--mix")
   })
@@ -579,14 +575,14 @@ test "a bad mix is refused, and the message names the option" with scenarios {
 test "scaling a mix changes only how it's printed" with scenarios {
   scaled = each("3:3:300", "0.01:1e-2:1", "1/7:1/7:100/7", "1e997:1e997:1e999")
   with_tool(() => {
-    printed = run_command("five phase.txt -p 0.3 -t 0.2 -m {scaled}").stdout
+    printed = run_command("five phase -p 0.3 -t 0.2 -m {scaled}").stdout
     expect printed.replace(scaled, "1:1:100").words().list()
-      == run_command("five phase.txt -p 0.3 -t 0.2 -m 1:1:100").stdout.words().list()
+      == run_command("five phase -p 0.3 -t 0.2 -m 1:1:100").stdout.words().list()
   })
 }
 
 test "equal shares add only their columns and headings to a run with no mix" with scenarios {
-  options = "steane flip -p 0.01 -p 0.9 {each("", "-t 0.75", "-t 0.9")}"
+  options = "steane bit -p 0.01 -p 0.9 {each("", "-t 0.75", "-t 0.9")}"
   with_tool(() => {
     plain = run_command(options).stdout
     mixed = run_command("{options} -m 2/3:2/3:4/6").stdout.replace(", mix 2/3:2/3:4/6", "")
@@ -602,7 +598,7 @@ test "equal shares add only their columns and headings to a run with no mix" wit
 
 test "a mix that's repeated is reported again" with scenarios {
   with_tool(() => {
-    printed = run_command("flip -m 1:0:0 -m 1:0:0 -p 0.1").stdout
+    printed = run_command("bit -m 1:0:0 -m 1:0:0 -p 0.1").stdout
     expect printed.count("fails at 1:0:0") == 2
     expect printed.count("rate p, mix 1:0:0\n3*p^2 - 2*p^3\n") == 2
     expect printed.count("Comparison at noise rate 0.1, mix 1:0:0\n") == 2
@@ -611,7 +607,7 @@ test "a mix that's repeated is reported again" with scenarios {
 
 test "--likeliest shows errors that the mix makes" with scenarios {
   expected = """
-    Code five.txt, with the best corrections for low noise, mix 0:0:1
+    Code five, with the best corrections for low noise, mix 0:0:1
     5 positions, 4 independent checks, 1 stored qubit, distance 3
 
     Corrections by signal
@@ -647,19 +643,19 @@ test "--likeliest shows errors that the mix makes" with scenarios {
     10*p^3 - 15*p^4 + 6*p^5
 
     Comparison at noise rate 0.01, mix 0:0:1
-    code      stores  fails        if tuned     unprotected  verdict
-    five.txt       1  9.85060e-06  9.85060e-06  1.00000e-02  helps
+    code  stores  fails        if tuned     unprotected  verdict
+    five       1  9.85060e-06  9.85060e-06  1.00000e-02  helps
 
     """
   with_tool(() => {
-    expect run_command("five.txt --mix 0:0:1 --likeliest --rate 0.01")
+    expect run_command("five --mix 0:0:1 --likeliest --rate 0.01")
       == CommandResult { stdout: expected }
   })
 }
 
 test "the likeliest errors are for the first mix, at the rate to tune to" with scenarios {
   expected = """
-    Code five.txt, with the best corrections for noise rate 0.05, mix 1:1:100
+    Code five, with the best corrections for noise rate 0.05, mix 1:1:100
     5 positions, 4 independent checks, 1 stored qubit, distance 3
 
     Corrections by signal
@@ -699,7 +695,7 @@ test "the likeliest errors are for the first mix, at the rate to tune to" with s
 
     """
   with_tool(() => {
-    expect run_command("five.txt -l -m 1:1:100 -m 100:1:1 --tune 0.05")
+    expect run_command("five -l -m 1:1:100 -m 100:1:1 --tune 0.05")
       == CommandResult { stdout: expected }
   })
 }
@@ -736,7 +732,7 @@ test "of the smallest errors, the likeliest has the largest shares" with scenari
 
 test "with --likeliest, a signal that the mix never gives keeps its correction" with scenarios {
   expected = """
-    Code bit.txt, with the best corrections for low noise, mix 0:0:1
+    Code bit, with the best corrections for low noise, mix 0:0:1
     3 positions, 2 independent checks, 1 stored qubit, distance 1
 
     Corrections by signal
@@ -759,13 +755,13 @@ test "with --likeliest, a signal that the mix never gives keeps its correction" 
 
     """
   with_tool(() => {
-    expect run_command("bit.txt --likeliest --mix 0:0:1") == CommandResult { stdout: expected }
+    expect run_command("bit --likeliest --mix 0:0:1") == CommandResult { stdout: expected }
   })
 }
 
 test "at a high rate, the likeliest errors are large" with scenarios {
   expected = """
-    Code bit.txt, with the best corrections for noise rate 0.9, mix 1:2:3
+    Code bit, with the best corrections for noise rate 0.9, mix 1:2:3
     3 positions, 2 independent checks, 1 stored qubit, distance 1
 
     Corrections by signal
@@ -788,7 +784,7 @@ test "at a high rate, the likeliest errors are large" with scenarios {
 
     """
   with_tool(() => {
-    expect run_command("bit.txt --likeliest --mix 1:2:3 --tune 0.9")
+    expect run_command("bit --likeliest --mix 1:2:3 --tune 0.9")
       == CommandResult { stdout: expected }
   })
 }
@@ -825,7 +821,7 @@ test "of errors that tie at the rate, --likeliest shows the smallest, and then t
 
 test "with no mix, the likeliest errors are for equal shares" with scenarios {
   expected = """
-    Code bit.txt, with the best corrections for low noise
+    Code bit, with the best corrections for low noise
     3 positions, 2 independent checks, 1 stored qubit, distance 1
 
     Corrections by signal
@@ -846,7 +842,7 @@ test "with no mix, the likeliest errors are for equal shares" with scenarios {
     Chance of failure at noise rate p
     2*p - 2*p^2 + 8/9*p^3
 
-    Code phase.txt, with the best corrections for low noise
+    Code phase, with the best corrections for low noise
     3 positions, 2 independent checks, 1 stored qubit, distance 1
 
     Corrections by signal
@@ -868,20 +864,19 @@ test "with no mix, the likeliest errors are for equal shares" with scenarios {
     2*p - 2*p^2 + 8/9*p^3
 
     Comparison at noise rate 0.01
-    code       stores  fails        if tuned     unprotected  verdict
-    bit.txt         1  1.98009e-02  1.98009e-02  1.00000e-02  hurts
-    phase.txt       1  1.98009e-02  1.98009e-02  1.00000e-02  hurts
+    code   stores  fails        if tuned     unprotected  verdict
+    bit         1  1.98009e-02  1.98009e-02  1.00000e-02  hurts
+    phase       1  1.98009e-02  1.98009e-02  1.00000e-02  hurts
 
     """
   with_tool(() => {
-    expect run_command("bit.txt phase.txt --likeliest --rate 0.01")
-      == CommandResult { stdout: expected }
+    expect run_command("bit phase --likeliest --rate 0.01") == CommandResult { stdout: expected }
   })
 }
 
 test "with --brief, --likeliest changes nothing" with scenarios {
   expected = """
-    Code five.txt, with the best corrections for low noise, mix 0:0:1
+    Code five, with the best corrections for low noise, mix 0:0:1
     5 positions, 4 independent checks, 1 stored qubit, distance 3
 
     Errors by size
@@ -899,8 +894,7 @@ test "with --brief, --likeliest changes nothing" with scenarios {
 
     """
   with_tool(() => {
-    expect run_command("five.txt --mix 0:0:1 --likeliest --brief")
-      == CommandResult { stdout: expected }
+    expect run_command("five --mix 0:0:1 --likeliest --brief") == CommandResult { stdout: expected }
   })
 }
 
@@ -909,7 +903,7 @@ test "the help explains --likeliest, which takes no value" with scenarios {
     help = run_command("--help").stdout
     expect help.contains("-l, --likeliest  show the likeliest error")
     expect help.words().list().join(" ").contains("differs from the usual correction by a product")
-    expect run_command("flip --likeliest=1").exit_code == 2
+    expect run_command("bit --likeliest=1").exit_code == 2
   })
 }
 
@@ -927,7 +921,7 @@ fn without_corrections(printed: Str) -> List<Text> {
 test "--likeliest changes only the column of corrections, even where it passes over an error"
     with scenarios {
   mixes = each("", "-m 0:3:2", "-m 1:0:0", "-m 2:1:2 -m 1:1:5")
-  options = "xy pairs counts five flip -p 0.1 {mixes} {each("", "-t 0.9")}"
+  options = "xy pairs counts five bit -p 0.1 {mixes} {each("", "-t 0.9")}"
   with_tool(() => {
     write_file("xy", "XY")
     write_file("pairs", "ZZI\nXXX")
@@ -1348,7 +1342,6 @@ test "a sweep takes its rates in any order, with repeats, from 0 to 1" with scen
     """
   rates = "-p 0.9 -p 0 -p 0.5 -p 1e-30 -p 1 -p 3/4 -p 0.2 -p 0.9"
   with_tool(() => {
-    write_file("bit", "ZZI\nIZZ\n")
     expect run_command("steane bit -b -t 0.2 -m 1:2:30 -m 0:1:1 {rates}")
       == CommandResult { stdout: expected }
   })
