@@ -94,6 +94,7 @@ pub fn weighed(errors: [Text], width: Int, shares: Shares) -> List<Int> {
 
 pub type Share = Int where 0 <= it <= 9
 pub type DrawnShares = [Share; 3] where it.any(share => share > 0)
+pub type DrawnMixes = List<DrawnShares> where 1 <= it.size <= 2
 
 pub fn shares_of(drawn: DrawnShares) -> Shares { [drawn[0], drawn[1], drawn[2]] }
 
