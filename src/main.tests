@@ -80,6 +80,26 @@ test "one bad file stops the whole run" with scenarios {
   })
 }
 
+test "a conflict is named by its first pair, on the file's own lines" with scenarios {
+  with_tool(() => {
+    write_file("clash", "# Bit flip\nZZI\nIZZ\n\nIXI\nIIX\n")
+    expect run_command("five clash -p 0.01") == CommandResult {
+      exit_code: 1,
+      stderr: "survive: clash: checks ZZI (line 2) and IXI (line 5) conflict\n",
+    }
+  })
+}
+
+test "a check of eleven positions is refused as too long, and not as uneven" with scenarios {
+  with_tool(() => {
+    write_file("long", "XXXXXXXXXX\nZZZZZZZZZZZ\n")
+    expect run_command("long") == CommandResult {
+      exit_code: 1,
+      stderr: "survive: long: line 2: the check has 11 positions, and the most is 10\n",
+    }
+  })
+}
+
 test "a reader that goes away ends the tool with 141" with scenarios {
   with_tool(() => {
     process = start_command("bit")

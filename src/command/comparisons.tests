@@ -1,5 +1,5 @@
 // The comparisons that --rate asks for.
-import server/scenarios { CommandResult, run_command }
+import server/scenarios { CommandResult, run_command, write_file }
 import ../main { with_tool }
 
 test "codes are ranked at each rate" with scenarios {
@@ -19,6 +19,93 @@ test "codes are ranked at each rate" with scenarios {
   with_tool(() => {
     expect run_command("bit five -p 1e-2 --rate 3/4")
       == CommandResult { stdout: run_command("bit five").stdout + "\n" + expected }
+  })
+}
+
+test "codes that store different numbers of qubits are ranked together" with scenarios {
+  expected = """
+    Code steane, with the best corrections for low noise
+    7 positions, 6 independent checks, 1 stored qubit, distance 3
+
+    Errors by size
+    size  patterns  corrected  failed
+       0         1          1       0
+       1        21         21       0
+       2       189         42     147
+       3       945        252     693
+       4      2835        609    2226
+       5      5103       1281    3822
+       6      5103       1428    3675
+       7      2187        462    1725
+     all     16384       4096   12288
+
+    Chance of failure at noise rate p
+    49/3*p^2 - 56*p^3 + 2380/27*p^4 - 6160/81*p^5 + 8512/243*p^6 - 4864/729*p^7
+
+    Code four, with the best corrections for low noise
+    4 positions, 2 independent checks, 2 stored qubits, distance 2
+
+    Errors by size
+    size  patterns  corrected  failed
+       0         1          1       0
+       1        12          3       9
+       2        54          0      54
+       3       108          3     105
+       4        81          9      72
+     all       256         16     240
+
+    Chance of failure at noise rate p
+    3*p - 3*p^2 + 8/9*p^3
+
+    Code bit, with the best corrections for low noise
+    3 positions, 2 independent checks, 1 stored qubit, distance 1
+
+    Errors by size
+    size  patterns  corrected  failed
+       0         1          1       0
+       1         9          3       6
+       2        27          9      18
+       3        27          3      24
+     all        64         16      48
+
+    Chance of failure at noise rate p
+    2*p - 2*p^2 + 8/9*p^3
+
+    Code five, with the best corrections for low noise
+    5 positions, 4 independent checks, 1 stored qubit, distance 3
+
+    Errors by size
+    size  patterns  corrected  failed
+       0         1          1       0
+       1        15         15       0
+       2        90          0      90
+       3       270         60     210
+       4       405        135     270
+       5       243         45     198
+     all      1024        256     768
+
+    Chance of failure at noise rate p
+    10*p^2 - 200/9*p^3 + 160/9*p^4 - 128/27*p^5
+
+    Comparison at noise rate 1e-3
+    code    stores  fails        if tuned     unprotected  verdict
+    five         1  9.97780e-06  9.97780e-06  1.00000e-03  helps
+    steane       1  1.62774e-05  1.62774e-05  1.00000e-03  helps
+    bit          1  1.99800e-03  1.99800e-03  1.00000e-03  hurts
+    four         2  2.99700e-03  2.99700e-03  1.99900e-03  hurts
+
+    Comparison at noise rate 3/4
+    code    stores  fails        if tuned     unprotected  verdict
+    steane       1  7.50000e-01  7.50000e-01  7.50000e-01  no change
+    bit          1  7.50000e-01  7.50000e-01  7.50000e-01  no change
+    five         1  7.50000e-01  7.50000e-01  7.50000e-01  no change
+    four         2  9.37500e-01  9.37500e-01  9.37500e-01  no change
+
+    """
+  with_tool(() => {
+    write_file("four", "XXXX\nZZZZ\n")
+    expect run_command("steane four bit five -b -p 1e-3 -p 3/4")
+      == CommandResult { stdout: expected }
   })
 }
 
@@ -61,6 +148,39 @@ test "a verdict follows the exact values, where the printed ones agree" with sce
   with_tool(() => {
     expect run_command("five --rate 0.13762756").stdout.ends_with("{row}  helps\n")
     expect run_command("five --rate 0.1376276").stdout.ends_with("{row}  hurts\n")
+  })
+}
+
+test "a comparison rounds a tie to even, and carries into the exponent" with scenarios {
+  expected = """
+    Code (standard input), with the best corrections for low noise
+    1 position, 0 independent checks, 1 stored qubit, distance 1
+
+    Errors by size
+    size  patterns  corrected  failed
+       0         1          1       0
+       1         3          0       3
+     all         4          1       3
+
+    Chance of failure at noise rate p
+    p
+
+    Comparison at noise rate 0.1234565
+    code              stores  fails        if tuned     unprotected  verdict
+    (standard input)       1  1.23456e-01  1.23456e-01  1.23456e-01  no change
+
+    Comparison at noise rate 0.1234575
+    code              stores  fails        if tuned     unprotected  verdict
+    (standard input)       1  1.23458e-01  1.23458e-01  1.23458e-01  no change
+
+    Comparison at noise rate 0.09999996
+    code              stores  fails        if tuned     unprotected  verdict
+    (standard input)       1  1.00000e-01  1.00000e-01  1.00000e-01  no change
+
+    """
+  with_tool(() => {
+    expect run_command("-p 0.1234565 -p 0.1234575 -p 0.09999996 -b", input: "I\n")
+      == CommandResult { stdout: expected }
   })
 }
 

@@ -223,6 +223,39 @@ test "at a high rate, the likeliest errors are large" with scenarios {
   })
 }
 
+test "with no mix, the likeliest errors are for the last rate to tune to" with scenarios {
+  expected = """
+    Code bit, with the best corrections for noise rate 0.9
+    3 positions, 2 independent checks, 1 stored qubit, distance 1
+
+    Corrections by signal
+    signal  correction
+    00      XXX
+    01      XYZ
+    10      ZXY
+    11      XZY
+
+    Errors by size
+    size  patterns  corrected  failed
+       0         1          0       1
+       1         9          0       9
+       2        27          6      21
+       3        27         10      17
+     all        64         16      48
+
+    Chance of failure at noise rate p
+    1 - 2/3*p^2 + 8/27*p^3
+
+    Comparison at noise rate 0.9
+    code  stores  fails        if tuned     unprotected  verdict
+    bit        1  6.76000e-01  6.76000e-01  9.00000e-01  helps
+
+    """
+  with_tool(() => {
+    expect run_command("bit -l -t 0.1 -t 0.9 -p 0.9") == CommandResult { stdout: expected }
+  })
+}
+
 test "of errors that tie at the rate, --likeliest shows the smallest, and then the first"
     with scenarios {
   expected = """
@@ -249,6 +282,62 @@ test "of errors that tie at the rate, --likeliest shows the smallest, and then t
     """
   with_tool(() => {
     expect run_command("-l --mix 1:0:1 --tune 2/3", input: "XX\nZZ\n")
+      == CommandResult { stdout: expected }
+  })
+}
+
+test "--likeliest works on ten positions, with a repeated mix and an equal one" with scenarios {
+  expected = """
+    Code ice, with the best corrections for noise rate 0.6, mix 1:2:30
+    10 positions, 2 independent checks, 8 stored qubits, distance 2
+
+    Corrections by signal
+    signal  correction
+    00      ZZZZZZZZZZ
+    01      ZZZZZZZZZY
+    10      ZZZZZZZZZI
+    11      ZZZZZZZZYI
+
+    Errors by size
+    size  patterns  corrected   failed  fails at 1:2:30  fails at 2:2:2  fails at 1:2:30
+       0         1          1        0                0               0                0
+       1        30          2       28      9.06061e-01     9.33333e-01      9.06061e-01
+       2       405          1      404      9.99388e-01     9.97531e-01      9.99388e-01
+       3      3240          0     3240      1.00000e+00     1.00000e+00      1.00000e+00
+       4     17010          0    17010      1.00000e+00     1.00000e+00      1.00000e+00
+       5     61236          0    61236      1.00000e+00     1.00000e+00      1.00000e+00
+       6    153090          0   153090      1.00000e+00     1.00000e+00      1.00000e+00
+       7    262440          0   262440      1.00000e+00     1.00000e+00      1.00000e+00
+       8    295245          0   295245      1.00000e+00     1.00000e+00      1.00000e+00
+       9    196830          4   196826      9.54763e-01     9.99980e-01      9.54763e-01
+      10     59049          8    59041      5.88754e-01     9.99865e-01      5.88754e-01
+     all   1048576         16  1048560                -               -                -
+
+    Chance of failure at noise rate p, mix 1:2:30
+    299/33*p - 13276/363*p^2 + 31364/363*p^3 - 47866/363*p^4 + 49070/363*p^5 - 33964/363*p^6 + 15476/363*p^7 - 4339/363*p^8 + 20320021948256/15470494800651*p^9 - 8003291930624/170175442807161*p^10
+
+    Chance of failure at noise rate p, mix 2:2:2
+    28/3*p - 352/9*p^2 + 872/9*p^3 - 1414/9*p^4 + 1568/9*p^5 - 1204/9*p^6 + 632/9*p^7 - 217/9*p^8 + 96224/19683*p^9 - 26240/59049*p^10
+
+    Chance of failure at noise rate p, mix 1:2:30
+    299/33*p - 13276/363*p^2 + 31364/363*p^3 - 47866/363*p^4 + 49070/363*p^5 - 33964/363*p^6 + 15476/363*p^7 - 4339/363*p^8 + 20320021948256/15470494800651*p^9 - 8003291930624/170175442807161*p^10
+
+    Comparison at noise rate 0.6, mix 1:2:30
+    code  stores  fails        if tuned     unprotected  verdict
+    ice        8  9.95431e-01  9.95431e-01  9.99345e-01  helps
+
+    Comparison at noise rate 0.6, mix 2:2:2
+    code  stores  fails        if tuned     unprotected  verdict
+    ice        8  9.99762e-01  9.99736e-01  9.99345e-01  hurts
+
+    Comparison at noise rate 0.6, mix 1:2:30
+    code  stores  fails        if tuned     unprotected  verdict
+    ice        8  9.95431e-01  9.95431e-01  9.99345e-01  helps
+
+    """
+  with_tool(() => {
+    write_file("ice", "XXXXXXXXXX\nZZZZZZZZZZ\n")
+    expect run_command("ice -l -m 1:2:30 -m 2:2:2 -m 1:2:30 -t 0.6 -p 0.6")
       == CommandResult { stdout: expected }
   })
 }

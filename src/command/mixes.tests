@@ -243,6 +243,41 @@ test "a mix that's repeated is reported again" with scenarios {
   })
 }
 
+test "shares that differ only in their thirteenth digit still decide the table" with scenarios {
+  expected = """
+    Code (standard input), with the best corrections for noise rate 3/4, mix 1:1.000000000001:1.000000000002
+    2 positions, 1 independent check, 1 stored qubit, distance 1
+
+    Corrections by signal
+    signal  correction
+    0       YX
+    1       ZI
+
+    Errors by size
+    size  patterns  corrected  failed  fails at 1:1.000000000001:1.000000000002
+       0         1          0       1                               1.00000e+00
+       1         6          1       5                               8.33333e-01
+       2         9          3       6                               6.66667e-01
+     all        16          4      12                                         -
+
+    Chance of failure at noise rate p, mix 1:1.000000000001:1.000000000002
+    1 - 333333333334/1000000000001*p + 666666666667/3000000000006000000000003*p^2
+
+    Comparison at noise rate 3/4, mix 1:1.000000000001:1.000000000002
+    code              stores  fails        if tuned     unprotected  verdict
+    (standard input)       1  7.50000e-01  7.50000e-01  7.50000e-01  helps
+
+    Comparison at noise rate 0.9, mix 1:1.000000000001:1.000000000002
+    code              stores  fails        if tuned     unprotected  verdict
+    (standard input)       1  7.00000e-01  7.00000e-01  9.00000e-01  helps
+
+    """
+  with_tool(() => {
+    expect run_command("-m 1:1.000000000001:1.000000000002 -t 3/4 -p 3/4 -p 0.9", input: "XY\n")
+      == CommandResult { stdout: expected }
+  })
+}
+
 test "scaling a mix changes only how it's printed" with scenarios {
   scaled = each("3:3:300", "0.01:1e-2:1", "1/7:1/7:100/7", "1e997:1e997:1e999")
   with_tool(() => {

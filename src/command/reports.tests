@@ -1,5 +1,5 @@
 // The report on a code, at low noise or tuned to a rate, with no mix.
-import server/scenarios { CommandResult, run_command }
+import server/scenarios { CommandResult, run_command, write_file }
 import ../main { with_tool }
 
 test "a report gives a code's facts, corrections, counts and polynomial" with scenarios {
@@ -49,6 +49,38 @@ test "a brief report on standard input shows that a code which stores nothing ne
     """
   with_tool(() => {
     expect run_command("--brief", input: "Z\n") == CommandResult { stdout: expected }
+  })
+}
+
+test "a check that repeats or follows from others keeps its digit in the signals" with scenarios {
+  expected = """
+    Code four, with the best corrections for low noise
+    4 positions, 2 independent checks, 2 stored qubits, distance 2
+
+    Corrections by signal
+    signal  correction
+    0000    IIII
+    0110    IIIX
+    1011    IIIZ
+    1101    IIIY
+
+    Errors by size
+    size  patterns  corrected  failed
+       0         1          1       0
+       1        12          3       9
+       2        54          0      54
+       3       108          3     105
+       4        81          9      72
+     all       256         16     240
+
+    Chance of failure at noise rate p
+    3*p - 3*p^2 + 8/9*p^3
+
+    """
+  comment = "# The third check follows from the first two, and the last is a repeat."
+  with_tool(() => {
+    write_file("four", "{comment}\r\nXXXX\r\nZZZZ  # phase\r\n\r\nYYYY\r\nXXXX\r\n")
+    expect run_command("four") == CommandResult { stdout: expected }
   })
 }
 
