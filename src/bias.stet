@@ -1,4 +1,4 @@
-// How the noise's hits are shared among X, Y and Z.
+// How the noise's hits are split among X, Y and Z. A letter's part of them is its *share*.
 import big { Nat }
 import ./chance { divided, parse_fraction }
 import ./pauli { Pauli, letter_count, max_positions, weight }

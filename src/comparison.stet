@@ -10,7 +10,7 @@ import ./ranking { is_ranking, least_first }
 import ./report { Study }
 import ./risk { Risk }
 import ./tally {
-  failure_share, odds_give_the_failure, odds_give_the_success, outcomes_trade_off, success_share,
+  failure_mass, odds_give_the_failure, odds_give_the_success, outcomes_trade_off, success_mass,
 }
 import ./tuning { is_most_corrected }
 
@@ -23,7 +23,7 @@ data Entry {
 }
 
 spec fn is_failure_of(failure: Chance, table: Table, rate: Chance, bias: Bias) -> Bool {
-  failure.numerator.value() == failure_share(table, rate, bias)
+  failure.numerator.value() == failure_mass(table, rate, bias)
     and failure.denominator.value()
       == (rate.denominator.value() * bias.whole()).power(table.code.positions)
 }
@@ -35,7 +35,7 @@ spec fn is_least_failure(least: Chance, stabilizer: Code, rate: Chance, bias: Bi
   })
     and every table: Table {
       if identical(table.code, stabilizer) {
-        least.numerator.value() <= failure_share(table, rate, bias)
+        least.numerator.value() <= failure_mass(table, rate, bias)
       }
     }
 }
@@ -60,14 +60,14 @@ fn Entry.new(study: Study, risk: Risk, rate: Chance, most_corrected: Nat) -> Ent
   stored = study.table.code.stored()
   channel = Noise(rate, risk.mix.bias, study.table.code.positions)
   failure = channel.chance_of(risk.odds.failed)
-  all = failure.numerator.add(channel.share(risk.odds.corrected))
+  all = failure.numerator.add(channel.mass(risk.odds.corrected))
 
   // Every table's two outcomes add up to that, so the one that corrects most fails least.
   proof odds_give_the_failure(risk.odds.failed, study.table, rate, bias)
   proof odds_give_the_success(risk.odds.corrected, study.table, rate, bias)
   prove every other: Table {
     if identical(other.code, study.table.code) {
-      failure_share(other, rate, bias) == all.value() - success_share(other, rate, bias)
+      failure_mass(other, rate, bias) == all.value() - success_mass(other, rate, bias)
     }
   } by {
     outcomes_trade_off(study.table, other, rate, bias)

@@ -6,7 +6,7 @@ import ./bias { Bias }
 import ./chance { Chance }
 import ./code { Code, identity_is_a_product }
 import ./groups { count_group, group_of, groups_fit, one_group }
-import ./noise { Noise, joint_share, odds_give_the_share, share_by_size }
+import ./noise { Noise, joint_mass, odds_give_the_mass, mass_by_size }
 import ./odds { even_odds, kind_of, lists_odds, odds_by_kind }
 import ./pauli { Counts, Pauli, Positions, max_positions, pattern_count, product, weight }
 
@@ -23,8 +23,8 @@ pub spec fn low_noise_lead(bias: Bias, a: [Pauli], b: [Pauli], from: Int) -> Int
   if lead != 0 { lead } else { low_noise_lead(bias, a, b, from + 1) }
 }
 
-pub spec fn Goal.share(self, bias: Bias, positions: Positions, errors: [Pauli]) -> Int {
-  if self is :at_rate(rate) { joint_share(rate, bias, positions, errors) } else { 0 }
+pub spec fn Goal.mass(self, bias: Bias, positions: Positions, errors: [Pauli]) -> Int {
+  if self is :at_rate(rate) { joint_mass(rate, bias, positions, errors) } else { 0 }
 }
 
 // Whether the group of `a` is a better guess than that of `b`. A tie at the goal's rate is settled
@@ -34,7 +34,7 @@ pub spec fn Goal.is_better(self, bias: Bias, code: Code, a: Pauli, b: Pauli) -> 
   products = code.products.keys()
   ours = group_of(products, a)
   theirs = group_of(products, b)
-  lead = @share(bias, code.positions, ours) - @share(bias, code.positions, theirs)
+  lead = @mass(bias, code.positions, ours) - @mass(bias, code.positions, theirs)
   if lead != 0 { return lead > 0 }
   rare_lead = low_noise_lead(bias, ours, theirs, 0)
   if rare_lead != 0 { return rare_lead > 0 }
@@ -52,7 +52,7 @@ pub type Judge {
   // These are for one error of each kind. With even shares a group's counts are enough, so they're
   // empty.
   odds: List<Nat>,
-  shares: List<Nat>,
+  masses: List<Nat>,
 }
   claim @products == @code.products.keys()
   claim @bias.is_even() == @odds.is_empty()
@@ -63,20 +63,20 @@ pub type Judge {
       and noise.rate == rate
       and noise.bias == @bias
       and noise.positions == @code.positions
-      and (@odds.is_empty() or noise.lists_shares(@shares))
+      and (@odds.is_empty() or noise.lists_masses(@masses))
   }
 
 pub fn Judge.new(goal: Goal, bias: Bias, code: Code) -> Judge {
   claim result.goal == goal and result.bias == bias and identical(result.code, code)
 
   noise: Noise? = if goal is :at_rate(rate) { Noise(rate, bias, code.positions) } else { none }
-  var odds = List<Nat>(), shares = List<Nat>()
+  var odds = List<Nat>(), masses = List<Nat>()
   if not bias.is_even() {
     odds = odds_by_kind(bias, code.positions)
-    if noise is some(known) { shares = known.shares_by_kind() }
+    if noise is some(known) { masses = known.masses_by_kind() }
   }
 
-  Judge { goal, bias, code, products: code.products.keys(), noise, odds, shares }
+  Judge { goal, bias, code, products: code.products.keys(), noise, odds, masses }
 }
 
 spec fn value_within(values: [Nat], error: Pauli, least: Int, most: Int) -> Int {
@@ -104,14 +104,13 @@ fn group_total(values: [Nat], products: [Pauli], leader: Pauli, least: Int, most
   total
 }
 
-// A group that's in the running, with its share at the goal's rate.
-data Rival { leader: Pauli, counts: Counts, share: Nat }
+// A group that's in the running, with its mass at the goal's rate.
+data Rival { leader: Pauli, counts: Counts, mass: Nat }
 
 spec fn Judge.has_scored(self, rival: Rival) -> Bool {
   rival.leader < pattern_count(@code.positions)
     and rival.counts == count_group(@products, rival.leader)
-    and rival.share.value()
-      == @goal.share(@bias, @code.positions, group_of(@products, rival.leader))
+    and rival.mass.value() == @goal.mass(@bias, @code.positions, group_of(@products, rival.leader))
 }
 
 fn Judge.rival(self, leader: Pauli) -> Rival {
@@ -119,17 +118,17 @@ fn Judge.rival(self, leader: Pauli) -> Rival {
   claim result.leader == leader and @has_scored(result)
 
   counts = count_group(@products, leader)
-  noise = @noise else return Rival { leader, counts, share: Nat.zero() }
+  noise = @noise else return Rival { leader, counts, mass: Nat.zero() }
   proof groups_fit(@code, leader)
   if @odds.is_empty() {
     odds = even_odds(counts)
     proof counts_are_even_odds(@products, leader, @bias)
-    proof odds_give_the_share(noise.rate, @bias, @code.positions, odds, group_of(@products, leader))
-    return Rival { leader, counts, share: noise.share(odds) }
+    proof odds_give_the_mass(noise.rate, @bias, @code.positions, odds, group_of(@products, leader))
+    return Rival { leader, counts, mass: noise.mass(odds) }
   }
 
-  proof shares_give_the_group(noise, @shares, group_of(@products, leader))
-  Rival { leader, counts, share: group_total(@shares, @products, leader, 0, max_positions) }
+  proof masses_give_the_group(noise, @masses, group_of(@products, leader))
+  Rival { leader, counts, mass: group_total(@masses, @products, leader, 0, max_positions) }
 }
 
 fn Judge.odds_of_size(self, leader: Pauli, size: Int) -> Nat {
@@ -165,7 +164,7 @@ fn Judge.prefers(self, a: Rival, b: Rival) -> Bool {
   proved require @has_scored(a), @has_scored(b)
   claim result == @is_better(a.leader, b.leader)
 
-  var order = a.share.compare(b.share)
+  var order = a.mass.compare(b.mass)
   if @odds.is_empty() {
     proof even_lead_is_by_counts(@products, a.leader, b.leader, @bias)
   } else if order == 0 {
@@ -239,11 +238,11 @@ pub proof fn alike_are_as_good(
     0,
   )
   if goal is :at_rate(rate) {
-    // Both groups' shares follow from their odds.
+    // Both groups' masses follow from their odds.
     groups_fit(code, a)
     groups_fit(code, b)
-    share_by_size(rate, bias, code.positions, group_of(products, a))
-    share_by_size(rate, bias, code.positions, group_of(products, b))
+    mass_by_size(rate, bias, code.positions, group_of(products, a))
+    mass_by_size(rate, bias, code.positions, group_of(products, b))
   }
 }
 

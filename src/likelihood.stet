@@ -2,7 +2,7 @@
 import big { Nat }
 import ./bias { Bias }
 import ./judge { Goal }
-import ./noise { Noise, error_share }
+import ./noise { Noise, error_mass }
 import ./odds { kind_count, kind_of, lists_odds, odds_by_kind }
 import ./pauli { Pauli, Positions, pattern_count, product, weight }
 
@@ -11,15 +11,15 @@ import ./pauli { Pauli, Positions, pattern_count, product, weight }
 pub spec fn is_likelier(goal: Goal, bias: Bias, positions: Positions, a: Pauli, b: Pauli) -> Bool {
   if not bias.makes(a) { return false }
   if not bias.makes(b) { return true }
-  lead = share_of(goal, bias, positions, a) - share_of(goal, bias, positions, b)
+  lead = mass_of(goal, bias, positions, a) - mass_of(goal, bias, positions, b)
   if lead != 0 { return lead > 0 }
   if weight(a) != weight(b) { return weight(a) < weight(b) }
   if bias.odds(a) != bias.odds(b) { return bias.odds(a) > bias.odds(b) }
   a < b
 }
 
-spec fn share_of(goal: Goal, bias: Bias, positions: Positions, error: Pauli) -> Int {
-  if goal is :at_rate(rate) { error_share(rate, bias, positions, error) } else { 0 }
+spec fn mass_of(goal: Goal, bias: Bias, positions: Positions, error: Pauli) -> Int {
+  if goal is :at_rate(rate) { error_mass(rate, bias, positions, error) } else { 0 }
 }
 
 // A goal, with the chances of single errors worked out for one bias and one width.
@@ -28,24 +28,24 @@ pub type Likelihood {
   pub readonly bias: Bias,
   pub readonly positions: Positions,
 
-  // These are for one error of each kind. At low noise, every share is zero.
+  // These are for one error of each kind. At low noise, every mass is zero.
   odds: List<Nat>,
-  shares: List<Nat>,
+  masses: List<Nat>,
 }
   claim lists_odds(@odds, @bias, @positions)
-  claim @shares.size == kind_count and every error in 0..pattern_count(@positions) {
-    @shares[kind_of(error)].value() == share_of(@goal, @bias, @positions, error)
+  claim @masses.size == kind_count and every error in 0..pattern_count(@positions) {
+    @masses[kind_of(error)].value() == mass_of(@goal, @bias, @positions, error)
   }
 
 pub fn Likelihood.new(goal: Goal, bias: Bias, positions: Positions) -> Likelihood {
   claim result.goal == goal and result.bias == bias and result.positions == positions
 
-  shares = match goal {
-    :at_rate(rate) => Noise(rate, bias, positions).shares_by_kind()
+  masses = match goal {
+    :at_rate(rate) => Noise(rate, bias, positions).masses_by_kind()
     :low_noise => List.filled(kind_count, Nat.zero())
   }
 
-  Likelihood { goal, bias, positions, odds: odds_by_kind(bias, positions), shares }
+  Likelihood { goal, bias, positions, odds: odds_by_kind(bias, positions), masses }
 }
 
 pub spec fn Likelihood.ranks_above(self, a: Pauli, b: Pauli) -> Bool {
@@ -64,7 +64,7 @@ pub fn Likelihood.prefers(self, a: Pauli, b: Pauli) -> Bool {
   if @odds[ours].is_zero() { return false }
   if @odds[theirs].is_zero() { return true }
 
-  at_rate = @shares[ours].compare(@shares[theirs])
+  at_rate = @masses[ours].compare(@masses[theirs])
   if at_rate != 0 { return at_rate > 0 }
   if weight(a) != weight(b) { return weight(a) < weight(b) }
   by_letters = @odds[ours].compare(@odds[theirs])

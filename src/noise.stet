@@ -1,54 +1,56 @@
 // Noise: each position is hit on its own at the given rate, by X, Y or Z as the bias says.
+//
+// At the rate a/b, with shares that add up to t, a letter with the share s has the chance sa / tb,
+// and I has t(b - a) / tb. So the chances of all the errors on n positions have one denominator,
+// (tb)^n. An error's *mass* is the numerator. Masses are whole numbers, so they're quick to add up
+// and compare, and a larger mass is a larger chance.
 import big { Nat }
 import ./bias { Bias }
 import ./chance { Chance }
 import ./odds { Odds, are_odds_of, kind_count, kind_of, kind_size, odds_by_kind, powers_agree }
 import ./pauli { Pauli, Positions, pattern_count, weight }
 
-// At the rate a/b, with shares that add up to t, a letter with the share s has the chance sa / tb,
-// and I has t(b - a) / tb. This is the product of those numerators for an error of this size, but
-// for its letters' shares.
-pub spec fn size_share(rate: Chance, bias: Bias, positions: Int, size: Int) -> Int {
+// The factors of an error's mass that depend only on its size. The others are its odds.
+pub spec fn size_mass(rate: Chance, bias: Bias, positions: Int, size: Int) -> Int {
   hit = rate.numerator.value()
   hit.power(size) * ((rate.denominator.value() - hit) * bias.whole()).power(positions - size)
 }
 
-// The chance of one error, times tb for each position.
-pub spec fn error_share(rate: Chance, bias: Bias, positions: Int, error: Pauli) -> Int {
-  size_share(rate, bias, positions, weight(error)) * bias.odds(error)
+pub spec fn error_mass(rate: Chance, bias: Bias, positions: Int, error: Pauli) -> Int {
+  size_mass(rate, bias, positions, weight(error)) * bias.odds(error)
 }
 
-// The same for all of these errors.
-pub spec fn joint_share(rate: Chance, bias: Bias, positions: Int, errors: [Pauli]) -> Int {
-  errors.sum(error => error_share(rate, bias, positions, error))
+// The mass of all these errors together.
+pub spec fn joint_mass(rate: Chance, bias: Bias, positions: Int, errors: [Pauli]) -> Int {
+  errors.sum(error => error_mass(rate, bias, positions, error))
 }
 
-// The same for all the errors that are weighed.
-pub spec fn exact_share(rate: Chance, bias: Bias, positions: Positions, odds: Odds) -> Int {
+// The mass of some errors, from their total odds at each size.
+pub spec fn exact_mass(rate: Chance, bias: Bias, positions: Positions, odds: Odds) -> Int {
   range_list(0, positions + 1)
-    .sum(size => size_share(rate, bias, positions, size) * odds[size].value())
+    .sum(size => size_mass(rate, bias, positions, size) * odds[size].value())
 }
 
-// Adding up the shares size by size is the same as adding them up error by error.
-pub proof fn share_by_size(rate: Chance, bias: Bias, positions: Positions, errors: [Pauli]) {
+// Adding up the masses size by size is the same as adding them up error by error.
+pub proof fn mass_by_size(rate: Chance, bias: Bias, positions: Positions, errors: [Pauli]) {
   require every error in errors { weight(error) <= positions }
-  claim joint_share(rate, bias, positions, errors) == range_list(0, positions + 1)
-    .sum(size => size_share(rate, bias, positions, size) * bias.odds_of_size(errors, size))
+  claim joint_mass(rate, bias, positions, errors) == range_list(0, positions + 1)
+    .sum(size => size_mass(rate, bias, positions, size) * bias.odds_of_size(errors, size))
   decreases errors.size
 
   if errors.last() is some(last) {
     rest = errors[..errors.size - 1]
-    share_by_size(rate, bias, positions, rest)
+    mass_by_size(rate, bias, positions, rest)
     sum_differs_at(
       range_list(0, positions + 1),
       weight(last),
-      size => size_share(rate, bias, positions, size) * bias.odds_of_size(errors, size),
-      size => size_share(rate, bias, positions, size) * bias.odds_of_size(rest, size),
+      size => size_mass(rate, bias, positions, size) * bias.odds_of_size(errors, size),
+      size => size_mass(rate, bias, positions, size) * bias.odds_of_size(rest, size),
     )
   }
 }
 
-pub proof fn odds_give_the_share(
+pub proof fn odds_give_the_mass(
   rate: Chance,
   bias: Bias,
   positions: Positions,
@@ -56,32 +58,32 @@ pub proof fn odds_give_the_share(
   errors: [Pauli],
 ) {
   require are_odds_of(odds, errors, bias), every error in errors { weight(error) <= positions }
-  claim exact_share(rate, bias, positions, odds) == joint_share(rate, bias, positions, errors)
+  claim exact_mass(rate, bias, positions, odds) == joint_mass(rate, bias, positions, errors)
 
-  share_by_size(rate, bias, positions, errors)
+  mass_by_size(rate, bias, positions, errors)
 }
 
 pub type Noise {
   pub readonly rate: Chance,
   pub readonly bias: Bias,
   pub readonly positions: Positions,
-  pub readonly shares: List<Nat>,
+  pub readonly masses: List<Nat>,  // the `size_mass` of each size
 }
-  claim @shares.size == @positions + 1
-  claim every size, share in @shares { share.value() == size_share(@rate, @bias, @positions, size) }
+  claim @masses.size == @positions + 1
+  claim every size, mass in @masses { mass.value() == size_mass(@rate, @bias, @positions, size) }
 
-// The share of positions that the noise leaves alone, over the rate's own denominator.
+// The numerator of the chance that a position is left alone, over the rate's own denominator.
 fn spared(rate: Chance) -> Nat {
   rate.denominator.checked_sub(rate.numerator) else panic("a chance is at most 1")
 }
 
-fn share_of_size(rate: Chance, bias: Bias, positions: Positions, size: Size) -> Nat {
+fn mass_of_size(rate: Chance, bias: Bias, positions: Positions, size: Size) -> Nat {
   require size <= positions
-  claim result.value() == size_share(rate, bias, positions, size)
+  claim result.value() == size_mass(rate, bias, positions, size)
 
   missed = spared(rate).mul(bias.total())
 
-  // Each factor is one of `size_share`'s.
+  // Each factor is one of `size_mass`'s.
   proof powers_agree(rate.numerator.value(), size)
   proof powers_agree(missed.value(), positions - size)
   rate.numerator.pow(size).mul(missed.pow(positions - size))
@@ -90,50 +92,50 @@ fn share_of_size(rate: Chance, bias: Bias, positions: Positions, size: Size) -> 
 pub fn Noise.new(rate: Chance, bias: Bias, positions: Positions) -> Noise {
   claim result.rate == rate and result.bias == bias and result.positions == positions
 
-  shares = List.filled_by(positions + 1, size => share_of_size(rate, bias, positions, size))
-  Noise { rate, bias, positions, shares }
+  masses = List.filled_by(positions + 1, size => mass_of_size(rate, bias, positions, size))
+  Noise { rate, bias, positions, masses }
 }
 
-// Adds up the shares of the errors that are weighed. A larger share is a larger chance.
-pub fn Noise.share(self, odds: Odds) -> Nat {
-  claim result.value() == exact_share(@rate, @bias, @positions, odds)
+// Returns the mass of the errors that have these odds.
+pub fn Noise.mass(self, odds: Odds) -> Nat {
+  claim result.value() == exact_mass(@rate, @bias, @positions, odds)
 
   var total = Nat.zero()
-  for size, share in @shares {
+  for size, mass in @masses {
     invariant total.value() == range_list(0, size)
-      .sum(done => size_share(@rate, @bias, @positions, done) * odds[done].value())
+      .sum(done => size_mass(@rate, @bias, @positions, done) * odds[done].value())
 
-    total = total.add(share.mul(odds[size]))
+    total = total.add(mass.mul(odds[size]))
   }
 
   total
 }
 
-pub spec fn Noise.lists_shares(self, by_kind: [Nat]) -> Bool {
+pub spec fn Noise.lists_masses(self, by_kind: [Nat]) -> Bool {
   by_kind.size == kind_count and every error in 0..pattern_count(@positions) {
-    by_kind[kind_of(error)].value() == error_share(@rate, @bias, @positions, error)
+    by_kind[kind_of(error)].value() == error_mass(@rate, @bias, @positions, error)
   }
 }
 
-// Returns the share of one error of each kind.
-pub fn Noise.shares_by_kind(self) -> List<Nat> {
-  claim @lists_shares(result)
+// Returns the mass of one error of each kind.
+pub fn Noise.masses_by_kind(self) -> List<Nat> {
+  claim @lists_masses(result)
 
   odds = odds_by_kind(@bias, @positions)
-  List.filled_by(kind_count, kind => if @shares.get(kind_size(kind)) is some(share) {
-    share.mul(odds[kind])
+  List.filled_by(kind_count, kind => if @masses.get(kind_size(kind)) is some(mass) {
+    mass.mul(odds[kind])
   } else {
     Nat.zero()
   })
 }
 
-// The chance that the error is one of those weighed.
+// The chance that the error is one of those that have these odds.
 pub fn Noise.chance_of(self, odds: Odds) -> Chance {
-  claim result.numerator.value() == exact_share(@rate, @bias, @positions, odds)
+  claim result.numerator.value() == exact_mass(@rate, @bias, @positions, odds)
   claim result.denominator.value() == (@rate.denominator.value() * @bias.whole()).power(@positions)
 
   whole = @rate.denominator.mul(@bias.total()).pow(@positions)
-  Chance { numerator: @share(odds), denominator: whole }
+  Chance { numerator: @mass(odds), denominator: whole }
 }
 
 // At the rate a/b, all of the qubits are spared with the chance (b - a)^qubits / b^qubits.

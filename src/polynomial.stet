@@ -5,12 +5,12 @@ part proofs/polynomial
 import big { Integer, Nat }
 import ./bias { Bias }
 import ./chance { Chance, divided }
-import ./noise { exact_share, size_share }
+import ./noise { exact_mass, size_mass }
 import ./odds { Odds }
 import ./pauli { Positions }
 
-// The polynomial's value at the rate a/b, where p/t is a / tb, times tb for each degree.
-pub spec fn share_at(coefficients: [Integer], rate: Chance, bias: Bias) -> Int {
+// The polynomial's value as a mass: at the rate a/b, where p/t is a / tb, times tb for each degree.
+pub spec fn mass_at(coefficients: [Integer], rate: Chance, bias: Bias) -> Int {
   hit = rate.numerator.value()
   whole = rate.denominator.value() * bias.whole()
   degree = coefficients.size - 1
@@ -26,7 +26,7 @@ spec fn is_expansion(
   positions: Positions,
 ) -> Bool {
   coefficients.size == positions + 1 and every rate: Chance {
-    share_at(coefficients, rate, bias) == exact_share(rate, bias, positions, failed)
+    mass_at(coefficients, rate, bias) == exact_mass(rate, bias, positions, failed)
   }
 }
 
@@ -34,7 +34,7 @@ spec fn is_expansion(
 pub fn expand(failed: Odds, bias: Bias, positions: Positions) -> List<Integer> {
   claim is_expansion(result, failed, bias, positions) by {
     prove every rate: Chance {
-      share_at(result, rate, bias) == exact_share(rate, bias, positions, failed)
+      mass_at(result, rate, bias) == exact_mass(rate, bias, positions, failed)
     } by {
       all_weights(result, failed, bias, positions, rate)
     }

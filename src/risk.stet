@@ -4,8 +4,8 @@ import ./bias { Bias, Mix }
 import ./chance { Chance }
 import ./corrections { Table }
 import ./odds { are_odds_of }
-import ./polynomial { share_at }
-import ./tally { Tally, Weighed, failure_share, failures, odds_give_the_failure, successes }
+import ./polynomial { mass_at }
+import ./tally { Tally, Weighed, failure_mass, failures, odds_give_the_failure, successes }
 
 pub data Risk {
   mix: Mix,
@@ -28,7 +28,7 @@ pub spec fn Risk.is_of(self, table: Table) -> Bool {
     and (every size, failure in @by_size { is_failure_at_size(failure, table, @mix.bias, size) })
     and @coefficients.size == table.code.positions + 1
     and every rate: Chance {
-      share_at(@coefficients, rate, @mix.bias) == failure_share(table, rate, @mix.bias)
+      mass_at(@coefficients, rate, @mix.bias) == failure_mass(table, rate, @mix.bias)
     }
 }
 
@@ -44,7 +44,7 @@ pub fn Risk.new(table: Table, tally: Tally, mix: Mix) -> Risk {
 
   coefficients = polynomial.expand(failed, mix.bias, table.code.positions)
   prove every rate: Chance {
-    share_at(coefficients, rate, mix.bias) == failure_share(table, rate, mix.bias)
+    mass_at(coefficients, rate, mix.bias) == failure_mass(table, rate, mix.bias)
   } by {
     odds_give_the_failure(failed, table, rate, mix.bias)
   }

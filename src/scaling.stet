@@ -8,9 +8,9 @@ import ./code { Code }
 import ./corrections { Table }
 import ./groups { group_of, groups_fit }
 import ./judge { Goal, low_noise_lead }
-import ./noise { error_share, joint_share, size_share }
+import ./noise { error_mass, joint_mass, size_mass }
 import ./pauli { Pauli, Positions, letter_count, max_positions, pattern_count, weight }
-import ./tally { failure_share, failures }
+import ./tally { failure_mass, failures }
 
 pub spec fn is_scaled(scaled: Bias, bias: Bias, factor: Int) -> Bool {
   factor > 0
@@ -37,16 +37,16 @@ pub proof fn guesses_are_kept(
   theirs = group_of(code.products.keys(), b)
   lead_keeps_its_sign(scaled, bias, factor, ours, theirs, 0)
   if goal is :at_rate(rate) {
-    // Both groups' shares gain the same factor.
+    // Both groups' masses gain the same factor.
     groups_fit(code, a)
     groups_fit(code, b)
-    shares_are_scaled(scaled, bias, factor, rate, code.positions, ours)
-    shares_are_scaled(scaled, bias, factor, rate, code.positions, theirs)
+    masses_are_scaled(scaled, bias, factor, rate, code.positions, ours)
+    masses_are_scaled(scaled, bias, factor, rate, code.positions, theirs)
     order_is_kept(
       factor,
       code.positions,
-      joint_share(rate, bias, code.positions, ours),
-      joint_share(rate, bias, code.positions, theirs),
+      joint_mass(rate, bias, code.positions, ours),
+      joint_mass(rate, bias, code.positions, theirs),
     )
   }
 }
@@ -58,8 +58,8 @@ pub proof fn failure_is_kept(scaled: Bias, bias: Bias, factor: Int, table: Table
 
   require is_scaled(scaled, bias, factor)
 
-  claim failure_share(table, rate, scaled)
-    == factor.power(positions) * failure_share(table, rate, bias)
+  claim failure_mass(table, rate, scaled)
+    == factor.power(positions) * failure_mass(table, rate, bias)
   claim (trials * scaled.whole()).power(positions)
     == factor.power(positions) * (trials * bias.whole()).power(positions)
 
@@ -67,7 +67,7 @@ pub proof fn failure_is_kept(scaled: Bias, bias: Bias, factor: Int, table: Table
     pauli.width_laws(error, error, positions)
   }
 
-  shares_are_scaled(scaled, bias, factor, rate, positions, failures(table))
+  masses_are_scaled(scaled, bias, factor, rate, positions, failures(table))
   power_of_product(factor, trials * bias.whole(), positions)
 }
 

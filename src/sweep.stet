@@ -1,5 +1,5 @@
 // Finds the likeliest of a signal's groups at many rates at once. A group's errors are added up
-// just once, into a curve, which gives its share at any rate by one product for each size.
+// just once, into a curve, which gives its mass at any rate by one product for each size.
 part proofs/sweep
 
 import big { Nat }
@@ -8,17 +8,17 @@ import ./chance { Chance }
 import ./code { Code }
 import ./groups { count_group, group_of, groups_fit }
 import ./judge { counts_are_even_odds }
-import ./noise { Noise, exact_share, joint_share, odds_give_the_share, share_by_size, size_share }
+import ./noise { Noise, exact_mass, joint_mass, odds_give_the_mass, mass_by_size, size_mass }
 import ./odds { Odds, even_odds, kind_of }
 import ./pauli { Pauli, Positions, max_positions, no_counts, pattern_count, product, weight }
 import ./rough { Rough, is_surely_within }
 
-pub spec fn group_share(code: Code, rate: Chance, bias: Bias, leader: Pauli) -> Int {
-  joint_share(rate, bias, code.positions, group_of(code.products.keys(), leader))
+pub spec fn group_mass(code: Code, rate: Chance, bias: Bias, leader: Pauli) -> Int {
+  joint_mass(rate, bias, code.positions, group_of(code.products.keys(), leader))
 }
 
-// At the rate 1/2, a share has all the factors that come from the bias, and none from the rate. So
-// a curve holds a group's shares at that rate, and long shares are never multiplied by each other.
+// At the rate 1/2, a mass has all the factors that come from the bias, and none from the rate. So
+// a curve holds a group's masses at that rate, and long masses are never multiplied by each other.
 fn half() -> Chance {
   claim result.numerator.value() == 1 and result.denominator.value() == 2
 
@@ -38,15 +38,15 @@ fn basis(bias: Bias) -> Bias {
 }
 
 // Reads curves at one rate.
-type Gauge { noise: Noise, rough_shares: List<Rough> }
-  claim @rough_shares.size == @noise.shares.size
-  claim every size, rough in @rough_shares { rough.bounds(@noise.shares[size].value()) }
+type Gauge { noise: Noise, rough_masses: List<Rough> }
+  claim @rough_masses.size == @noise.masses.size
+  claim every size, rough in @rough_masses { rough.bounds(@noise.masses[size].value()) }
 
 fn Gauge.new(take noise: Noise) -> Gauge {
   claim result.noise == old noise
 
-  rough_shares = noise.shares.map(share => Rough(share))
-  Gauge { noise, rough_shares }
+  rough_masses = noise.masses.map(mass => Rough(mass))
+  Gauge { noise, rough_masses }
 }
 
 // A code under one bias, at each of some rates.
@@ -56,13 +56,13 @@ pub type Sweep {
   pub readonly rates: List<Chance>,
   products: List<Pauli>,
   halfway: Noise,
-  by_kind: List<Nat>,  // the share of one error of each kind, halfway, unless the shares are even
+  by_kind: List<Nat>,  // the mass of one error of each kind, halfway, unless the shares are even
   gauges: List<Gauge>,
 }
   claim @products == @code.products.keys()
   claim @halfway.rate.numerator.value() == 1 and @halfway.rate.denominator.value() == 2
   claim @halfway.bias == @bias and @halfway.positions == @code.positions
-  claim @bias.is_even() or @halfway.lists_shares(@by_kind)
+  claim @bias.is_even() or @halfway.lists_masses(@by_kind)
   claim @gauges.size == @rates.size and every at, gauge in @gauges {
     gauge.noise.rate == @rates[at]
       and gauge.noise.positions == @code.positions
@@ -73,16 +73,16 @@ pub fn Sweep.new(code: Code, bias: Bias, rates: [Chance]) -> Sweep {
   claim identical(result.code, code) and result.bias == bias and result.rates == rates
 
   halfway = Noise(half(), bias, code.positions)
-  by_kind = if bias.is_even() { List<Nat>() } else { halfway.shares_by_kind() }
+  by_kind = if bias.is_even() { List<Nat>() } else { halfway.masses_by_kind() }
   gauges = rates.map(rate => Gauge(Noise(rate, basis(bias), code.positions)))
   Sweep { code, bias, rates, products: code.products.keys(), halfway, by_kind, gauges }
 }
 
-// Each gauge reads the group's share at its own rate from the curve.
+// Each gauge reads the group's mass at its own rate from the curve.
 spec fn Sweep.is_curve_of(self, curve: Odds, leader: Pauli) -> Bool {
   every gauge in @gauges {
-    exact_share(gauge.noise.rate, gauge.noise.bias, @code.positions, curve)
-      == group_share(@code, gauge.noise.rate, @bias, leader)
+    exact_mass(gauge.noise.rate, gauge.noise.bias, @code.positions, curve)
+      == group_mass(@code, gauge.noise.rate, @bias, leader)
   }
 }
 
@@ -100,12 +100,12 @@ fn Sweep.curve(self, leader: Pauli) -> Odds {
   var curve = even_odds(no_counts)
   for at, factor in @products {
     // The curve has the errors so far.
-    invariant are_shares_of(curve, @halfway, group_of(@products[..at], leader))
+    invariant are_masses_of(curve, @halfway, group_of(@products[..at], leader))
 
     error = product(leader, factor)
     spec before = curve
     curve[weight(error)] = curve[weight(error)].add(@by_kind[kind_of(error)])
-    proof one_more_share(before, curve, @halfway, @products[..at], leader, factor)
+    proof one_more_mass(before, curve, @halfway, @products[..at], leader, factor)
   }
 
   proof halfway_is_a_curve(self, curve, leader)
@@ -113,38 +113,36 @@ fn Sweep.curve(self, leader: Pauli) -> Odds {
 }
 
 // The likeliest group so far, at one rate.
-pub type Lead { pub readonly leader: Pauli, pub readonly share: Nat, rough_share: Rough }
-  claim @rough_share.bounds(@share.value())
+pub type Lead { pub readonly leader: Pauli, pub readonly mass: Nat, rough_mass: Rough }
+  claim @rough_mass.bounds(@mass.value())
 
-fn Lead.new(leader: Pauli, take share: Nat) -> Lead {
-  claim result.leader == leader and result.share == old share
+fn Lead.new(leader: Pauli, take mass: Nat) -> Lead {
+  claim result.leader == leader and result.mass == old mass
 
-  rough_share = Rough(share)
-  Lead { leader, share, rough_share }
+  rough_mass = Rough(mass)
+  Lead { leader, mass, rough_mass }
 }
 
-// The lead is one of these groups, with its own share, and none of them is likelier.
+// The lead is one of these groups, with its own mass, and none of them is likelier.
 pub spec fn Sweep.is_lead(self, lead: Lead, rate: Chance, leaders: [Pauli]) -> Bool {
   leaders.has(lead.leader)
-    and lead.share.value() == group_share(@code, rate, @bias, lead.leader)
-    and every leader in leaders {
-      group_share(@code, rate, @bias, leader) <= lead.share.value()
-    }
+    and lead.mass.value() == group_mass(@code, rate, @bias, lead.leader)
+    and every leader in leaders { group_mass(@code, rate, @bias, leader) <= lead.mass.value() }
 }
 
-// Returns the curve's share if that beats the lead's. Most are far behind, as their leading bits
+// Returns the curve's mass if that beats the lead's. Most are far behind, as their leading bits
 // show.
-fn Gauge.share_above(self, curve: Odds, rough_curve: [Rough], lead: Lead) -> Nat? {
-  spec exact = exact_share(@noise.rate, @noise.bias, @noise.positions, curve)
+fn Gauge.mass_above(self, curve: Odds, rough_curve: [Rough], lead: Lead) -> Nat? {
+  spec exact = exact_mass(@noise.rate, @noise.bias, @noise.positions, curve)
   proved require rough_curve.size == curve.size
   proved require every size, rough in rough_curve { rough.bounds(curve[size].value()) }
-  claim (result is not none) == (exact > lead.share.value())
-  claim if result is some(share) { share.value() == exact }
+  claim (result is not none) == (exact > lead.mass.value())
+  claim if result is some(mass) { mass.value() == exact }
 
-  proof bounds_cover_the_share(self, curve, rough_curve)
-  if is_surely_within(@rough_shares, rough_curve, lead.rough_share) { return none }
-  share = @noise.share(curve)
-  if share.compare(lead.share) > 0 { share } else { none }
+  proof bounds_cover_the_mass(self, curve, rough_curve)
+  if is_surely_within(@rough_masses, rough_curve, lead.rough_mass) { return none }
+  mass = @noise.mass(curve)
+  if mass.compare(lead.mass) > 0 { mass } else { none }
 }
 
 // Returns the likeliest of these groups at each rate.
@@ -155,13 +153,13 @@ pub fn Sweep.leads(self, leaders: [Pauli]) -> List<Lead> {
 
   first = leaders.first() else panic("independent checks can give every signal")
   first_curve = @curve(first)
-  var leads = @gauges.map(gauge => Lead(first, gauge.noise.share(first_curve)))
+  var leads = @gauges.map(gauge => Lead(first, gauge.noise.mass(first_curve)))
   for next in 1..leaders.size {
     invariant leads.size == @rates.size
     invariant every at, rate in @rates { @is_lead(leads[at], rate, leaders[..next]) }
 
     curve = @curve(leaders[next])
-    rough_curve = curve.map(share => Rough(share))
+    rough_curve = curve.map(mass => Rough(mass))
     for at, gauge in @gauges {
       invariant every other, rate in @rates {
         if other < at {
@@ -171,8 +169,8 @@ pub fn Sweep.leads(self, leaders: [Pauli]) -> List<Lead> {
         }
       }
 
-      if gauge.share_above(curve, rough_curve, leads[at]) is some(share) {
-        leads[at] = Lead(leaders[next], share)
+      if gauge.mass_above(curve, rough_curve, leads[at]) is some(mass) {
+        leads[at] = Lead(leaders[next], mass)
       }
     }
   }

@@ -16,7 +16,7 @@ test "a lead that's too slight for the leading bits still counts" {
   expect likeliest_letters("1:1:1.{"0".repeat(40)}1", ["0.9"]) == "Z"
 }
 
-test "the lead at each rate has the model's greatest share" (
+test "the lead at each rate has the model's greatest mass" (
   width: Width,
   rows: List<[Letter; 4]>,
   drawn: DrawnShares?,
@@ -32,6 +32,6 @@ test "the lead at each rate has the model's greatest share" (
   sweep = Sweep(code_of(checks.join(" ")), bias_of(shares), every_twentieth())
   for hits, lead in sweep.leads(leaders.map(leader => pauli.parse(leader))) {
     most = weighed.map(totals => model.odds(totals, shares, hits, 20)).max() else panic("no group")
-    expect lead.share.decimal() == "{most}"
+    expect lead.mass.decimal() == "{most}"
   }
 }

@@ -7,7 +7,7 @@ import ./code { is_product, products_are_closed, products_are_silent, signal_of 
 import ./corrections { Table }
 import ./groups { group_of }
 import ./judge { Goal, low_noise_lead }
-import ./noise { error_share, exact_share, joint_share, odds_give_the_share }
+import ./noise { error_mass, exact_mass, joint_mass, odds_give_the_mass }
 import ./odds { Odds, are_odds_of, even_odds, kind_of, odds_by_kind }
 import ./pauli {
   Counts, Pauli, Positions, identity, max_positions, no_counts, pattern_count, product, weight,
@@ -116,15 +116,14 @@ pub fn Tally.weigh(self, table: Table, bias: Bias) -> Weighed {
   Weighed { corrected, failed }
 }
 
-// The chance that the table fails at the rate a/b, times tb for each position, where t is the
-// total of the bias's shares.
-pub spec fn failure_share(table: Table, rate: Chance, bias: Bias) -> Int {
-  joint_share(rate, bias, table.code.positions, failures(table))
+// The chance that the table fails, as a mass (see noise.stet).
+pub spec fn failure_mass(table: Table, rate: Chance, bias: Bias) -> Int {
+  joint_mass(rate, bias, table.code.positions, failures(table))
 }
 
 // The same for the chance that it doesn't.
-pub spec fn success_share(table: Table, rate: Chance, bias: Bias) -> Int {
-  joint_share(rate, bias, table.code.positions, successes(table))
+pub spec fn success_mass(table: Table, rate: Chance, bias: Bias) -> Int {
+  joint_mass(rate, bias, table.code.positions, successes(table))
 }
 
 // A table corrects the groups of its corrections, and nothing else.
@@ -132,39 +131,39 @@ pub proof fn groups_give_the_success(table: Table, rate: Chance, bias: Bias) {
   spec positions = table.code.positions
   spec products = table.code.products.keys()
 
-  claim success_share(table, rate, bias) == table.by_signal.sum(
-    correction => joint_share(rate, bias, positions, group_of(products, correction))
+  claim success_mass(table, rate, bias) == table.by_signal.sum(
+    correction => joint_mass(rate, bias, positions, group_of(products, correction))
   )
 
-  share_is_the_rest(table, rate, bias)
+  mass_is_the_rest(table, rate, bias)
   outcomes_add_up(
     table,
     pattern_count(positions),
-    error => error_share(rate, bias, positions, error),
+    error => error_mass(rate, bias, positions, error),
   )
   listed_by_signal(table, table.by_signal.size, rate, bias)
 }
 
 pub proof fn odds_give_the_failure(failed: Odds, table: Table, rate: Chance, bias: Bias) {
   require are_odds_of(failed, failures(table), bias)
-  claim exact_share(rate, bias, table.code.positions, failed) == failure_share(table, rate, bias)
+  claim exact_mass(rate, bias, table.code.positions, failed) == failure_mass(table, rate, bias)
 
   prove every error in failures(table) { weight(error) <= table.code.positions } by {
     pauli.width_laws(error, error, table.code.positions)
   }
 
-  odds_give_the_share(rate, bias, table.code.positions, failed, failures(table))
+  odds_give_the_mass(rate, bias, table.code.positions, failed, failures(table))
 }
 
 pub proof fn odds_give_the_success(corrected: Odds, table: Table, rate: Chance, bias: Bias) {
   require are_odds_of(corrected, successes(table), bias)
-  claim exact_share(rate, bias, table.code.positions, corrected) == success_share(table, rate, bias)
+  claim exact_mass(rate, bias, table.code.positions, corrected) == success_mass(table, rate, bias)
 
   prove every error in successes(table) { weight(error) <= table.code.positions } by {
     pauli.width_laws(error, error, table.code.positions)
   }
 
-  odds_give_the_share(rate, bias, table.code.positions, corrected, successes(table))
+  odds_give_the_mass(rate, bias, table.code.positions, corrected, successes(table))
 }
 
 // Whatever one table corrects more than another, it fails on less.
@@ -173,40 +172,40 @@ pub proof fn outcomes_trade_off(table: Table, other: Table, rate: Chance, bias: 
 
   require identical(table.code, other.code)
 
-  claim success_share(table, rate, bias) + failure_share(table, rate, bias)
-    == success_share(other, rate, bias) + failure_share(other, rate, bias)
+  claim success_mass(table, rate, bias) + failure_mass(table, rate, bias)
+    == success_mass(other, rate, bias) + failure_mass(other, rate, bias)
 
   outcomes_add_up(
     table,
     pattern_count(positions),
-    error => error_share(rate, bias, positions, error),
+    error => error_mass(rate, bias, positions, error),
   )
   outcomes_add_up(
     other,
     pattern_count(positions),
-    error => error_share(rate, bias, positions, error),
+    error => error_mass(rate, bias, positions, error),
   )
 }
 
 // No other table for the code fails less often than one that's tuned to the rate and the bias.
 pub proof fn tuned_fails_least(table: Table, other: Table, rate: Chance, bias: Bias) {
   require identical(table.code, other.code), table.is_best_for(:at_rate(rate), bias)
-  claim failure_share(table, rate, bias) <= failure_share(other, rate, bias)
+  claim failure_mass(table, rate, bias) <= failure_mass(other, rate, bias)
 
   positions = table.code.positions
-  share_is_the_rest(table, rate, bias)
-  share_is_the_rest(other, rate, bias)
+  mass_is_the_rest(table, rate, bias)
+  mass_is_the_rest(other, rate, bias)
   prove every signal in 0..table.by_signal.size {
-    joint_share(rate, bias, positions, undone_by(other, signal))
-      <= joint_share(rate, bias, positions, undone_by(table, signal))
+    joint_mass(rate, bias, positions, undone_by(other, signal))
+      <= joint_mass(rate, bias, positions, undone_by(table, signal))
   } by {
     no_group_is_better(table, other, :at_rate(rate), bias, signal)
   }
 
   sum_le(
     range_list(0, table.by_signal.size),
-    signal => joint_share(rate, bias, positions, undone_by(other, signal)),
-    signal => joint_share(rate, bias, positions, undone_by(table, signal)),
+    signal => joint_mass(rate, bias, positions, undone_by(other, signal)),
+    signal => joint_mass(rate, bias, positions, undone_by(table, signal)),
   )
 }
 

@@ -8,22 +8,22 @@ import ./code { Code, signal_of }
 import ./contenders { always_tie, has_contender }
 import ./corrections { Table, is_a_table }
 import ./groups { Groups, are_filed_right, group_of, groups_fit }
-import ./noise { share_by_size, size_share }
+import ./noise { mass_by_size, size_mass }
 import ./pauli { Pauli, pattern_count }
-import ./sweep { Lead, Sweep, group_share }
-import ./tally { groups_give_the_success, success_share }
+import ./sweep { Lead, Sweep, group_mass }
+import ./tally { groups_give_the_success, success_mass }
 
-// Some table for the code corrects this share of the errors, and none corrects more.
-pub spec fn is_most_corrected(share: Int, code: Code, rate: Chance, bias: Bias) -> Bool {
+// Some table for the code corrects errors of this total mass, and none corrects more.
+pub spec fn is_most_corrected(mass: Int, code: Code, rate: Chance, bias: Bias) -> Bool {
   (any table: Table {
-    identical(table.code, code) and success_share(table, rate, bias) == share
+    identical(table.code, code) and success_mass(table, rate, bias) == mass
   })
     and every table: Table {
-      if identical(table.code, code) { success_share(table, rate, bias) <= share }
+      if identical(table.code, code) { success_mass(table, rate, bias) <= mass }
     }
 }
 
-// The best corrections at one rate for the first signals, and the share that they correct.
+// The best corrections at one rate for the first signals, and the mass that they correct.
 data Tuned { by_signal: List<Pauli>, corrected: Nat }
 
 spec fn Tuned.is_best_of(
@@ -34,11 +34,10 @@ spec fn Tuned.is_best_of(
   bias: Bias,
 ) -> Bool {
   @by_signal.size == listed.size
-    and @corrected.value()
-      == @by_signal.sum(correction => group_share(code, rate, bias, correction))
+    and @corrected.value() == @by_signal.sum(correction => group_mass(code, rate, bias, correction))
     and every signal, correction in @by_signal {
       listed[signal].has(correction) and every leader in listed[signal] {
-        group_share(code, rate, bias, leader) <= group_share(code, rate, bias, correction)
+        group_mass(code, rate, bias, leader) <= group_mass(code, rate, bias, correction)
       }
     }
 }
@@ -72,7 +71,7 @@ pub fn most_corrected(groups: Groups, bias: Bias, rates: [Chance]) -> List<Nat> 
 
       spec before = tuned[at]
       tuned[at].by_signal.push(lead.leader)
-      tuned[at].corrected = tuned[at].corrected.add(lead.share)
+      tuned[at].corrected = tuned[at].corrected.add(lead.mass)
       proof one_more_lead(before, tuned[at], listed, signal, sweep, rates[at], lead)
     }
   }

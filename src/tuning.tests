@@ -10,7 +10,7 @@ fn expect_plain(checks: Str, shares: Bias, rates: [Chance]) {
   groups = Groups(code_of(checks))
   plain = rates.map(rate => {
     table = corrections.best(groups, Goal.at_rate(rate), shares)
-    Noise(rate, shares, table.code.positions).share(Tally(table).weigh(table, shares).corrected)
+    Noise(rate, shares, table.code.positions).mass(Tally(table).weigh(table, shares).corrected)
   })
 
   expect most_corrected(groups, shares, rates) == plain

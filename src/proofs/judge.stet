@@ -58,11 +58,11 @@ proof fn better_is_transitive(goal: Goal, bias: Bias, code: Code, a: Pauli, b: P
   leads_are_transitive(bias, group_of(products, a), group_of(products, b), group_of(products, c), 0)
 }
 
-proof fn shares_give_the_group(noise: Noise, shares: [Nat], errors: [Pauli]) {
-  require noise.lists_shares(shares),
+proof fn masses_give_the_group(noise: Noise, masses: [Nat], errors: [Pauli]) {
+  require noise.lists_masses(masses),
     every error in errors { error < pattern_count(noise.positions) }
-  claim errors.sum(error => value_within(shares, error, 0, max_positions))
-    == joint_share(noise.rate, noise.bias, noise.positions, errors)
+  claim errors.sum(error => value_within(masses, error, 0, max_positions))
+    == joint_mass(noise.rate, noise.bias, noise.positions, errors)
 }
 
 proof fn no_lead_is_a_tie(bias: Bias, a: [Pauli], b: [Pauli], from: Int) {
@@ -93,17 +93,17 @@ proof fn only_made_errors_count(
   errors: [Pauli],
   size: Int,
 ) {
-  claim bias.odds_of_size(errors, size) >= 0 and goal.share(bias, positions, errors) >= 0
+  claim bias.odds_of_size(errors, size) >= 0 and goal.mass(bias, positions, errors) >= 0
   claim (bias.odds_of_size(errors, size) > 0)
     == any error in errors { bias.makes(error) and weight(error) == size }
-  claim goal.share(bias, positions, errors) == 0 or any error in errors { bias.makes(error) }
+  claim goal.mass(bias, positions, errors) == 0 or any error in errors { bias.makes(error) }
   decreases errors.size
 
   if errors.last() is some(last) {
     only_made_errors_count(goal, bias, positions, errors[..errors.size - 1], size)
     bias.makes_what_has_odds(last)
     if goal is :at_rate(rate) {
-      prove noise.size_share(rate, bias, positions, weight(last)) >= 0
+      prove noise.size_mass(rate, bias, positions, weight(last)) >= 0
     }
   }
 }

@@ -67,7 +67,7 @@ proof fn all_weights(
   rate: Chance,
 ) {
   require coefficients.size == positions + 1, agrees(values(coefficients), failed, bias, rate)
-  claim share_at(coefficients, rate, bias) == exact_share(rate, bias, positions, failed)
+  claim mass_at(coefficients, rate, bias) == exact_mass(rate, bias, positions, failed)
 
   hit = rate.numerator.value()
   whole = rate.denominator.value() * bias.whole()
@@ -81,7 +81,7 @@ proof fn all_weights(
   missed = whole - bias.whole() * hit
   sum_same(
     range_list(0, positions + 1),
-    k => size_share(rate, bias, positions, k) * failed[k].value(),
+    k => size_mass(rate, bias, positions, k) * failed[k].value(),
     k => hit.power(k) * missed.power(positions - k) * odds_values(failed)[k],
   )
 }

@@ -23,7 +23,7 @@ proof fn three_powers(factor: Int, x: Int, y: Int, z: Int, xs: Int, ys: Int, zs:
   power_of_sum(factor, xs + ys, zs)
 }
 
-proof fn one_share(
+proof fn one_mass(
   scaled: Bias,
   bias: Bias,
   factor: Int,
@@ -32,8 +32,8 @@ proof fn one_share(
   error: Pauli,
 ) {
   require is_scaled(scaled, bias, factor), weight(error) <= positions
-  claim error_share(rate, scaled, positions, error)
-    == factor.power(positions) * error_share(rate, bias, positions, error)
+  claim error_mass(rate, scaled, positions, error)
+    == factor.power(positions) * error_mass(rate, bias, positions, error)
 
   size = weight(error)
   spared = rate.denominator.value() - rate.numerator.value()
@@ -42,7 +42,7 @@ proof fn one_share(
   power_of_sum(factor, size, positions - size)
 }
 
-proof fn shares_are_scaled(
+proof fn masses_are_scaled(
   scaled: Bias,
   bias: Bias,
   factor: Int,
@@ -51,21 +51,21 @@ proof fn shares_are_scaled(
   errors: [Pauli],
 ) {
   require is_scaled(scaled, bias, factor), every error in errors { weight(error) <= positions }
-  claim joint_share(rate, scaled, positions, errors)
-    == factor.power(positions) * joint_share(rate, bias, positions, errors)
+  claim joint_mass(rate, scaled, positions, errors)
+    == factor.power(positions) * joint_mass(rate, bias, positions, errors)
 
   prove every error in errors {
-    error_share(rate, scaled, positions, error)
-      == factor.power(positions) * error_share(rate, bias, positions, error)
+    error_mass(rate, scaled, positions, error)
+      == factor.power(positions) * error_mass(rate, bias, positions, error)
   } by {
-    one_share(scaled, bias, factor, rate, positions, error)
+    one_mass(scaled, bias, factor, rate, positions, error)
   }
 
   sum_scaled(
     errors,
     factor.power(positions),
-    error => error_share(rate, bias, positions, error),
-    error => error_share(rate, scaled, positions, error),
+    error => error_mass(rate, bias, positions, error),
+    error => error_mass(rate, scaled, positions, error),
   )
 }
 

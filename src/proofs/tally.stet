@@ -173,16 +173,16 @@ proof fn failures_are_the_rest(table: Table, worth: fn(Pauli) -> Int) {
   each_is_undone_or_not(table, pattern_count(table.code.positions), worth)
 }
 
-proof fn share_is_the_rest(table: Table, rate: Chance, bias: Bias) {
+proof fn mass_is_the_rest(table: Table, rate: Chance, bias: Bias) {
   spec positions = table.code.positions
 
-  claim failure_share(table, rate, bias)
+  claim failure_mass(table, rate, bias)
     == range_list(0, pattern_count(positions))
-        .sum(error => error_share(rate, bias, positions, error))
+        .sum(error => error_mass(rate, bias, positions, error))
       - range_list(0, table.by_signal.size)
-        .sum(signal => joint_share(rate, bias, positions, undone_by(table, signal)))
+        .sum(signal => joint_mass(rate, bias, positions, undone_by(table, signal)))
 
-  failures_are_the_rest(table, error => error_share(rate, bias, positions, error))
+  failures_are_the_rest(table, error => error_mass(rate, bias, positions, error))
 }
 
 // Another table's correction is itself an error with that signal, so it's no better a guess.
@@ -306,9 +306,9 @@ proof fn listed_by_signal(table: Table, signals: Int, rate: Chance, bias: Bias) 
   require 0 <= signals <= table.by_signal.size
 
   claim range_list(0, signals)
-      .sum(signal => joint_share(rate, bias, positions, undone_by(table, signal)))
+      .sum(signal => joint_mass(rate, bias, positions, undone_by(table, signal)))
     == table.by_signal[..signals].sum(
-      correction => joint_share(rate, bias, positions, group_of(products, correction))
+      correction => joint_mass(rate, bias, positions, group_of(products, correction))
     )
 
   decreases signals

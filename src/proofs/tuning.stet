@@ -12,7 +12,7 @@ proof fn one_more_lead(
   require 0 <= signal < listed.size, sweep.is_lead(lead, rate, listed[signal])
   require before.is_best_of(listed[..signal], sweep.code, rate, sweep.bias)
   require after.by_signal == before.by_signal + [lead.leader]
-  require after.corrected.value() == before.corrected.value() + lead.share.value()
+  require after.corrected.value() == before.corrected.value() + lead.mass.value()
   claim after.is_best_of(listed[..signal + 1], sweep.code, rate, sweep.bias)
 }
 
@@ -31,22 +31,21 @@ proof fn no_group_is_likelier(
   require are_filed_right(code, listed), tuned.is_best_of(listed, code, rate, bias)
   require error < pattern_count(code.positions), has_contender(code, bias, listed, error)
 
-  claim group_share(code, rate, bias, error)
-    <= group_share(code, rate, bias, tuned.by_signal[signal])
+  claim group_mass(code, rate, bias, error) <= group_mass(code, rate, bias, tuned.by_signal[signal])
 
   leader =
     listed[signal].first_where(leader => always_tie(products, bias, leader, error)) else return
 
-  // Both groups' shares follow from their odds.
+  // Both groups' masses follow from their odds.
   groups_fit(code, leader)
   groups_fit(code, error)
-  share_by_size(rate, bias, code.positions, group_of(products, leader))
-  share_by_size(rate, bias, code.positions, group_of(products, error))
+  mass_by_size(rate, bias, code.positions, group_of(products, leader))
+  mass_by_size(rate, bias, code.positions, group_of(products, error))
   sum_same(
     range_list(0, code.positions + 1),
-    size => size_share(rate, bias, code.positions, size)
+    size => size_mass(rate, bias, code.positions, size)
       * bias.odds_of_size(group_of(products, leader), size),
-    size => size_share(rate, bias, code.positions, size)
+    size => size_mass(rate, bias, code.positions, size)
       * bias.odds_of_size(group_of(products, error), size),
   )
 }
@@ -76,19 +75,19 @@ proof fn best_groups_correct_most(
   is_a_table(code, tuned.by_signal)
   prove every table: Table {
     if identical(table.code, code) {
-      success_share(table, rate, bias) <= tuned.corrected.value()
+      success_mass(table, rate, bias) <= tuned.corrected.value()
         and (table.by_signal != tuned.by_signal
-          or success_share(table, rate, bias) == tuned.corrected.value())
+          or success_mass(table, rate, bias) == tuned.corrected.value())
     }
   } by {
     groups_give_the_success(table, rate, bias)
     prove every signal, correction in table.by_signal {
-      group_share(code, rate, bias, correction)
-        <= group_share(code, rate, bias, tuned.by_signal[signal])
+      group_mass(code, rate, bias, correction)
+        <= group_mass(code, rate, bias, tuned.by_signal[signal])
     } by {
       no_group_is_likelier(tuned, listed, code, rate, bias, correction)
     }
 
-    sums_grow(table.by_signal, tuned.by_signal, leader => group_share(code, rate, bias, leader))
+    sums_grow(table.by_signal, tuned.by_signal, leader => group_mass(code, rate, bias, leader))
   }
 }
