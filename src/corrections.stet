@@ -52,7 +52,7 @@ pub fn best(groups: Groups, goal: Goal, bias: Bias) -> Table {
   }
 
   prove are_filed_right(groups.code, rivals)
-  by_signal = rivals.map(leaders => judge.likeliest(leaders))
+  by_signal = rivals.map(leaders => judge.best_guess(leaders))
 
   // Each error is just as good a guess as one of the rivals.
   prove every error in 0..pattern_count(groups.code.positions) {

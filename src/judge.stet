@@ -15,12 +15,12 @@ pub type Goal = low_noise | at_rate(Chance)
 
 // How much likelier the errors `a` are than `b` at the smallest size, from `from` on, where they
 // differ. As the rate nears zero, that size outweighs all the larger ones.
-pub spec fn low_noise_lead(bias: Bias, a: [Pauli], b: [Pauli], from: Int) -> Int {
+pub spec fn low_noise_margin(bias: Bias, a: [Pauli], b: [Pauli], from: Int) -> Int {
   decreases max_positions + 1 - from
 
   if from > max_positions { return 0 }
-  lead = bias.odds_of_size(a, from) - bias.odds_of_size(b, from)
-  if lead != 0 { lead } else { low_noise_lead(bias, a, b, from + 1) }
+  margin = bias.odds_of_size(a, from) - bias.odds_of_size(b, from)
+  if margin != 0 { margin } else { low_noise_margin(bias, a, b, from + 1) }
 }
 
 pub spec fn Goal.mass(self, bias: Bias, positions: Positions, errors: [Pauli]) -> Int {
@@ -34,10 +34,10 @@ pub spec fn Goal.is_better(self, bias: Bias, code: Code, a: Pauli, b: Pauli) -> 
   products = code.products.keys()
   ours = group_of(products, a)
   theirs = group_of(products, b)
-  lead = @mass(bias, code.positions, ours) - @mass(bias, code.positions, theirs)
-  if lead != 0 { return lead > 0 }
-  rare_lead = low_noise_lead(bias, ours, theirs, 0)
-  if rare_lead != 0 { return rare_lead > 0 }
+  margin = @mass(bias, code.positions, ours) - @mass(bias, code.positions, theirs)
+  if margin != 0 { return margin > 0 }
+  rare_margin = low_noise_margin(bias, ours, theirs, 0)
+  if rare_margin != 0 { return rare_margin > 0 }
   count_group(products, a) > count_group(products, b)
 }
 
@@ -104,31 +104,31 @@ fn group_total(values: [Nat], products: [Pauli], leader: Pauli, least: Int, most
   total
 }
 
-// A group that's in the running, with its mass at the goal's rate.
-data Rival { leader: Pauli, counts: Counts, mass: Nat }
+// What a group is judged by. Its mass is for the goal's rate, and is zero at low noise.
+data Score { leader: Pauli, counts: Counts, mass: Nat }
 
-spec fn Judge.has_scored(self, rival: Rival) -> Bool {
-  rival.leader < pattern_count(@code.positions)
-    and rival.counts == count_group(@products, rival.leader)
-    and rival.mass.value() == @goal.mass(@bias, @code.positions, group_of(@products, rival.leader))
+spec fn Judge.has_scored(self, score: Score) -> Bool {
+  score.leader < pattern_count(@code.positions)
+    and score.counts == count_group(@products, score.leader)
+    and score.mass.value() == @goal.mass(@bias, @code.positions, group_of(@products, score.leader))
 }
 
-fn Judge.rival(self, leader: Pauli) -> Rival {
+fn Judge.score(self, leader: Pauli) -> Score {
   proved require leader < pattern_count(@code.positions)
   claim result.leader == leader and @has_scored(result)
 
   counts = count_group(@products, leader)
-  noise = @noise else return Rival { leader, counts, mass: Nat.zero() }
+  noise = @noise else return Score { leader, counts, mass: Nat.zero() }
   proof groups_fit(@code, leader)
   if @odds.is_empty() {
     odds = even_odds(counts)
     proof counts_are_even_odds(@products, leader, @bias)
     proof odds_give_the_mass(noise.rate, @bias, @code.positions, odds, group_of(@products, leader))
-    return Rival { leader, counts, mass: noise.mass(odds) }
+    return Score { leader, counts, mass: noise.mass(odds) }
   }
 
   proof masses_give_the_group(noise, @masses, group_of(@products, leader))
-  Rival { leader, counts, mass: group_total(@masses, @products, leader, 0, max_positions) }
+  Score { leader, counts, mass: group_total(@masses, @products, leader, 0, max_positions) }
 }
 
 fn Judge.odds_of_size(self, leader: Pauli, size: Int) -> Nat {
@@ -142,14 +142,14 @@ fn Judge.odds_of_size(self, leader: Pauli, size: Int) -> Nat {
 fn Judge.compare_at_low_noise(self, a: Pauli, b: Pauli) -> Int {
   spec ours = group_of(@products, a)
   spec theirs = group_of(@products, b)
-  spec lead = low_noise_lead(@bias, ours, theirs, 0)
+  spec margin = low_noise_margin(@bias, ours, theirs, 0)
   proved require a < pattern_count(@code.positions),
     b < pattern_count(@code.positions),
     not @odds.is_empty()
-  claim (result > 0) == (lead > 0) and (result == 0) == (lead == 0)
+  claim (result > 0) == (margin > 0) and (result == 0) == (margin == 0)
 
   for size in 0..max_positions + 1 {
-    invariant lead == low_noise_lead(@bias, ours, theirs, size)
+    invariant margin == low_noise_margin(@bias, ours, theirs, size)
 
     order = @odds_of_size(a, size).compare(@odds_of_size(b, size))
     if order != 0 { return order }
@@ -160,13 +160,13 @@ fn Judge.compare_at_low_noise(self, a: Pauli, b: Pauli) -> Int {
 
 spec fn Judge.is_better(self, a: Pauli, b: Pauli) -> Bool { @goal.is_better(@bias, @code, a, b) }
 
-fn Judge.prefers(self, a: Rival, b: Rival) -> Bool {
+fn Judge.prefers(self, a: Score, b: Score) -> Bool {
   proved require @has_scored(a), @has_scored(b)
   claim result == @is_better(a.leader, b.leader)
 
   var order = a.mass.compare(b.mass)
   if @odds.is_empty() {
-    proof even_lead_is_by_counts(@products, a.leader, b.leader, @bias)
+    proof even_margin_is_by_counts(@products, a.leader, b.leader, @bias)
   } else if order == 0 {
     order = @compare_at_low_noise(a.leader, b.leader)
   }
@@ -175,17 +175,17 @@ fn Judge.prefers(self, a: Rival, b: Rival) -> Bool {
 }
 
 // Returns the first of these errors whose group is the best guess.
-pub fn Judge.likeliest(self, leaders: [Pauli]) -> Pauli {
+pub fn Judge.best_guess(self, leaders: [Pauli]) -> Pauli {
   proved require every leader in leaders { leader < pattern_count(@code.positions) }
   claim leaders.has(result)
   claim every leader in leaders { not @goal.is_better(@bias, @code, leader, result) }
 
-  var best = @rival(leaders.first() else panic("independent checks can give every signal"))
+  var best = @score(leaders.first() else panic("independent checks can give every signal"))
   for at in 1..leaders.size {
     invariant leaders.has(best.leader) and @has_scored(best)
     invariant every seen in leaders[..at] { not @is_better(seen, best.leader) }
 
-    next = @rival(leaders[at])
+    next = @score(leaders[at])
     prove every seen in leaders[..at + 1] {
       if @is_better(next.leader, best.leader) { not @is_better(seen, next.leader) }
     } by {
@@ -230,7 +230,7 @@ pub proof fn alike_are_as_good(
     counts_are_even_odds(products, b, bias)
   }
 
-  equal_odds_lead_alike(
+  equal_odds_give_equal_margins(
     bias,
     group_of(products, a),
     group_of(products, b),
@@ -267,6 +267,6 @@ pub proof fn made_beats_unmade(goal: Goal, bias: Bias, code: Code, made: Pauli, 
 
   only_made_errors_count(goal, bias, code.positions, ours, weight(made))
   only_made_errors_count(goal, bias, code.positions, theirs, 0)
-  no_lead_is_a_tie(bias, ours, theirs, 0)
+  no_margin_is_a_tie(bias, ours, theirs, 0)
   never_behind(bias, ours, theirs, 0)
 }

@@ -7,12 +7,13 @@ import ./odds { kind_count, kind_of, lists_odds, odds_by_kind }
 import ./pauli { Pauli, Positions, pattern_count, product, weight }
 
 // Whether `a` is likelier than `b`: at the goal's rate, then as the rate nears zero, and then by
-// the alphabet. An error that the bias never makes is likelier than none.
+// the alphabet. An error that the bias makes is likelier than any that it never makes, and two that
+// it never makes tie.
 pub spec fn is_likelier(goal: Goal, bias: Bias, positions: Positions, a: Pauli, b: Pauli) -> Bool {
   if not bias.makes(a) { return false }
   if not bias.makes(b) { return true }
-  lead = mass_of(goal, bias, positions, a) - mass_of(goal, bias, positions, b)
-  if lead != 0 { return lead > 0 }
+  margin = mass_of(goal, bias, positions, a) - mass_of(goal, bias, positions, b)
+  if margin != 0 { return margin > 0 }
   if weight(a) != weight(b) { return weight(a) < weight(b) }
   if bias.odds(a) != bias.odds(b) { return bias.odds(a) > bias.odds(b) }
   a < b

@@ -7,7 +7,7 @@ import ./chance { Chance }
 import ./code { Code }
 import ./corrections { Table }
 import ./groups { group_of, groups_fit }
-import ./judge { Goal, low_noise_lead }
+import ./judge { Goal, low_noise_margin }
 import ./noise { error_mass, joint_mass, size_mass }
 import ./pauli { Pauli, Positions, letter_count, max_positions, pattern_count, weight }
 import ./tally { failure_mass, failures }
@@ -35,7 +35,7 @@ pub proof fn guesses_are_kept(
 
   ours = group_of(code.products.keys(), a)
   theirs = group_of(code.products.keys(), b)
-  lead_keeps_its_sign(scaled, bias, factor, ours, theirs, 0)
+  margin_keeps_its_sign(scaled, bias, factor, ours, theirs, 0)
   if goal is :at_rate(rate) {
     // Both groups' masses gain the same factor.
     groups_fit(code, a)

@@ -1,4 +1,4 @@
-// Finds the likeliest of a signal's groups at many rates at once. A group's errors are added up
+// Finds the best of a signal's groups at many rates at once. A group's errors are added up
 // just once, into a curve, which gives its mass at any rate by one product for each size.
 part proofs/sweep
 
@@ -112,68 +112,68 @@ fn Sweep.curve(self, leader: Pauli) -> Odds {
   curve
 }
 
-// The likeliest group so far, at one rate.
-pub type Lead { pub readonly leader: Pauli, pub readonly mass: Nat, rough_mass: Rough }
+// The group with the greatest mass so far, at one rate.
+pub type Best { pub readonly leader: Pauli, pub readonly mass: Nat, rough_mass: Rough }
   claim @rough_mass.bounds(@mass.value())
 
-fn Lead.new(leader: Pauli, take mass: Nat) -> Lead {
+fn Best.new(leader: Pauli, take mass: Nat) -> Best {
   claim result.leader == leader and result.mass == old mass
 
   rough_mass = Rough(mass)
-  Lead { leader, mass, rough_mass }
+  Best { leader, mass, rough_mass }
 }
 
-// The lead is one of these groups, with its own mass, and none of them is likelier.
-pub spec fn Sweep.is_lead(self, lead: Lead, rate: Chance, leaders: [Pauli]) -> Bool {
-  leaders.has(lead.leader)
-    and lead.mass.value() == group_mass(@code, rate, @bias, lead.leader)
-    and every leader in leaders { group_mass(@code, rate, @bias, leader) <= lead.mass.value() }
+// `best` is one of these groups, with its own mass, and none of them has more.
+pub spec fn Sweep.is_best(self, best: Best, rate: Chance, leaders: [Pauli]) -> Bool {
+  leaders.has(best.leader)
+    and best.mass.value() == group_mass(@code, rate, @bias, best.leader)
+    and every leader in leaders { group_mass(@code, rate, @bias, leader) <= best.mass.value() }
 }
 
-// Returns the curve's mass if that beats the lead's. Most are far behind, as their leading bits
-// show.
-fn Gauge.mass_above(self, curve: Odds, rough_curve: [Rough], lead: Lead) -> Nat? {
+// Returns the curve's mass if that beats the best so far. Most are far behind, as their leading
+// bits show.
+fn Gauge.mass_above(self, curve: Odds, rough_curve: [Rough], best: Best) -> Nat? {
   spec exact = exact_mass(@noise.rate, @noise.bias, @noise.positions, curve)
   proved require rough_curve.size == curve.size
   proved require every size, rough in rough_curve { rough.bounds(curve[size].value()) }
-  claim (result is not none) == (exact > lead.mass.value())
+  claim (result is not none) == (exact > best.mass.value())
   claim if result is some(mass) { mass.value() == exact }
 
   proof bounds_cover_the_mass(self, curve, rough_curve)
-  if is_surely_within(@rough_masses, rough_curve, lead.rough_mass) { return none }
+  if is_surely_within(@rough_masses, rough_curve, best.rough_mass) { return none }
   mass = @noise.mass(curve)
-  if mass.compare(lead.mass) > 0 { mass } else { none }
+  if mass.compare(best.mass) > 0 { mass } else { none }
 }
 
-// Returns the likeliest of these groups at each rate.
-pub fn Sweep.leads(self, leaders: [Pauli]) -> List<Lead> {
+// Returns the first of these groups that has the greatest mass, at each rate.
+pub fn Sweep.best_at_each_rate(self, leaders: [Pauli]) -> List<Best> {
   proved require every leader in leaders { leader < pattern_count(@code.positions) }
   claim result.size == @rates.size
-  claim every at, rate in @rates { @is_lead(result[at], rate, leaders) }
+  claim every at, rate in @rates { @is_best(result[at], rate, leaders) }
 
   first = leaders.first() else panic("independent checks can give every signal")
   first_curve = @curve(first)
-  var leads = @gauges.map(gauge => Lead(first, gauge.noise.mass(first_curve)))
+  var bests = @gauges.map(gauge => Best(first, gauge.noise.mass(first_curve)))
   for next in 1..leaders.size {
-    invariant leads.size == @rates.size
-    invariant every at, rate in @rates { @is_lead(leads[at], rate, leaders[..next]) }
+    invariant bests.size == @rates.size
+    invariant every at, rate in @rates { @is_best(bests[at], rate, leaders[..next]) }
 
     curve = @curve(leaders[next])
     rough_curve = curve.map(mass => Rough(mass))
     for at, gauge in @gauges {
       invariant every other, rate in @rates {
         if other < at {
-          @is_lead(leads[other], rate, leaders[..next + 1])
+          @is_best(bests[other], rate, leaders[..next + 1])
         } else {
-          @is_lead(leads[other], rate, leaders[..next])
+          @is_best(bests[other], rate, leaders[..next])
         }
       }
 
-      if gauge.mass_above(curve, rough_curve, leads[at]) is some(mass) {
-        leads[at] = Lead(leaders[next], mass)
+      if gauge.mass_above(curve, rough_curve, bests[at]) is some(mass) {
+        bests[at] = Best(leaders[next], mass)
       }
     }
   }
 
-  leads
+  bests
 }

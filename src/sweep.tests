@@ -5,18 +5,18 @@ import ./model { DrawnShares, Letter, Width }
 // Of the errors on one position, returns the likeliest at each rate.
 fn likeliest_letters(mix: Str, rates: [Str]) -> Text {
   sweep = Sweep(code_of("I"), read_bias(mix), rates.map(rate => exactly(rate)))
-  sweep.leads([0, 1, 2, 3]).map(lead => pauli.text(lead.leader, 1)).join("")
+  sweep.best_at_each_rate([0, 1, 2, 3]).map(best => pauli.text(best.leader, 1)).join("")
 }
 
 expect likeliest_letters("1:2:1", ["0", "1", "0.6", "0.7", "1e-999"]) == "IYIYI"
 expect likeliest_letters("1:1:1", []) == ""
 
-test "a lead that's too slight for the leading bits still counts" {
+test "a margin that's too slight for the leading bits still counts" {
   expect likeliest_letters("1:1:1", ["0.74{"9".repeat(40)}", "0.75{"0".repeat(40)}1"]) == "IX"
   expect likeliest_letters("1:1:1.{"0".repeat(40)}1", ["0.9"]) == "Z"
 }
 
-test "the lead at each rate has the model's greatest mass" (
+test "the best group at each rate has the model's greatest mass" (
   width: Width,
   rows: List<[Letter; 4]>,
   drawn: DrawnShares?,
@@ -30,8 +30,8 @@ test "the lead at each rate has the model's greatest mass" (
   weighed = groups.map(group => model.weighed(group, width, shares))
 
   sweep = Sweep(code_of(checks.join(" ")), bias_of(shares), every_twentieth())
-  for hits, lead in sweep.leads(leaders.map(leader => pauli.parse(leader))) {
+  for hits, best in sweep.best_at_each_rate(leaders.map(leader => pauli.parse(leader))) {
     most = weighed.map(totals => model.odds(totals, shares, hits, 20)).max() else panic("no group")
-    expect lead.mass.decimal() == "{most}"
+    expect best.mass.decimal() == "{most}"
   }
 }

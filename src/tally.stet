@@ -6,7 +6,7 @@ import ./chance { Chance }
 import ./code { is_product, products_are_closed, products_are_silent, signal_of }
 import ./corrections { Table }
 import ./groups { group_of }
-import ./judge { Goal, low_noise_lead }
+import ./judge { Goal, low_noise_margin }
 import ./noise { error_mass, exact_mass, joint_mass, odds_give_the_mass }
 import ./odds { Odds, are_odds_of, even_odds, kind_of, odds_by_kind }
 import ./pauli {
@@ -222,7 +222,7 @@ pub proof fn low_noise_fails_least(table: Table, other: Table, bias: Bias, size:
   claim bias.odds_of_size(failures(table), size) <= bias.odds_of_size(failures(other), size)
 
   ahead_after_ties(table, other, bias, size)
-  leads_add_up(table, other, bias, size)
+  margins_add_up(table, other, bias, size)
   none_is_behind(table, other, bias, size)
 }
 

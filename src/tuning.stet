@@ -10,7 +10,7 @@ import ./corrections { Table, is_a_table }
 import ./groups { Groups, are_filed_right, group_of, groups_fit }
 import ./noise { mass_by_size, size_mass }
 import ./pauli { Pauli, pattern_count }
-import ./sweep { Lead, Sweep, group_mass }
+import ./sweep { Best, Sweep, group_mass }
 import ./tally { groups_give_the_success, success_mass }
 
 // Some table for the code corrects errors of this total mass, and none corrects more.
@@ -58,8 +58,8 @@ pub fn most_corrected(groups: Groups, bias: Bias, rates: [Chance]) -> List<Nat> 
       tuned[at].is_best_of(listed[..signal], groups.code, rate, bias)
     }
 
-    leads = sweep.leads(leaders)
-    for at, lead in leads {
+    bests = sweep.best_at_each_rate(leaders)
+    for at, best in bests {
       invariant tuned.size == rates.size
       invariant every other, rate in rates {
         if other < at {
@@ -70,9 +70,9 @@ pub fn most_corrected(groups: Groups, bias: Bias, rates: [Chance]) -> List<Nat> 
       }
 
       spec before = tuned[at]
-      tuned[at].by_signal.push(lead.leader)
-      tuned[at].corrected = tuned[at].corrected.add(lead.mass)
-      proof one_more_lead(before, tuned[at], listed, signal, sweep, rates[at], lead)
+      tuned[at].by_signal.push(best.leader)
+      tuned[at].corrected = tuned[at].corrected.add(best.mass)
+      proof one_more_signal(before, tuned[at], listed, signal, sweep, rates[at], best)
     }
   }
 
@@ -82,5 +82,5 @@ pub fn most_corrected(groups: Groups, bias: Bias, rates: [Chance]) -> List<Nat> 
     best_groups_correct_most(tuned[at], listed, groups.code, rate, bias)
   }
 
-  tuned.map(best => best.corrected)
+  tuned.map(table => table.corrected)
 }

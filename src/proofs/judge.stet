@@ -13,38 +13,44 @@ pub proof fn counts_are_even_odds(products: [Pauli], error: Pauli, bias: Bias) {
   }
 }
 
-proof fn even_lead_is_by_counts(products: [Pauli], a: Pauli, b: Pauli, bias: Bias) {
-  spec lead = low_noise_lead(bias, group_of(products, a), group_of(products, b), 0)
+proof fn even_margin_is_by_counts(products: [Pauli], a: Pauli, b: Pauli, bias: Bias) {
+  spec margin = low_noise_margin(bias, group_of(products, a), group_of(products, b), 0)
 
   require bias.is_even()
 
-  claim (lead > 0) == (count_group(products, a) > count_group(products, b))
+  claim (margin > 0) == (count_group(products, a) > count_group(products, b))
 
   counts_are_even_odds(products, a, bias)
   counts_are_even_odds(products, b, bias)
 }
 
-proof fn equal_odds_lead_alike(bias: Bias, a: [Pauli], b: [Pauli], other: [Pauli], from: Int) {
+proof fn equal_odds_give_equal_margins(
+  bias: Bias,
+  a: [Pauli],
+  b: [Pauli],
+  other: [Pauli],
+  from: Int,
+) {
   require 0 <= from,
     every size in 0..=max_positions { bias.odds_of_size(a, size) == bias.odds_of_size(b, size) }
-  claim low_noise_lead(bias, a, other, from) == low_noise_lead(bias, b, other, from)
-  claim low_noise_lead(bias, other, a, from) == low_noise_lead(bias, other, b, from)
+  claim low_noise_margin(bias, a, other, from) == low_noise_margin(bias, b, other, from)
+  claim low_noise_margin(bias, other, a, from) == low_noise_margin(bias, other, b, from)
   decreases max_positions + 1 - from
 
-  if from <= max_positions { equal_odds_lead_alike(bias, a, b, other, from + 1) }
+  if from <= max_positions { equal_odds_give_equal_margins(bias, a, b, other, from + 1) }
 }
 
-proof fn leads_are_transitive(bias: Bias, a: [Pauli], b: [Pauli], c: [Pauli], from: Int) {
-  spec first = low_noise_lead(bias, a, b, from)
-  spec second = low_noise_lead(bias, b, c, from)
-  spec both = low_noise_lead(bias, a, c, from)
+proof fn margins_are_transitive(bias: Bias, a: [Pauli], b: [Pauli], c: [Pauli], from: Int) {
+  spec first = low_noise_margin(bias, a, b, from)
+  spec second = low_noise_margin(bias, b, c, from)
+  spec both = low_noise_margin(bias, a, c, from)
 
   claim if first >= 0 and second >= 0 { both >= 0 and (both == 0) == (first == 0 and second == 0) }
-  claim low_noise_lead(bias, a, a, from) == 0
+  claim low_noise_margin(bias, a, a, from) == 0
 
   decreases max_positions + 1 - from
 
-  if from <= max_positions { leads_are_transitive(bias, a, b, c, from + 1) }
+  if from <= max_positions { margins_are_transitive(bias, a, b, c, from + 1) }
 }
 
 proof fn better_is_transitive(goal: Goal, bias: Bias, code: Code, a: Pauli, b: Pauli, c: Pauli) {
@@ -55,7 +61,13 @@ proof fn better_is_transitive(goal: Goal, bias: Bias, code: Code, a: Pauli, b: P
   claim not goal.is_better(bias, code, a, a)
 
   products = code.products.keys()
-  leads_are_transitive(bias, group_of(products, a), group_of(products, b), group_of(products, c), 0)
+  margins_are_transitive(
+    bias,
+    group_of(products, a),
+    group_of(products, b),
+    group_of(products, c),
+    0,
+  )
 }
 
 proof fn masses_give_the_group(noise: Noise, masses: [Nat], errors: [Pauli]) {
@@ -65,14 +77,14 @@ proof fn masses_give_the_group(noise: Noise, masses: [Nat], errors: [Pauli]) {
     == joint_mass(noise.rate, noise.bias, noise.positions, errors)
 }
 
-proof fn no_lead_is_a_tie(bias: Bias, a: [Pauli], b: [Pauli], from: Int) {
-  claim (low_noise_lead(bias, a, b, from) == 0) == every size in from..=max_positions {
+proof fn no_margin_is_a_tie(bias: Bias, a: [Pauli], b: [Pauli], from: Int) {
+  claim (low_noise_margin(bias, a, b, from) == 0) == every size in from..=max_positions {
     bias.odds_of_size(a, size) == bias.odds_of_size(b, size)
   }
 
   decreases max_positions + 1 - from
 
-  if from <= max_positions { no_lead_is_a_tie(bias, a, b, from + 1) }
+  if from <= max_positions { no_margin_is_a_tie(bias, a, b, from + 1) }
 }
 
 proof fn never_behind(bias: Bias, a: [Pauli], b: [Pauli], from: Int) {
@@ -80,7 +92,7 @@ proof fn never_behind(bias: Bias, a: [Pauli], b: [Pauli], from: Int) {
     bias.odds_of_size(a, size) >= bias.odds_of_size(b, size)
   }
 
-  claim low_noise_lead(bias, a, b, from) >= 0
+  claim low_noise_margin(bias, a, b, from) >= 0
   decreases max_positions + 1 - from
 
   if from <= max_positions { never_behind(bias, a, b, from + 1) }

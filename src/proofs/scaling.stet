@@ -77,7 +77,7 @@ proof fn order_is_kept(factor: Int, exponent: Int, a: Int, b: Int) {
   claim (times * a - times * b).sign() == (a - b).sign()
 }
 
-proof fn lead_keeps_its_sign(
+proof fn margin_keeps_its_sign(
   scaled: Bias,
   bias: Bias,
   factor: Int,
@@ -86,11 +86,11 @@ proof fn lead_keeps_its_sign(
   from: Int,
 ) {
   require is_scaled(scaled, bias, factor), from >= 0
-  claim low_noise_lead(scaled, a, b, from).sign() == low_noise_lead(bias, a, b, from).sign()
+  claim low_noise_margin(scaled, a, b, from).sign() == low_noise_margin(bias, a, b, from).sign()
   decreases max_positions + 1 - from
 
   if from <= max_positions {
-    lead_keeps_its_sign(scaled, bias, factor, a, b, from + 1)
+    margin_keeps_its_sign(scaled, bias, factor, a, b, from + 1)
 
     // At this size, both sides gain the same factor.
     odds_are_scaled(scaled, bias, factor, a, from)

@@ -193,15 +193,15 @@ proof fn no_group_is_better(table: Table, other: Table, goal: Goal, bias: Bias, 
 }
 
 // How much more of the errors of this size `table` undoes than `other` does, for one signal.
-spec fn lead(table: Table, other: Table, bias: Bias, signal: Int, size: Int) -> Int {
+spec fn margin(table: Table, other: Table, bias: Bias, signal: Int, size: Int) -> Int {
   bias.odds_of_size(undone_by(table, signal), size)
     - bias.odds_of_size(undone_by(other, signal), size)
 }
 
-proof fn leads_add_up(table: Table, other: Table, bias: Bias, size: Int) {
+proof fn margins_add_up(table: Table, other: Table, bias: Bias, size: Int) {
   require identical(table.code, other.code)
   claim bias.odds_of_size(failures(other), size) - bias.odds_of_size(failures(table), size)
-    == range_list(0, table.by_signal.size).sum(signal => lead(table, other, bias, signal, size))
+    == range_list(0, table.by_signal.size).sum(signal => margin(table, other, bias, signal, size))
 
   failures_are_the_rest(table, error => if weight(error) == size { bias.odds(error) } else { 0 })
   failures_are_the_rest(other, error => if weight(error) == size { bias.odds(error) } else { 0 })
@@ -210,23 +210,23 @@ proof fn leads_add_up(table: Table, other: Table, bias: Bias, size: Int) {
 // Each signal's correction is at least as good as the other table's, from this size on.
 spec fn is_ahead(table: Table, other: Table, bias: Bias, size: Int) -> Bool {
   every signal in 0..table.by_signal.size {
-    low_noise_lead(bias, undone_by(other, signal), undone_by(table, signal), size) <= 0
+    low_noise_margin(bias, undone_by(other, signal), undone_by(table, signal), size) <= 0
   }
 }
 
 proof fn none_is_behind(table: Table, other: Table, bias: Bias, size: Int) {
   spec total =
-    range_list(0, table.by_signal.size).sum(signal => lead(table, other, bias, signal, size))
+    range_list(0, table.by_signal.size).sum(signal => margin(table, other, bias, signal, size))
 
   require is_ahead(table, other, bias, size), size <= max_positions
 
   claim total >= 0
   claim if total == 0 { is_ahead(table, other, bias, size + 1) }
 
-  nothing_cancels(table.by_signal.size, signal => lead(table, other, bias, signal, size))
+  nothing_cancels(table.by_signal.size, signal => margin(table, other, bias, signal, size))
   if total == 0 {
     prove every signal in 0..table.by_signal.size {
-      low_noise_lead(bias, undone_by(other, signal), undone_by(table, signal), size + 1) <= 0
+      low_noise_margin(bias, undone_by(other, signal), undone_by(table, signal), size + 1) <= 0
     }
   }
 }
@@ -254,12 +254,12 @@ proof fn ahead_after_ties(table: Table, other: Table, bias: Bias, size: Int) {
 
   if size > 0 {
     ahead_after_ties(table, other, bias, size - 1)
-    leads_add_up(table, other, bias, size - 1)
+    margins_add_up(table, other, bias, size - 1)
     none_is_behind(table, other, bias, size - 1)
   } else {
     // From the first size on, that's what makes a table the best for low noise.
     prove every signal in 0..table.by_signal.size {
-      low_noise_lead(bias, undone_by(other, signal), undone_by(table, signal), 0) <= 0
+      low_noise_margin(bias, undone_by(other, signal), undone_by(table, signal), 0) <= 0
     } by {
       no_group_is_better(table, other, :low_noise, bias, signal)
     }

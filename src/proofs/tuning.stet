@@ -1,18 +1,18 @@
 part of tuning
 
-proof fn one_more_lead(
+proof fn one_more_signal(
   before: Tuned,
   after: Tuned,
   listed: [List<Pauli>],
   signal: Int,
   sweep: Sweep,
   rate: Chance,
-  lead: Lead,
+  best: Best,
 ) {
-  require 0 <= signal < listed.size, sweep.is_lead(lead, rate, listed[signal])
+  require 0 <= signal < listed.size, sweep.is_best(best, rate, listed[signal])
   require before.is_best_of(listed[..signal], sweep.code, rate, sweep.bias)
-  require after.by_signal == before.by_signal + [lead.leader]
-  require after.corrected.value() == before.corrected.value() + lead.mass.value()
+  require after.by_signal == before.by_signal + [best.leader]
+  require after.corrected.value() == before.corrected.value() + best.mass.value()
   claim after.is_best_of(listed[..signal + 1], sweep.code, rate, sweep.bias)
 }
 
