@@ -7,8 +7,8 @@ import ./code { Code }
 import ./corrections { Table }
 import ./noise { Noise, is_any_hit, unprotected }
 import ./ranking { is_ranking, least_first }
-import ./report { Study }
 import ./risk { Risk }
+import ./study { Study }
 import ./tally {
   failure_mass, odds_give_the_failure, odds_give_the_success, outcomes_trade_off, success_mass,
 }

@@ -3,7 +3,7 @@ part proofs/judge
 
 import big { Nat }
 import ./bias { Bias }
-import ./chance { Chance }
+import ./chance { Chance, Rate }
 import ./code { Code, identity_is_a_product }
 import ./groups { count_group, group_of, groups_fit, one_group }
 import ./noise { Noise, joint_mass, odds_give_the_mass, mass_by_size }
@@ -12,6 +12,20 @@ import ./pauli { Counts, Pauli, Positions, max_positions, pattern_count, product
 
 // The noise rate that a table is meant for.
 pub type Goal = low_noise | at_rate(Chance)
+
+pub spec fn Goal.is_for(self, tuned_to: Rate?) -> Bool {
+  match self {
+    :low_noise => tuned_to is none
+    :at_rate(rate) => tuned_to is some(given) and given.value == rate
+  }
+}
+
+// A table is meant for the rate that --tune gives, or without one, for low noise.
+pub fn goal_for(tuned_to: Rate?) -> Goal {
+  claim result.is_for(tuned_to)
+
+  if tuned_to is some(rate) { :at_rate(rate.value) } else { :low_noise }
+}
 
 // How much likelier the errors `a` are than `b` at the smallest size, from `from` on, where they
 // differ. As the rate nears zero, that size outweighs all the larger ones.

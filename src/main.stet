@@ -7,7 +7,8 @@ import ./bias { Mix, are_mixes_for, or_even }
 import ./chance { Rate }
 import ./code_file
 import ./comparison
-import ./report { Study }
+import ./report
+import ./study { Study }
 
 // Counts the errors that defeat small quantum codes. Each FILE, or else standard input, holds one
 // code: a check on each line, written in I, X, Y and Z over at most ten positions. Noise hits each
