@@ -78,14 +78,13 @@ fn Entry.new(study: Study, risk: Risk, rate: Chance, most_corrected: Nat) -> Ent
   Entry { name: study.name, stored, failure, least_failure, unprotected: unprotected(rate, stored) }
 }
 
-// Returns one code's entry at each rate.
-fn entries_by_rate(study: Study, rates: [Rate], mix: Mix) -> List<Entry> {
-  proved require study.has_risk_for(mix)
+// Returns one code's entry at each rate, under the risk's mix.
+fn entries_by_rate(study: Study, risk: Risk, rates: [Rate]) -> List<Entry> {
+  proved require risk.is_of(study.table)
   claim result.size == rates.size
-  claim every at, rate in rates { result[at].describes(study, rate.value, mix.bias) }
+  claim every at, rate in rates { result[at].describes(study, rate.value, risk.mix.bias) }
 
-  risk = study.risks.first_where(risk => risk.mix == mix) else panic("each mix was studied")
-  most_corrected = tuning.most_corrected(study.groups, mix.bias, rates.map(rate => rate.value))
+  most_corrected = tuning.most_corrected(study.groups, risk.mix.bias, rates.map(rate => rate.value))
   List.filled_by(rates.size, at => Entry(study, risk, rates[at].value, most_corrected[at]))
 }
 
@@ -128,25 +127,27 @@ fn section(entries: [Entry], rate: Rate, mix: Mix) -> Text {
   layout(entries, least_first(entries.map(entry => entry.failure)), rate, mix)
 }
 
-// Returns a section for each rate. A code is weighed at all the rates at once, since most of that
-// work is the same for each.
-pub fn sections(studies: [Study], rates: [Rate], mix: Mix) -> List<Text> {
-  proved require every study in studies { study.has_risk_for(mix) }
+// Returns a section for each rate, under the mix at this index. A code is weighed at all the rates
+// at once, since most of that work is the same for each.
+pub fn sections(studies: [Study], rates: [Rate], mixes: [Mix], index: Size) -> List<Text> {
+  proved require index < mixes.size, every study in studies { study.has_mixes(mixes) }
   claim result.size == rates.size
   claim every place, rate in rates {
     any section(entries, shown_rate, shown_mix) returned text {
       result[place] == text
         and shown_rate == rate
-        and shown_mix == mix
+        and shown_mix == mixes[index]
         and entries.size == studies.size
-        and every at, study in studies { entries[at].describes(study, rate.value, mix.bias) }
+        and every at, study in studies {
+          entries[at].describes(study, rate.value, mixes[index].bias)
+        }
     }
   }
 
   if rates.is_empty() { return [] }
-  by_study = studies.map(study => entries_by_rate(study, rates, mix))
+  by_study = studies.map(study => entries_by_rate(study, study.risks[index], rates))
   List.filled_by(
     rates.size,
-    place => section(by_study.map(entries => entries[place]), rates[place], mix),
+    place => section(by_study.map(entries => entries[place]), rates[place], mixes[index]),
   )
 }

@@ -62,9 +62,7 @@ fn read_study(file: cli.File?, tune: Rate?, mixes: [Mix], is_likeliest: Bool) ->
 }
 
 fn output(studies: [Study], rates: [Rate], mixes: [Mix], is_brief: Bool) -> Text {
-  proved require every mix in mixes {
-    every study in studies { study.has_risk_for(mix) }
-  }
+  proved require every study in studies { study.has_mixes(mixes) }
 
   // No code, rate or mix is left out, or has another put in its place.
   claim every study in studies {
@@ -73,15 +71,15 @@ fn output(studies: [Study], rates: [Rate], mixes: [Mix], is_brief: Bool) -> Text
     }
   }
 
-  claim every mix in mixes {
-    any comparison.sections(compared, shown_rates, shown_mix) returned _ {
-      identical(compared, studies) and shown_rates == rates and shown_mix == mix
+  claim every at in 0..mixes.size {
+    any comparison.sections(compared, shown_rates, shown_mixes, index) returned _ {
+      identical(compared, studies) and shown_rates == rates and shown_mixes == mixes and index == at
     }
   }
 
   reports = studies.flat_map(study => report.sections(study, not is_brief))
-  comparisons = mixes.flat_map(mix => comparison.sections(studies, rates, mix))
-  (reports + comparisons).join("\n")
+  comparisons = List.filled_by(mixes.size, at => comparison.sections(studies, rates, mixes, at))
+  (reports + comparisons.flatten()).join("\n")
 }
 
 // Reads the files in order, or standard input if there are none.

@@ -25,17 +25,17 @@ pub type Study {
   claim @tally.corrected.sum() + @tally.failed.sum() == 4.power(@table.code.positions)
   claim every risk in @risks { risk.is_of(@table) }
 
+// The risks are for these mixes, in this order.
+pub spec fn Study.has_mixes(self, mixes: [Mix]) -> Bool {
+  @risks.size == mixes.size and every at, mix in mixes { @risks[at].mix == mix }
+}
+
 pub spec fn Study.is_for(self, tuned_to: Rate?, mixes: [Mix], is_likeliest: Bool) -> Bool {
   @tuned_to == tuned_to
-    and @risks.size == mixes.size
-    and (every at, mix in mixes { @risks[at].mix == mix })
+    and @has_mixes(mixes)
     and if is_likeliest {
       @table.shows_likeliest(@goal, mixes[0].bias) and @table.shows_what_is_made(mixes[0].bias)
     }
-}
-
-pub spec fn Study.has_risk_for(self, mix: Mix) -> Bool {
-  any risk in @risks { risk.mix == mix }
 }
 
 pub fn Study.new(
