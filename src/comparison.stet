@@ -6,12 +6,11 @@ import ./chance { Chance, Rate }
 import ./code { Code }
 import ./corrections { Table }
 import ./noise { Noise, is_any_hit, unprotected }
+import ./optimality { outcomes_trade_off }
+import ./outcomes { failure_mass, odds_give_the_failure, odds_give_the_success, success_mass }
 import ./ranking { is_ranking, least_first }
 import ./risk { Risk }
 import ./study { Study }
-import ./tally {
-  failure_mass, odds_give_the_failure, odds_give_the_success, outcomes_trade_off, success_mass,
-}
 import ./tuning { is_most_corrected }
 
 data Entry {

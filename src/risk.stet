@@ -4,8 +4,9 @@ import ./bias { Bias, Mix }
 import ./chance { Chance }
 import ./corrections { Table }
 import ./odds { are_odds_of }
+import ./outcomes { failure_mass, failures, odds_give_the_failure, successes }
 import ./polynomial { mass_at }
-import ./tally { Tally, Weighed, failure_mass, failures, odds_give_the_failure, successes }
+import ./tally { Tally, Weighed }
 
 pub data Risk {
   mix: Mix,

@@ -9,8 +9,8 @@ import ./corrections { Table }
 import ./groups { group_of, groups_fit }
 import ./judge { Goal, low_noise_margin }
 import ./noise { error_mass, joint_mass, size_mass }
+import ./outcomes { failure_mass, failures }
 import ./pauli { Pauli, Positions, letter_count, max_positions, pattern_count, weight }
-import ./tally { failure_mass, failures }
 
 pub spec fn is_scaled(scaled: Bias, bias: Bias, factor: Int) -> Bool {
   factor > 0

@@ -5,8 +5,9 @@ import ./code { Code }
 import ./corrections { Table }
 import ./groups { Groups }
 import ./judge { Goal, goal_for }
+import ./outcomes { correct_alike, stand_ins_correct_alike }
 import ./risk { Risk }
-import ./tally { Tally, correct_alike, stand_ins_correct_alike }
+import ./tally { Tally }
 
 // All that's been worked out about a code.
 pub type Study {

@@ -9,9 +9,10 @@ import ./contenders { always_tie, has_contender }
 import ./corrections { Table, is_a_table }
 import ./groups { Groups, are_filed_right, group_of, groups_fit }
 import ./noise { mass_by_size, size_mass }
+import ./optimality { groups_give_the_success }
+import ./outcomes { success_mass }
 import ./pauli { Pauli, pattern_count }
 import ./sweep { Best, Sweep, group_mass }
-import ./tally { groups_give_the_success, success_mass }
 
 // Some table for the code corrects errors of this total mass, and none corrects more.
 pub spec fn is_most_corrected(mass: Int, code: Code, rate: Chance, bias: Bias) -> Bool {
