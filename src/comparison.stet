@@ -7,7 +7,7 @@ import ./code { Code }
 import ./corrections { Table }
 import ./noise { Noise, is_any_hit, unprotected }
 import ./optimality { outcomes_trade_off }
-import ./outcomes { failure_mass, odds_give_the_failure, odds_give_the_success, success_mass }
+import ./outcomes { failure_mass, odds_give_the_outcome, success_mass }
 import ./ranking { is_ranking, least_first }
 import ./risk { Risk }
 import ./study { Study }
@@ -62,8 +62,8 @@ fn Entry.new(study: Study, risk: Risk, rate: Chance, most_corrected: Nat) -> Ent
   all = failure.numerator.add(channel.mass(risk.odds.corrected))
 
   // Every table's two outcomes add up to that, so the one that corrects most fails least.
-  proof odds_give_the_failure(risk.odds.failed, study.table, rate, bias)
-  proof odds_give_the_success(risk.odds.corrected, study.table, rate, bias)
+  proof odds_give_the_outcome(risk.odds.failed, study.table, false, rate, bias)
+  proof odds_give_the_outcome(risk.odds.corrected, study.table, true, rate, bias)
   prove every other: Table {
     if identical(other.code, study.table.code) {
       failure_mass(other, rate, bias) == all.value() - success_mass(other, rate, bias)

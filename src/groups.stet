@@ -108,11 +108,11 @@ pub proof fn one_group(code: Code, a: Pauli, b: Pauli, bias: Bias, size: Int) {
   claim count_group(products, a) == count_group(products, b)
 
   members_are_alike(code, a, product(a, b))
-  prove every factor in products { products.has(product(product(a, b), factor)) } by {
-    products_are_closed(code.checks, product(a, b), factor)
-  }
-
-  shifted_odds(products, products, b, product(a, b), bias, size)
+  same_worth(code, b, product(a, b), error => if weight(error) == size {
+    bias.odds(error)
+  } else {
+    0
+  })
 }
 
 // Each leader is filed under its own signal.

@@ -39,26 +39,26 @@ pub spec fn success_mass(table: Table, rate: Chance, bias: Bias) -> Int {
   joint_mass(rate, bias, table.code.positions, successes(table))
 }
 
-pub proof fn odds_give_the_failure(failed: Odds, table: Table, rate: Chance, bias: Bias) {
-  require are_odds_of(failed, failures(table), bias)
-  claim exact_mass(rate, bias, table.code.positions, failed) == failure_mass(table, rate, bias)
+// The odds of the errors that are corrected, or of those that aren't, give that outcome's mass.
+pub proof fn odds_give_the_outcome(
+  odds: Odds,
+  table: Table,
+  outcome: Bool,
+  rate: Chance,
+  bias: Bias,
+) {
+  spec positions = table.code.positions
+  spec errors = errors_below(table, pattern_count(positions), outcome)
 
-  prove every error in failures(table) { weight(error) <= table.code.positions } by {
-    pauli.width_laws(error, error, table.code.positions)
+  require are_odds_of(odds, errors, bias)
+
+  claim exact_mass(rate, bias, positions, odds) == joint_mass(rate, bias, positions, errors)
+
+  prove every error in errors { weight(error) <= positions } by {
+    pauli.width_laws(error, error, positions)
   }
 
-  odds_give_the_mass(rate, bias, table.code.positions, failed, failures(table))
-}
-
-pub proof fn odds_give_the_success(corrected: Odds, table: Table, rate: Chance, bias: Bias) {
-  require are_odds_of(corrected, successes(table), bias)
-  claim exact_mass(rate, bias, table.code.positions, corrected) == success_mass(table, rate, bias)
-
-  prove every error in successes(table) { weight(error) <= table.code.positions } by {
-    pauli.width_laws(error, error, table.code.positions)
-  }
-
-  odds_give_the_mass(rate, bias, table.code.positions, corrected, successes(table))
+  odds_give_the_mass(rate, bias, positions, odds, errors)
 }
 
 // The two tables correct exactly the same errors.

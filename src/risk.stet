@@ -4,7 +4,7 @@ import ./bias { Bias, Mix }
 import ./chance { Chance }
 import ./corrections { Table }
 import ./odds { are_odds_of }
-import ./outcomes { failure_mass, failures, odds_give_the_failure, successes }
+import ./outcomes { failure_mass, failures, odds_give_the_outcome, successes }
 import ./polynomial { mass_at }
 import ./tally { Tally, Weighed }
 
@@ -47,7 +47,7 @@ pub fn Risk.new(table: Table, tally: Tally, mix: Mix) -> Risk {
   prove every rate: Chance {
     mass_at(coefficients, rate, mix.bias) == failure_mass(table, rate, mix.bias)
   } by {
-    odds_give_the_failure(failed, table, rate, mix.bias)
+    odds_give_the_outcome(failed, table, false, rate, mix.bias)
   }
 
   Risk { mix, odds: Weighed { corrected, failed }, by_size, coefficients }

@@ -9,52 +9,51 @@ proof fn members_are_alike(code: Code, error: Pauli, factor: Pauli) {
 
   products_are_silent(code, error, factor)
   products = code.products.keys()
-  prove every other in products { products.has(product(factor, other)) } by {
-    products_are_closed(code.checks, factor, other)
-  }
-
   prove every size in 0..=max_positions {
     products.count(other => weight(product(product(error, factor), other)) == size)
       == products.count(other => weight(product(error, other)) == size)
   } by {
-    shifted_count(products, products, error, factor, size)
+    same_worth(code, error, factor, member => if weight(member) == size { 1 } else { 0 })
+    counts_as_sums(products, error, size)
+    counts_as_sums(products, product(error, factor), size)
   }
 }
 
-// If `factor` pairs off the items of two lists, they give the same counts.
-proof fn shifted_count(from: [Pauli], to: [Pauli], error: Pauli, factor: Pauli, size: Int) {
-  require from.all_distinct(item => item), to.all_distinct(item => item), from.size == to.size
-  require every item in from { to.has(product(factor, item)) }
-  claim from.count(item => weight(product(product(error, factor), item)) == size)
-    == to.count(item => weight(product(error, item)) == size)
-  decreases from.size
+proof fn counts_as_sums(products: [Pauli], error: Pauli, size: Int) {
+  claim products.count(factor => weight(product(error, factor)) == size)
+    == group_of(products, error).sum(member => if weight(member) == size { 1 } else { 0 })
+  decreases products.size
 
-  if from.last() is some(last) {
-    rest = from[..from.size - 1]
-    at = to.find(product(factor, last)) else return
-    pauli.product_laws(error, factor, last)
-    prove every item in rest { to.without(at).has(product(factor, item)) } by {
-      pauli.product_laws(item, factor, last)
-      pauli.product_laws(last, factor, item)
-    }
-
-    shifted_count(rest, to.without(at), error, factor, size)
-  }
+  if products.size > 0 { counts_as_sums(products[..products.size - 1], error, size) }
 }
 
-// They give the same odds too.
-proof fn shifted_odds(
+// Whatever each error is worth, a group is worth the same, whichever of them it's listed from.
+proof fn same_worth(code: Code, error: Pauli, factor: Pauli, worth: fn(Pauli) -> Int) {
+  spec products = code.products.keys()
+
+  require code.products.has(factor)
+
+  claim group_of(products, product(error, factor)).sum(worth)
+    == group_of(products, error).sum(worth)
+
+  prove every other in products { products.has(product(factor, other)) } by {
+    products_are_closed(code.checks, factor, other)
+  }
+
+  shifted_sum(products, products, error, factor, worth)
+}
+
+// If `factor` pairs off the items of two lists, they give the same sum.
+proof fn shifted_sum(
   from: [Pauli],
   to: [Pauli],
   error: Pauli,
   factor: Pauli,
-  bias: Bias,
-  size: Int,
+  worth: fn(Pauli) -> Int,
 ) {
   require from.all_distinct(item => item), to.all_distinct(item => item), from.size == to.size
   require every item in from { to.has(product(factor, item)) }
-  claim bias.odds_of_size(group_of(from, product(error, factor)), size)
-    == bias.odds_of_size(group_of(to, error), size)
+  claim group_of(from, product(error, factor)).sum(worth) == group_of(to, error).sum(worth)
   decreases from.size
 
   if from.last() is some(last) {
@@ -66,7 +65,7 @@ proof fn shifted_odds(
       pauli.product_laws(last, factor, item)
     }
 
-    shifted_odds(rest, to.without(at), error, factor, bias, size)
+    shifted_sum(rest, to.without(at), error, factor, worth)
   }
 }
 
