@@ -11,6 +11,9 @@ pub fn even() -> Bias {
   Bias { x: Nat.from_u64(1), y: Nat.from_u64(1), z: Nat.from_u64(1) }
 }
 
+// Whether the shares are equal, as they are in a run with no mix. Errors of one size are then
+// equally likely, so it's enough to count them. That's much quicker than adding up a long number
+// for each of a million errors, and every module that weighs errors takes this shortcut.
 pub fn Bias.is_even(self) -> Bool {
   claim result == (@x.value() == 1 and @y.value() == 1 and @z.value() == 1)
 

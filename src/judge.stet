@@ -55,42 +55,46 @@ pub spec fn Goal.is_better(self, bias: Bias, code: Code, a: Pauli, b: Pauli) -> 
   count_group(products, a) > count_group(products, b)
 }
 
+// How a judge weighs a group. `equal_shares` is a shortcut for speed: errors of one size are then
+// equally likely, so a group's counts are its odds. Any other bias needs the odds and the mass of
+// one error of each kind, which are added up error by error. At low noise no masses are listed.
+type Weighing = equal_shares | by_kind(odds: List<Nat>, masses: List<Nat>)
+
 // A goal, with its noise worked out for one code.
 pub type Judge {
   pub readonly goal: Goal,
   pub readonly bias: Bias,
   pub readonly code: Code,
   products: List<Pauli>,
-  noise: Noise?,
-
-  // These are for one error of each kind. With even shares a group's counts are enough, so they're
-  // empty.
-  odds: List<Nat>,
-  masses: List<Nat>,
+  noise: Noise?,  // at the goal's rate, if it has one
+  weighing: Weighing,
 }
   claim @products == @code.products.keys()
-  claim @bias.is_even() == @odds.is_empty()
-  claim @odds.is_empty() or lists_odds(@odds, @bias, @code.positions)
   claim match @goal {
     :low_noise => @noise is none
     :at_rate(rate) => @noise is some(noise)
       and noise.rate == rate
       and noise.bias == @bias
       and noise.positions == @code.positions
-      and (@odds.is_empty() or noise.lists_masses(@masses))
+  }
+  claim match @weighing {
+    :equal_shares => @bias.is_even()
+    :by_kind(odds, masses) => not @bias.is_even()
+      and lists_odds(odds, @bias, @code.positions)
+      and if @noise is some(noise) { noise.lists_masses(masses) }
   }
 
 pub fn Judge.new(goal: Goal, bias: Bias, code: Code) -> Judge {
   claim result.goal == goal and result.bias == bias and identical(result.code, code)
 
   noise: Noise? = if goal is :at_rate(rate) { Noise(rate, bias, code.positions) } else { none }
-  var odds = List<Nat>(), masses = List<Nat>()
-  if not bias.is_even() {
-    odds = odds_by_kind(bias, code.positions)
-    if noise is some(known) { masses = known.masses_by_kind() }
+  weighing: Weighing = if bias.is_even() {
+    :equal_shares
+  } else {
+    :by_kind(odds_by_kind(bias, code.positions), noise?.masses_by_kind() else [])
   }
 
-  Judge { goal, bias, code, products: code.products.keys(), noise, odds, masses }
+  Judge { goal, bias, code, products: code.products.keys(), noise, weighing }
 }
 
 spec fn value_within(values: [Nat], error: Pauli, least: Int, most: Int) -> Int {
@@ -134,38 +138,44 @@ fn Judge.score(self, leader: Pauli) -> Score {
   counts = count_group(@products, leader)
   noise = @noise else return Score { leader, counts, mass: Nat.zero() }
   proof groups_fit(@code, leader)
-  if @odds.is_empty() {
-    odds = even_odds(counts)
-    proof counts_are_even_odds(@products, leader, @bias)
-    proof odds_give_the_mass(noise.rate, @bias, @code.positions, odds, group_of(@products, leader))
-    return Score { leader, counts, mass: noise.mass(odds) }
+  spec group = group_of(@products, leader)
+  mass = match @weighing {
+    :equal_shares => {
+      odds = even_odds(counts)
+      proof counts_are_even_odds(@products, leader, @bias)
+      proof odds_give_the_mass(noise.rate, @bias, @code.positions, odds, group)
+      noise.mass(odds)
+    }
+    :by_kind(_, masses) => {
+      proof masses_give_the_group(noise, masses, group)
+      group_total(masses, @products, leader, 0, max_positions)
+    }
   }
 
-  proof masses_give_the_group(noise, @masses, group_of(@products, leader))
-  Score { leader, counts, mass: group_total(@masses, @products, leader, 0, max_positions) }
+  Score { leader, counts, mass }
 }
 
-fn Judge.odds_of_size(self, leader: Pauli, size: Int) -> Nat {
-  proved require leader < pattern_count(@code.positions), not @odds.is_empty()
+fn Judge.odds_of_size(self, odds: [Nat], leader: Pauli, size: Int) -> Nat {
+  proved require leader < pattern_count(@code.positions), lists_odds(odds, @bias, @code.positions)
   claim result.value() == @bias.odds_of_size(group_of(@products, leader), size)
 
   proof groups_fit(@code, leader)
-  group_total(@odds, @products, leader, size, size)
+  group_total(odds, @products, leader, size, size)
 }
 
-fn Judge.compare_at_low_noise(self, a: Pauli, b: Pauli) -> Int {
+fn Judge.compare_at_low_noise(self, odds: [Nat], a: Pauli, b: Pauli) -> Int {
   spec ours = group_of(@products, a)
   spec theirs = group_of(@products, b)
   spec margin = low_noise_margin(@bias, ours, theirs, 0)
   proved require a < pattern_count(@code.positions),
     b < pattern_count(@code.positions),
-    not @odds.is_empty()
+    lists_odds(odds, @bias, @code.positions)
   claim (result > 0) == (margin > 0) and (result == 0) == (margin == 0)
 
   for size in 0..max_positions + 1 {
     invariant margin == low_noise_margin(@bias, ours, theirs, size)
 
-    order = @odds_of_size(a, size).compare(@odds_of_size(b, size))
+    order = @odds_of_size(odds, a, size).compare(@odds_of_size(odds, b, size))
     if order != 0 { return order }
   }
 
@@ -179,10 +189,12 @@ fn Judge.prefers(self, a: Score, b: Score) -> Bool {
   claim result == @is_better(a.leader, b.leader)
 
   var order = a.mass.compare(b.mass)
-  if @odds.is_empty() {
-    proof even_margin_is_by_counts(@products, a.leader, b.leader, @bias)
-  } else if order == 0 {
-    order = @compare_at_low_noise(a.leader, b.leader)
+  match @weighing {
+    // The counts, below, already give the order at low noise.
+    :equal_shares => {
+      proof even_margin_is_by_counts(@products, a.leader, b.leader, @bias)
+    }
+    :by_kind(odds, _) => if order == 0 { order = @compare_at_low_noise(odds, a.leader, b.leader) }
   }
 
   if order == 0 { a.counts > b.counts } else { order > 0 }

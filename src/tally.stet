@@ -53,6 +53,7 @@ pub fn Tally.weigh(self, table: Table, bias: Bias) -> Weighed {
   claim are_odds_of(result.corrected, successes(table), bias)
   claim are_odds_of(result.failed, failures(table), bias)
 
+  // This is the shortcut for equal shares, whose odds are the counts.
   if bias.is_even() {
     prove every size in 0..=max_positions {
       bias.odds_of_size(successes(table), size) == @corrected[size]
