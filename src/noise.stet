@@ -73,7 +73,7 @@ pub type Noise {
   claim every size, mass in @masses { mass.value() == size_mass(@rate, @bias, @positions, size) }
 
 // The numerator of the chance that a position is left alone, over the rate's own denominator.
-fn spared(rate: Chance) -> Nat {
+pub fn spared(rate: Chance) -> Nat {
   rate.denominator.checked_sub(rate.numerator) else panic("a chance is at most 1")
 }
 
