@@ -83,7 +83,8 @@ fn entries_by_rate(study: Study, risk: Risk, rates: [Rate]) -> List<Entry> {
   claim result.size == rates.size
   claim every at, rate in rates { result[at].describes(study, rate.value, risk.mix.bias) }
 
-  most_corrected = tuning.most_corrected(study.groups, risk.mix.bias, rates.map(rate => rate.value))
+  most_corrected =
+    tuning.most_corrected(study.contenders, risk.mix.bias, rates.map(rate => rate.value))
   List.filled_by(rates.size, at => Entry(study, risk, rates[at].value, most_corrected[at]))
 }
 

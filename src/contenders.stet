@@ -1,22 +1,15 @@
-// The groups that have to be weighed to find each signal's likeliest, at any rate. Of groups that
-// are sure to tie, one is enough, which leaves few where there would be a million.
+// The groups that have to be weighed to find each signal's best, at any rate. Of groups that are
+// sure to tie, only the first is a *contender*, which leaves few where there would be a million.
 part proofs/contenders
 
 import ./bias { Bias }
 import ./code { Code, signal_of }
 import ./groups {
-  Groups, all_leaders, are_filed_right, count_group, group_of, is_led, is_listed, one_group,
+  Leaders, always_tie, are_filed_right, count_group, group_of, is_listed, leaders_by, one_group,
 }
 import ./judge { counts_are_even_odds }
 import ./odds { Kind, exact_odds, kind_gives_the_odds, kind_of, kind_size }
 import ./pauli { Pauli, max_positions, pattern_count, product, weight }
-
-// The groups of `a` and `b` have the same odds at every size, and so tie at every rate.
-pub spec fn always_tie(products: [Pauli], bias: Bias, a: Pauli, b: Pauli) -> Bool {
-  every size in 0..=max_positions {
-    bias.odds_of_size(group_of(products, a), size) == bias.odds_of_size(group_of(products, b), size)
-  }
-}
 
 // The signal of `error` has a contender that always ties with it.
 pub spec fn has_contender(code: Code, bias: Bias, listed: [List<Pauli>], error: Pauli) -> Bool {
@@ -24,60 +17,65 @@ pub spec fn has_contender(code: Code, bias: Bias, listed: [List<Pauli>], error: 
     and any leader in leaders { always_tie(code.products.keys(), bias, leader, error) }
 }
 
-spec fn are_kinds_of(kinds: [Kind], products: [Pauli], leader: Pauli) -> Bool {
-  is_permutation(kinds, products.map(factor => kind_of(product(leader, factor))))
-}
-
-// Keeps the first of the groups that have as many errors of each kind.
-fn one_of_each_makeup(products: [Pauli], leaders: [Pauli]) -> List<Pauli> {
-  claim every kept in result { leaders.has(kept) }
-  claim every leader in leaders {
-    any kept in result { are_made_alike(products, kept, leader) }
+// A code's contenders. Those under equal shares are few, and every run needs them for the distance,
+// so they're found once and kept. Any others are found when they're asked for.
+pub type Contenders { pub readonly code: Code, under_equal_shares: Leaders }
+  claim are_filed_right(@code, @under_equal_shares)
+  claim every bias: Bias {
+    every error in 0..pattern_count(@code.positions) {
+      if bias.is_even() { has_contender(@code, bias, @under_equal_shares, error) }
+    }
   }
 
-  var by_kinds = Map<List<Kind>, Pauli>()
-  for at, leader in leaders {
-    invariant every kinds, kept in by_kinds {
-      leaders.has(kept) and are_kinds_of(kinds, products, kept)
+// Under equal shares, groups are sure to tie if they have as many errors of each size.
+pub fn Contenders.new(take code: Code) -> Contenders {
+  claim identical(result.code, old code)
+
+  products = code.products.keys()
+  under_equal_shares = leaders_by(code, leader => some(count_group(products, leader)))
+  prove every bias: Bias {
+    every error in 0..pattern_count(code.positions) {
+      if bias.is_even() { has_contender(code, bias, under_equal_shares, error) }
     }
-
-    invariant every seen in leaders[..at] {
-      any kinds, _ in by_kinds { are_kinds_of(kinds, products, seen) }
-    }
-
-    var kinds = products.map(factor => kind_of(product(leader, factor)))
-    kinds.sort()
-    _ = by_kinds.get_or_insert(kinds, leader)
-  }
-
-  by_kinds.values()
-}
-
-// Lists each signal's contenders, by their lightest errors.
-pub fn by_signal(groups: Groups, bias: Bias) -> List<List<Pauli>> {
-  spec code = groups.code
-  claim are_filed_right(code, result)
-  claim every error in 0..pattern_count(code.positions) { has_contender(code, bias, result, error) }
-
-  products = groups.code.products.keys()
-  if bias.is_even() {
-    listed = groups.by_signal.map(candidates => candidates.values())
-    prove every error in 0..pattern_count(code.positions) {
-      has_contender(code, bias, listed, error)
-    } by {
-      candidate_stands_for(groups, bias, error)
-    }
-
-    return listed
-  }
-
-  all = all_leaders(groups.code)
-  listed = all.map(leaders => one_of_each_makeup(products, leaders))
-  prove every error in 0..pattern_count(code.positions) {
-    has_contender(code, bias, listed, error)
   } by {
-    signal = signal_of(code.independent, error)
-    leader_stands_for(code, bias, all[signal], listed[signal], error)
+    if bias.is_even() {
+      counts_leave_a_contender(code, bias, under_equal_shares, error)
+    }
+  }
+
+  Contenders { code, under_equal_shares }
+}
+
+// How often the contenders will be weighed.
+pub type Use = one_rate | many_rates
+
+// Under any other bias, groups are sure to tie if they have as many errors of each kind. But
+// sorting a group's kinds takes longer than weighing it once, so for one rate every group contends.
+fn kinds_to_compare(products: [Pauli], leader: Pauli, use: Use) -> List<Kind>? {
+  claim if result is some(kinds) {
+    is_permutation(kinds, products.map(factor => kind_of(product(leader, factor))))
+  }
+
+  if use is :one_rate { return none }
+  var kinds = products.map(factor => kind_of(product(leader, factor)))
+  kinds.sort()
+  kinds
+}
+
+// Lists each signal's contenders under this bias, in the order that breaks ties.
+pub fn Contenders.by_signal(self, bias: Bias, use: Use) -> Leaders {
+  claim are_filed_right(@code, result)
+  claim every error in 0..pattern_count(@code.positions) {
+    has_contender(@code, bias, result, error)
+  }
+
+  if bias.is_even() { return @under_equal_shares }
+  products = @code.products.keys()
+  listed = leaders_by(@code, leader => kinds_to_compare(products, leader, use))
+  prove every error in 0..pattern_count(@code.positions) {
+    has_contender(@code, bias, listed, error)
+  } by {
+    kinds_leave_a_contender(@code, bias, listed, error)
   }
 
   listed

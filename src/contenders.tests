@@ -1,12 +1,20 @@
 import ./bias { even }
 import ./helpers { bias_of }
-import ./known_codes { code_of }
+import ./known_codes { code_of, five_qubit }
 import ./model { DrawnShares, Letter, Width }
 
 test "a code that checks nothing has one contender of each kind, or each size with even shares" {
-  bare = Groups(code_of("IIIIIIII"))
-  expect by_signal(bare, bias_of([1, 2, 3]))[0].size == 165
-  expect by_signal(bare, even())[0].size == 9
+  bare = Contenders(code_of("IIIIIIII"))
+  expect bare.by_signal(bias_of([1, 2, 3]), :many_rates)[0].size == 165
+  expect bare.by_signal(even(), :many_rates)[0].size == 9
+}
+
+test "the five-qubit code's unnoticed errors are its checks, and three groups that are alike" {
+  five = Contenders(code_of(five_qubit))
+  unnoticed = five.by_signal(even(), :many_rates)[0]
+  expect unnoticed.map(leader => count_group(five.code.products.keys(), leader))
+    == [[1, 0, 0, 0, 15, 0, 0, 0, 0, 0, 0], [0, 0, 0, 10, 0, 6, 0, 0, 0, 0, 0]]
+  expect unnoticed.map(leader => pauli.text(leader, 5)) == ["IIIII", "IIXYX"]
 }
 
 test "each signal's contenders have all the odds that its groups have" (
@@ -16,7 +24,7 @@ test "each signal's contenders have all the odds that its groups have" (
 ) {
   checks = model.drawn_code(width, rows)
   shares = model.shares_or_equal(drawn)
-  listed = by_signal(Groups(code_of(checks.join(" "))), bias_of(shares))
+  listed = Contenders(code_of(checks.join(" "))).by_signal(bias_of(shares), each(Use.all))
   leaders = listed.flatten().map(leader => pauli.text(leader, width))
   expect weighed_groups(checks, shares, leaders)
     == weighed_groups(checks, shares, model.all_errors(width))

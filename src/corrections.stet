@@ -6,7 +6,8 @@ import ./code {
   Code, identity_is_a_product, products_are_closed, products_are_silent, signal_of,
   signals_are_faithful, trip_alike,
 }
-import ./groups { Groups, all_leaders, are_filed_right, count_group }
+import ./contenders { Contenders }
+import ./groups { always_tie, one_group }
 import ./judge { Goal, Judge, alike_are_as_good, made_beats_unmade }
 import ./likelihood { Likelihood, is_likelier }
 import ./pauli { Pauli, pattern_count, product }
@@ -40,39 +41,28 @@ pub spec fn Table.is_best_for(self, goal: Goal, bias: Bias) -> Bool {
 }
 
 // Returns the table that fails least under this bias, at the goal's rate.
-pub fn best(groups: Groups, goal: Goal, bias: Bias) -> Table {
-  claim identical(result.code, groups.code)
+pub fn best(contenders: Contenders, goal: Goal, bias: Bias) -> Table {
+  spec code = contenders.code
+  claim identical(result.code, code)
   claim result.is_best_for(goal, bias)
 
-  judge = Judge(goal, bias, groups.code)
-  rivals = if bias.is_even() {
-    groups.by_signal.map(candidates => candidates.values())
-  } else {
-    all_leaders(groups.code)
-  }
+  judge = Judge(goal, bias, contenders.code)
+  listed = contenders.by_signal(bias, :one_rate)
+  by_signal = listed.map(leaders => judge.best_guess(leaders))
 
-  prove are_filed_right(groups.code, rivals)
-  by_signal = rivals.map(leaders => judge.best_guess(leaders))
-
-  // Each error is just as good a guess as one of the rivals.
-  prove every error in 0..pattern_count(groups.code.positions) {
-    by_signal.get(signal_of(groups.code.independent, error)) is some(correction)
-      and not goal.is_better(bias, groups.code, error, correction)
+  // Each error is just as good a guess as one of the contenders.
+  prove every error in 0..pattern_count(code.positions) {
+    by_signal.get(signal_of(code.independent, error)) is some(correction)
+      and not goal.is_better(bias, code, error, correction)
   } by {
-    signal = signal_of(groups.code.independent, error)
-    if bias.is_even() {
-      leader = groups.by_signal[signal][count_group(groups.code.products.keys(), error)]
-      prove rivals[signal].has(leader)
-      alike_are_as_good(goal, bias, groups.code, leader, error, by_signal[signal])
-    } else {
-      if rivals[signal].first_where(leader => groups.code.products.has(product(leader, error)))
-          is some(leader) {
-        alike_are_as_good(goal, bias, groups.code, leader, error, by_signal[signal])
-      }
+    signal = signal_of(code.independent, error)
+    if listed[signal].first_where(leader => always_tie(code.products.keys(), bias, leader, error))
+        is some(leader) {
+      alike_are_as_good(goal, bias, code, leader, error, by_signal[signal])
     }
   }
 
-  Table { code: groups.code, by_signal }
+  Table { code: contenders.code, by_signal }
 }
 
 // Each correction is `usual`'s, or an error that the bias makes and that differs from it by a

@@ -1,51 +1,12 @@
 // Sorts all of a code's errors into groups. Two errors are in one group if they differ by a product
 // of checks: they then give the same signal, and have the same effect on the stored information. A
-// correction undoes its own group, and no other.
+// correction undoes its own group, and no other. A group is named by its *leader*, which is its
+// lightest error, and of those the alphabetically first.
 part proofs/groups
 
 import ./bias { Bias }
-import ./code {
-  Code, is_product, products_are_closed, products_are_silent, signal_of, signals_are_faithful,
-}
-import ./pauli {
-  Counts, Pauli, conflicts, identity, max_positions, no_counts, pattern_count, product, weight,
-}
-
-// The groups of one signal: how many errors of each weight a group has, and its lightest error.
-// With even shares, groups with equal counts are equally likely, so only the first is kept.
-pub type Candidates = Map<Counts, Pauli>
-
-// Each candidate is filed under its own signal, with its own group's counts.
-pub spec fn is_filed_right(code: Code, by_signal: [Candidates]) -> Bool {
-  every signal, candidates in by_signal {
-    every counts, error in candidates {
-      error < pattern_count(code.positions)
-        and signal_of(code.independent, error) == signal
-        and counts == count_group(code.products.keys(), error)
-    }
-  }
-}
-
-// The group of `error`, or one with the same counts, is a candidate for its signal.
-pub spec fn is_listed(code: Code, by_signal: [Candidates], error: Pauli) -> Bool {
-  signal = signal_of(code.independent, error)
-  0 <= signal < by_signal.size and by_signal[signal].has(count_group(code.products.keys(), error))
-}
-
-pub type Groups { pub readonly code: Code, pub readonly by_signal: List<Candidates> }
-  claim @by_signal.size == 1 << @code.independent.size
-  claim is_filed_right(@code, @by_signal)
-  claim every error in 0..pattern_count(@code.positions) { is_listed(@code, @by_signal, error) }
-
-// Lists every error, lightest first and then alphabetically, which is the order that breaks ties.
-fn lightest_first(code: Code) -> List<Pauli> {
-  claim every error in 0..pattern_count(code.positions) { result.has(error) }
-  claim every error in result { error < pattern_count(code.positions) }
-
-  var errors: List<Pauli> = List.filled_by(pattern_count(code.positions), error => error)
-  errors.sort_by_int(error => weight(error))
-  errors
-}
+import ./code { Code, products_are_closed, products_are_silent, signal_of }
+import ./pauli { Counts, Pauli, identity, max_positions, no_counts, pattern_count, product, weight }
 
 // Counts the errors of each weight in the group of `error`.
 pub fn count_group(products: [Pauli], error: Pauli) -> Counts {
@@ -60,31 +21,6 @@ pub fn count_group(products: [Pauli], error: Pauli) -> Counts {
   counts
 }
 
-pub fn Groups.new(take code: Code) -> Groups {
-  claim identical(result.code, old code)
-
-  products = code.products.keys()
-  var by_signal = List.filled(code.signal_count(), Candidates())
-  var is_grouped = List.filled(pattern_count(code.positions), false)
-  errors = lightest_first(code)
-  for at, error in errors {
-    invariant is_filed_right(code, by_signal)
-    invariant every done in errors[..at] { is_listed(code, by_signal, done) }
-    invariant every marked: Pauli {
-      if marked < is_grouped.size and is_grouped[marked] { is_listed(code, by_signal, marked) }
-    }
-
-    if is_grouped[error] { continue }
-    _ = by_signal[code.signal(error)].get_or_insert(count_group(products, error), error)
-    for factor in products {
-      proof members_are_alike(code, error, factor)
-      is_grouped[product(error, factor)] = true
-    }
-  }
-
-  Groups { code, by_signal }
-}
-
 // The errors that are in one group with `error`.
 pub spec fn group_of(products: [Pauli], error: Pauli) -> [Pauli] {
   products.map(factor => product(error, factor))
@@ -97,25 +33,37 @@ pub proof fn groups_fit(code: Code, leader: Pauli) {
   }
 }
 
+// The groups of `a` and `b` have the same odds and the same counts at every size. So they tie at
+// every rate, and in every tie-break but the order of their leaders.
+pub spec fn always_tie(products: [Pauli], bias: Bias, a: Pauli, b: Pauli) -> Bool {
+  count_group(products, a) == count_group(products, b) and every size in 0..=max_positions {
+    bias.odds_of_size(group_of(products, a), size) == bias.odds_of_size(group_of(products, b), size)
+  }
+}
+
 // Errors that differ by a product of checks have the same group.
-pub proof fn one_group(code: Code, a: Pauli, b: Pauli, bias: Bias, size: Int) {
+pub proof fn one_group(code: Code, a: Pauli, b: Pauli, bias: Bias) {
   spec products = code.products.keys()
 
   require code.products.has(product(a, b))
 
-  claim bias.odds_of_size(group_of(products, a), size)
-    == bias.odds_of_size(group_of(products, b), size)
-  claim count_group(products, a) == count_group(products, b)
+  claim always_tie(products, bias, a, b)
 
   members_are_alike(code, a, product(a, b))
-  same_worth(code, b, product(a, b), error => if weight(error) == size {
-    bias.odds(error)
-  } else {
-    0
-  })
+  prove every size in 0..=max_positions {
+    bias.odds_of_size(group_of(products, a), size) == bias.odds_of_size(group_of(products, b), size)
+  } by {
+    same_worth(code, b, product(a, b), error => if weight(error) == size {
+      bias.odds(error)
+    } else {
+      0
+    })
+  }
 }
 
-// Each leader is filed under its own signal.
+// For each signal, the leaders of some of its groups.
+pub type Leaders = List<List<Pauli>>
+
 pub spec fn are_filed_right(code: Code, leaders: [List<Pauli>]) -> Bool {
   leaders.size == 1 << code.independent.size and every signal, filed in leaders {
     every leader in filed {
@@ -124,93 +72,75 @@ pub spec fn are_filed_right(code: Code, leaders: [List<Pauli>]) -> Bool {
   }
 }
 
-// The group of `error` has a leader among those of its signal.
-pub spec fn is_led(code: Code, leaders: [List<Pauli>], error: Pauli) -> Bool {
-  signal = signal_of(code.independent, error)
-  0 <= signal < leaders.size
-    and any leader in leaders[signal] { code.products.has(product(leader, error)) }
+// The group of `error` is listed under its signal, or else another group with the same key is.
+pub spec fn is_listed<K: Exact>(
+  code: Code,
+  key: fn(Pauli) -> K?,
+  leaders: [List<Pauli>],
+  error: Pauli,
+) -> Bool {
+  leaders.get(signal_of(code.independent, error)) is some(filed)
+    and any leader in 0..pattern_count(code.positions) {
+      code.products.has(product(leader, error)) and any kept in filed {
+        kept == leader or (key(leader) is not none and key(kept) == key(leader))
+      }
+    }
 }
 
-// Lists each signal's groups by their lightest errors, and leaves none out, since a bias can tell
-// apart groups with equal counts. There may be a million, so a run with no bias doesn't list them.
-pub fn all_leaders(code: Code) -> List<List<Pauli>> {
+// Lists every error, lightest first and then alphabetically, which is the order that breaks ties.
+fn lightest_first(code: Code) -> List<Pauli> {
+  claim every error in 0..pattern_count(code.positions) { result.has(error) }
+  claim every error in result { error < pattern_count(code.positions) }
+
+  var errors: List<Pauli> = List.filled_by(pattern_count(code.positions), error => error)
+  errors.sort_by_int(error => weight(error))
+  errors
+}
+
+// Lists each signal's groups, in the order of their leaders. There may be a million, so of those
+// whose leaders have the same key, only the first is listed. A leader with no key always is.
+pub fn leaders_by<K: Key + Copy>(code: Code, key: fn(Pauli) -> K?) -> Leaders {
   claim are_filed_right(code, result)
-  claim every error in 0..pattern_count(code.positions) { is_led(code, result, error) }
+  claim every error in 0..pattern_count(code.positions) { is_listed(code, key, result, error) }
 
   products = code.products.keys()
   var leaders = List.filled(code.signal_count(), List<Pauli>())
+  var keys = List.filled(code.signal_count(), Set<K>())
   var is_grouped = List.filled(pattern_count(code.positions), false)
   errors = lightest_first(code)
   for at, error in errors {
     invariant are_filed_right(code, leaders)
-    invariant every done in errors[..at] { is_led(code, leaders, done) }
+    invariant every signal, seen in keys {
+      every found in seen {
+        any kept in leaders[signal] { key(kept) == some(found) }
+      }
+    }
+
+    invariant every done in errors[..at] { is_listed(code, key, leaders, done) }
     invariant every marked: Pauli {
-      if marked < is_grouped.size and is_grouped[marked] { is_led(code, leaders, marked) }
+      if marked < is_grouped.size and is_grouped[marked] { is_listed(code, key, leaders, marked) }
     }
 
     if is_grouped[error] { continue }
     spec before = leaders
-    leaders[code.signal(error)].push(error)
+    signal = code.signal(error)
+    if key(error) is not some(found) or keys[signal].add(found) { leaders[signal].push(error) }
     prove every other: Pauli {
-      if is_led(code, before, other) { is_led(code, leaders, other) }
+      if is_listed(code, key, before, other) { is_listed(code, key, leaders, other) }
     } by {
-      one_more_leader(code, before, leaders, other)
+      one_more_leader(code, key, before, leaders, other)
     }
 
-    prove every factor in products { is_led(code, leaders, product(error, factor)) } by {
-      leads_its_group(code, leaders, error, factor)
+    prove every factor in products { is_listed(code, key, leaders, product(error, factor)) } by {
+      stands_for_its_group(code, key, leaders, error, factor)
     }
 
-    prove is_led(code, leaders, error) by { leads_its_group(code, leaders, error, identity) }
+    prove is_listed(code, key, leaders, error) by {
+      stands_for_its_group(code, key, leaders, error, identity)
+    }
+
     for factor in products { is_grouped[product(error, factor)] = true }
   }
 
   leaders
-}
-
-// Whether this error trips no check, and yet changes the stored information.
-spec fn slips_through(code: Code, error: Pauli) -> Bool {
-  not is_product(code.checks, error) and every check in code.checks { not conflicts(check, error) }
-}
-
-// The weight of a group's lightest error.
-fn least_weight(counts: Counts) -> Int {
-  claim 0 <= result <= max_positions and counts[result] > 0
-  claim every size in 0..result { counts[size] <= 0 }
-
-  counts.find_where(count => count > 0) else panic("a group isn't empty")
-}
-
-// The weight of the lightest error that slips through. A code that stores nothing has none.
-pub fn Groups.distance(self) -> Int? {
-  spec all = pattern_count(@code.positions)
-  claim every error in 0..all {
-    if slips_through(@code, error) { result is some(least) and least <= weight(error) }
-  }
-
-  claim if result is some(least) {
-    any error in 0..all { slips_through(@code, error) and weight(error) == least }
-  }
-
-  // Only the group of the checks' products has an error of weight 0.
-  harmful = @by_signal[0].keys().filter(counts => counts[0] == 0)
-  weights = harmful.map(counts => least_weight(counts))
-  prove every error in 0..all {
-    if slips_through(@code, error) {
-      any size in weights { size <= weight(error) }
-    }
-  } by {
-    slipping(@code, error)
-    prove is_listed(@code, @by_signal, error)
-    prove harmful.has(count_group(@code.products.keys(), error))
-  }
-
-  prove every at, size in weights {
-    any error in 0..all { slips_through(@code, error) and weight(error) == size }
-  } by {
-    prove @by_signal[0].has(harmful[at])
-    has_member(@code, @by_signal[0][harmful[at]], size)
-  }
-
-  weights.min()
 }

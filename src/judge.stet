@@ -5,7 +5,7 @@ import big { Nat }
 import ./bias { Bias }
 import ./chance { Chance, Rate }
 import ./code { Code, identity_is_a_product }
-import ./groups { count_group, group_of, groups_fit, one_group }
+import ./groups { always_tie, count_group, group_of, groups_fit }
 import ./noise { Noise, joint_mass, odds_give_the_mass, mass_by_size }
 import ./odds { even_odds, kind_of, lists_odds, odds_by_kind }
 import ./pauli { Counts, Pauli, Positions, max_positions, pattern_count, product, weight }
@@ -224,8 +224,7 @@ pub fn Judge.best_guess(self, leaders: [Pauli]) -> Pauli {
   best.leader
 }
 
-// Two errors are as good as each other if they're in one group, or with even shares, if their
-// groups' counts are equal.
+// Two errors are as good as each other if their groups always tie.
 pub proof fn alike_are_as_good(
   goal: Goal,
   bias: Bias,
@@ -237,24 +236,10 @@ pub proof fn alike_are_as_good(
   spec products = code.products.keys()
 
   require a < pattern_count(code.positions), b < pattern_count(code.positions)
-  require code.products.has(product(a, b))
-    or (bias.is_even() and count_group(products, a) == count_group(products, b))
+  require always_tie(products, bias, a, b)
 
   claim goal.is_better(bias, code, a, other) == goal.is_better(bias, code, b, other)
   claim goal.is_better(bias, code, other, a) == goal.is_better(bias, code, other, b)
-
-  if code.products.has(product(a, b)) {
-    one_group(code, a, b, bias, 0)
-    prove every size in 0..=max_positions {
-      bias.odds_of_size(group_of(products, a), size)
-        == bias.odds_of_size(group_of(products, b), size)
-    } by {
-      one_group(code, a, b, bias, size)
-    }
-  } else {
-    counts_are_even_odds(products, a, bias)
-    counts_are_even_odds(products, b, bias)
-  }
 
   equal_odds_give_equal_margins(
     bias,

@@ -1,6 +1,7 @@
 // Writes what the command says about one code.
 import unicode
 import ./corrections { Table }
+import ./distance { distance_of }
 import ./pauli { Positions }
 import ./polynomial
 import ./risk { Risk }
@@ -8,12 +9,16 @@ import ./study { Study }
 import ./tally { Tally }
 
 fn heading(study: Study) -> Text {
-  subject = study.groups.code
+  subject = study.table.code
   facts: List<Text> = [
     subject.positions.with_noun("position", "positions"),
     subject.independent.size.with_noun("independent check", "independent checks"),
     subject.stored().with_noun("stored qubit", "stored qubits"),
-    if study.groups.distance() is some(distance) { "distance {distance}" } else { "no distance" },
+    if distance_of(study.contenders) is some(distance) {
+      "distance {distance}"
+    } else {
+      "no distance"
+    },
   ]
   goal = if study.tuned_to is some(rate) { "noise rate {rate}" } else { "low noise" }
   mix = study.risks[0].mix.suffix()

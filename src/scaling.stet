@@ -8,7 +8,7 @@ import ./code { Code }
 import ./corrections { Table }
 import ./groups { group_of, groups_fit }
 import ./judge { Goal, low_noise_margin }
-import ./noise { error_mass, joint_mass, size_mass }
+import ./noise { error_mass, joint_mass }
 import ./outcomes { failure_mass, failures }
 import ./pauli { Pauli, Positions, letter_count, max_positions, pattern_count, weight }
 

@@ -2,8 +2,8 @@
 import ./bias { Mix }
 import ./chance { Rate }
 import ./code { Code }
+import ./contenders { Contenders }
 import ./corrections { Table }
-import ./groups { Groups }
 import ./judge { Goal, goal_for }
 import ./outcomes { correct_alike, stand_ins_correct_alike }
 import ./risk { Risk }
@@ -12,14 +12,14 @@ import ./tally { Tally }
 // All that's been worked out about a code.
 pub type Study {
   pub readonly name: Text,
-  pub readonly groups: Groups,
+  pub readonly contenders: Contenders,
   pub readonly tuned_to: Rate?,
   goal: Goal,
   pub readonly table: Table,
   pub readonly tally: Tally,
   pub readonly risks: List<Risk>,  // one for each mix, and the table is for the first
 }
-  claim identical(@table.code, @groups.code)
+  claim identical(@table.code, @contenders.code)
   claim @goal.is_for(@tuned_to)
   claim @risks.size > 0 and @table.is_best_for(@goal, @risks[0].mix.bias)
   claim @tally.is_count_of(@table)
@@ -61,14 +61,14 @@ pub fn Study.new(
   claim any corrections.best(_, _, _) returned best { correct_alike(result.table, best) }
 
   goal = goal_for(tuned_to)
-  groups = Groups(stabilizer)
-  usual = corrections.best(groups, goal, mixes[0].bias)
+  contenders = Contenders(stabilizer)
+  usual = corrections.best(contenders, goal, mixes[0].bias)
   spec before = usual
   table = if is_likeliest { usual.with_likeliest(goal, mixes[0].bias) } else { usual }
   proof if is_likeliest { stand_ins_correct_alike(table, before, mixes[0].bias) }
   tally = Tally(table)
   risks = mixes.map(mix => Risk(table, tally, mix))
-  Study { name, groups, tuned_to, goal, table, tally, risks }
+  Study { name, contenders, tuned_to, goal, table, tally, risks }
 }
 
 // Adding, removing or reordering the mixes after the first never changes the table.

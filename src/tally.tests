@@ -1,12 +1,12 @@
 import ./bias { even }
-import ./groups { Groups }
+import ./contenders { Contenders }
 import ./helpers { bias_of, goal_of }
 import ./known_codes { bit_flip, checks_of, code_of, five_qubit, shor, steane }
 import ./model { DrawnShares, Letter, Shares, Width, equal_shares }
 import ./model_output { Twentieths }
 
 fn tally_of(checks: Str) -> Tally {
-  Tally(corrections.best(Groups(code_of(checks)), :low_noise, even()))
+  Tally(corrections.best(Contenders(code_of(checks)), :low_noise, even()))
 }
 
 expect tally_of(bit_flip).failed[..4] == [0, 6, 18, 24]
@@ -29,7 +29,7 @@ test "a code that checks nothing survives no error" {
 fn expect_model(checks: [Text], shares: Shares, tune: Twentieths?) {
   width = checks[0].size
   expected = model.best_table(checks, shares, tune)
-  table = corrections.best(Groups(code_of(checks.join(" "))), goal_of(tune), bias_of(shares))
+  table = corrections.best(Contenders(code_of(checks.join(" "))), goal_of(tune), bias_of(shares))
   expect table.by_signal.map(fix => (table.code.signal_text(fix), pauli.text(fix, width)))
     == expected
   expect Tally(table).failed[..=width] == model.by_size(model.failures(checks, expected), width)
@@ -71,7 +71,7 @@ test "the odds of each outcome match the model's" (
   shares = model.shares_of(drawn)
   failed = model.failures(checks, model.best_table(checks, equal_shares, none))
   corrected = model.all_errors(width).filter(error => not failed.has(error))
-  table = corrections.best(Groups(code_of(checks.join(" "))), :low_noise, even())
+  table = corrections.best(Contenders(code_of(checks.join(" "))), :low_noise, even())
   weighed = Tally(table).weigh(table, bias_of(shares))
   for (totals, errors) in [(weighed.failed, failed), (weighed.corrected, corrected)] {
     expect totals[..=width].map(odds => odds.decimal())

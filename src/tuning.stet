@@ -5,9 +5,9 @@ import big { Nat }
 import ./bias { Bias }
 import ./chance { Chance }
 import ./code { Code, signal_of }
-import ./contenders { always_tie, has_contender }
+import ./contenders { Contenders, has_contender }
 import ./corrections { Table, is_a_table }
-import ./groups { Groups, are_filed_right, group_of, groups_fit }
+import ./groups { always_tie, are_filed_right, group_of, groups_fit }
 import ./noise { mass_by_size, size_mass }
 import ./optimality { groups_give_the_success }
 import ./outcomes { success_mass }
@@ -44,29 +44,27 @@ spec fn Tuned.is_best_of(
 }
 
 // However many rates there are, this goes through the errors only once.
-pub fn most_corrected(groups: Groups, bias: Bias, rates: [Chance]) -> List<Nat> {
+pub fn most_corrected(contenders: Contenders, bias: Bias, rates: [Chance]) -> List<Nat> {
   claim result.size == rates.size
   claim every at, rate in rates {
-    is_most_corrected(result[at].value(), groups.code, rate, bias)
+    is_most_corrected(result[at].value(), contenders.code, rate, bias)
   }
 
-  sweep = Sweep(groups.code, bias, rates)
-  listed = contenders.by_signal(groups, bias)
+  sweep = Sweep(contenders.code, bias, rates)
+  listed = contenders.by_signal(bias, :many_rates)
   var tuned = List.filled(rates.size, Tuned { by_signal: [], corrected: Nat.zero() })
   for signal, leaders in listed {
-    invariant tuned.size == rates.size
     invariant every at, rate in rates {
-      tuned[at].is_best_of(listed[..signal], groups.code, rate, bias)
+      tuned[at].is_best_of(listed[..signal], contenders.code, rate, bias)
     }
 
     bests = sweep.best_at_each_rate(leaders)
     for at, best in bests {
-      invariant tuned.size == rates.size
       invariant every other, rate in rates {
         if other < at {
-          tuned[other].is_best_of(listed[..signal + 1], groups.code, rate, bias)
+          tuned[other].is_best_of(listed[..signal + 1], contenders.code, rate, bias)
         } else {
-          tuned[other].is_best_of(listed[..signal], groups.code, rate, bias)
+          tuned[other].is_best_of(listed[..signal], contenders.code, rate, bias)
         }
       }
 
@@ -78,9 +76,9 @@ pub fn most_corrected(groups: Groups, bias: Bias, rates: [Chance]) -> List<Nat> 
   }
 
   prove every at, rate in rates {
-    is_most_corrected(tuned[at].corrected.value(), groups.code, rate, bias)
+    is_most_corrected(tuned[at].corrected.value(), contenders.code, rate, bias)
   } by {
-    best_groups_correct_most(tuned[at], listed, groups.code, rate, bias)
+    best_groups_correct_most(tuned[at], listed, contenders.code, rate, bias)
   }
 
   tuned.map(table => table.corrected)

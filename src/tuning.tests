@@ -7,13 +7,13 @@ import ./tally { Tally }
 
 // The plain way builds the best table for each rate, and tries it on every error.
 fn expect_plain(checks: Str, shares: Bias, rates: [Chance]) {
-  groups = Groups(code_of(checks))
+  contenders = Contenders(code_of(checks))
   plain = rates.map(rate => {
-    table = corrections.best(groups, Goal.at_rate(rate), shares)
+    table = corrections.best(contenders, Goal.at_rate(rate), shares)
     Noise(rate, shares, table.code.positions).mass(Tally(table).weigh(table, shares).corrected)
   })
 
-  expect most_corrected(groups, shares, rates) == plain
+  expect most_corrected(contenders, shares, rates) == plain
 }
 
 test "a sweep finds exactly what each rate's own table corrects" (

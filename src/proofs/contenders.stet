@@ -1,7 +1,10 @@
 part of contenders
 
 spec fn are_made_alike(products: [Pauli], a: Pauli, b: Pauli) -> Bool {
-  are_kinds_of(products.map(factor => kind_of(product(a, factor))), products, b)
+  is_permutation(
+    products.map(factor => kind_of(product(a, factor))),
+    products.map(factor => kind_of(product(b, factor))),
+  )
 }
 
 spec fn odds_at(kind: Kind, bias: Bias, size: Int) -> Int {
@@ -21,6 +24,18 @@ proof fn kinds_give_the_odds(products: [Pauli], leader: Pauli, bias: Bias, size:
   }
 }
 
+proof fn kinds_give_the_count(products: [Pauli], leader: Pauli, size: Int) {
+  claim products.count(factor => weight(product(leader, factor)) == size)
+    == products
+      .map(factor => kind_of(product(leader, factor)))
+      .sum(kind => if kind_size(kind) == size { 1 } else { 0 })
+  decreases products.size
+
+  if products.size > 0 {
+    kinds_give_the_count(products[..products.size - 1], leader, size)
+  }
+}
+
 proof fn made_alike_always_tie(products: [Pauli], bias: Bias, a: Pauli, b: Pauli) {
   require are_made_alike(products, a, b)
   claim always_tie(products, bias, a, b)
@@ -31,48 +46,65 @@ proof fn made_alike_always_tie(products: [Pauli], bias: Bias, a: Pauli, b: Pauli
     // Both groups' odds follow from their kinds.
     kinds_give_the_odds(products, a, bias, size)
     kinds_give_the_odds(products, b, bias, size)
-    permutation_sum(
-      products.map(factor => kind_of(product(a, factor))),
-      products.map(factor => kind_of(product(b, factor))),
-      kind => odds_at(kind, bias, size),
-    )
+  }
+
+  prove every size in 0..=max_positions {
+    count_group(products, a)[size] == count_group(products, b)[size]
+  } by {
+    // So do their counts.
+    kinds_give_the_count(products, a, size)
+    kinds_give_the_count(products, b, size)
   }
 }
 
-// A group's leader ties with its errors, and with the contender that's made like it.
-proof fn leader_stands_for(code: Code, bias: Bias, leaders: [Pauli], kept: [Pauli], error: Pauli) {
+// With equal shares, an error ties with its group's leader, and so with one that has its counts.
+proof fn counts_leave_a_contender(code: Code, bias: Bias, listed: [List<Pauli>], error: Pauli) {
   spec products = code.products.keys()
 
-  require any leader in leaders { code.products.has(product(leader, error)) }
-  require every leader in leaders {
-    any alike in kept { are_made_alike(products, alike, leader) }
-  }
+  require bias.is_even(),
+    is_listed(code, leader => some(count_group(products, leader)), listed, error)
 
-  claim any alike in kept { always_tie(products, bias, alike, error) }
+  claim has_contender(code, bias, listed, error)
 
-  leader = leaders.first_where(leader => code.products.has(product(leader, error))) else return
-  alike = kept.first_where(alike => are_made_alike(products, alike, leader)) else return
-  made_alike_always_tie(products, bias, alike, leader)
-  prove every size in 0..=max_positions {
-    bias.odds_of_size(group_of(products, leader), size)
-      == bias.odds_of_size(group_of(products, error), size)
+  prove every leader: Pauli {
+    if code.products.has(product(leader, error)) {
+      count_group(products, leader) == count_group(products, error)
+    }
   } by {
-    one_group(code, leader, error, bias, size)
+    if code.products.has(product(leader, error)) { one_group(code, leader, error, bias) }
   }
+
+  filed = listed[signal_of(code.independent, error)]
+  kept = filed.first_where(kept => count_group(products, kept) == count_group(products, error))
+    else return
+  counts_are_even_odds(products, kept, bias)
+  counts_are_even_odds(products, error, bias)
+  prove always_tie(products, bias, kept, error)
 }
 
-// With even shares, so does the candidate that has its group's counts.
-proof fn candidate_stands_for(groups: Groups, bias: Bias, error: Pauli) {
-  spec products = groups.code.products.keys()
+// With any shares, it ties with a leader that's made like its own.
+proof fn kinds_leave_a_contender(code: Code, bias: Bias, listed: [List<Pauli>], error: Pauli) {
+  spec products = code.products.keys()
+  spec signal = signal_of(code.independent, error)
 
-  require bias.is_even(), error < pattern_count(groups.code.positions)
+  require signal < listed.size
+  require any leader in 0..pattern_count(code.positions) {
+    code.products.has(product(leader, error))
+      and any kept in listed[signal] { are_made_alike(products, kept, leader) }
+  }
 
-  claim groups.by_signal.get(signal_of(groups.code.independent, error)) is some(candidates)
-    and any leader in candidates.values() { always_tie(products, bias, leader, error) }
+  claim has_contender(code, bias, listed, error)
 
-  candidates = groups.by_signal[signal_of(groups.code.independent, error)]
-  leader = candidates[count_group(products, error)]
-  counts_are_even_odds(products, leader, bias)
-  counts_are_even_odds(products, error, bias)
-  prove candidates.values().has(leader) and always_tie(products, bias, leader, error)
+  prove every leader: Pauli {
+    every kept in listed[signal] {
+      if code.products.has(product(leader, error)) and are_made_alike(products, kept, leader) {
+        always_tie(products, bias, kept, error)
+      }
+    }
+  } by {
+    if code.products.has(product(leader, error)) and are_made_alike(products, kept, leader) {
+      one_group(code, leader, error, bias)
+      made_alike_always_tie(products, bias, kept, leader)
+    }
+  }
 }

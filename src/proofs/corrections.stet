@@ -41,6 +41,7 @@ proof fn stand_ins_are_as_good(table: Table, usual: Table, goal: Goal, bias: Bia
       and not goal.is_better(bias, table.code, error, correction)
   } by {
     signal = signal_of(table.code.independent, error)
+    one_group(table.code, usual.by_signal[signal], table.by_signal[signal], bias)
     alike_are_as_good(
       goal,
       bias,

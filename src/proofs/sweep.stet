@@ -18,8 +18,6 @@ proof fn one_more_part(
   }
 
   claim is_curve_of(after, bias, positions, group_of(factors + [factor], leader))
-
-  prove group_of(factors + [factor], leader) == group_of(factors, leader) + [error]
 }
 
 proof fn mass_splits(rate: Chance, bias: Bias, positions: Positions, errors: [Pauli], size: Int) {
