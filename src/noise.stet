@@ -122,7 +122,7 @@ pub fn Noise.masses_by_kind(self) -> List<Nat> {
   claim @lists_masses(result)
 
   odds = odds_by_kind(@bias, @positions)
-  List.filled_by(kind_count, kind => if @masses.get(kind_size(kind)) is some(mass) {
+  List.filled_by(kind_count, kind => if @masses.get(kind_size(u16(kind))) is some(mass) {
     mass.mul(odds[kind])
   } else {
     Nat.zero()

@@ -7,8 +7,9 @@ import ./pauli { Counts, Pauli, Positions, letter_count, max_positions, pattern_
 const radix = max_positions + 1
 pub const kind_count = radix * radix * radix
 
-// The numbers of Xs, Ys and Zs are this number's three digits.
-pub type Kind = Int where 0 <= it < kind_count
+// The numbers of Xs, Ys and Zs are this number's three digits. It's a u16 because a sweep holds the
+// kinds of up to a million errors at once.
+pub type Kind = u16 where it < kind_count
 
 fn xs(kind: Kind) -> Size { kind / (radix * radix) }
 fn ys(kind: Kind) -> Size { kind / radix % radix }
@@ -23,7 +24,7 @@ pub fn kind_of(error: Pauli) -> Kind {
     and zs(result) == letter_count(error, 3)
 
   proof pauli.letters_add_up(error)
-  (letter_count(error, 1) * radix + letter_count(error, 2)) * radix + letter_count(error, 3)
+  u16((letter_count(error, 1) * radix + letter_count(error, 2)) * radix + letter_count(error, 3))
 }
 
 // The library states its powers with a function of its own.
@@ -66,8 +67,8 @@ pub fn odds_by_kind(bias: Bias, positions: Positions) -> List<Nat> {
     }
   }
 
-  List.filled_by(kind_count, kind => if kind_size(kind) <= positions {
-    kind_odds(kind, bias)
+  List.filled_by(kind_count, kind => if kind_size(u16(kind)) <= positions {
+    kind_odds(u16(kind), bias)
   } else {
     Nat.zero()
   })
